@@ -1,0 +1,24 @@
+// These tests break each rule in `State.rules` on purpose. The routes never do, so nothing else
+// would notice if a rule were weakened or removed.
+
+const today = Moment.from_seconds(1_800_000_000)
+
+fn example_state() -> State {
+  var state = State {}
+  state.markets.put("SE", Market { name: "Sweden" })
+  state
+}
+
+// Returns whether the rules let `user_id` make this edit to the example state.
+fn is_allowed(user_id: Str, make_edit: fn(edit State)) -> Bool {
+  before = example_state()
+  var after = copy before, tx = saved_state.fake_tx(user_id, today)
+  make_edit(edit after)
+  saved_state.run_rules(before, after, edit tx)
+  tx.broken_rule is none
+}
+
+test "a market is never removed" {
+  expect is_allowed("ADMIN_TOKEN", state => state.markets.put("SE", Market { name: "Sverige" }))
+  expect not is_allowed("ADMIN_TOKEN", state => state.markets.remove("SE"))
+}
