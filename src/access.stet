@@ -4,10 +4,11 @@ import settings
 import server/auth
 import server/http
 import server/verbs
+import ./state { database }
 
-const admin_rank = 1
+const admin_rank = 10  // above every account's
 
-// Sets up the catalog. They sign in with the token in ADMIN_TOKEN.
+// Sets up the accounts and the catalog. They sign in with the token in ADMIN_TOKEN.
 pub type Admin = verbs.HasRole<Text, admin_rank>
 
 pub fn read_admin_key() -> keys.Key {
@@ -24,5 +25,10 @@ pub fn sign_in(admin_key: keys.Key, request: http.SignInRequest) -> auth.SignIn<
     return auth.key_unavailable(e)
   }
 
-  auth.by_proof(proof, admin_rank)
+  if proof is not none { return auth.by_proof(proof, admin_rank) }
+
+  auth.by_hash(request.bearer(), hash => {
+    (name, account) = database.state().accounts.find(it => it.key_hash, hash) else return :unknown
+    :found(name, account.role.rank)
+  })
 }

@@ -7,10 +7,12 @@ import server/config
 import server/http
 import server/saved_state
 import ./access
+import ./accounts
 import ./catalog
 import ./state { database }
 
 fn add_routes(edit router: http.Router<Text>) {
+  accounts.add_routes(edit router)
   catalog.add_routes(edit router)
   router.health("/healthz", () => true)
 }

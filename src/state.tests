@@ -6,6 +6,10 @@ const today = Moment.from_seconds(1_800_000_000)
 fn example_state() -> State {
   var state = State {}
   state.markets.put("SE", Market { name: "Sweden" })
+  for (name, role) in [("stat", Role.model), ("ann", :planner), ("erp", :sales)] {
+    state.accounts.put(name, Account { role, key_hash: none })
+  }
+
   state
 }
 
@@ -21,4 +25,11 @@ fn is_allowed(user_id: Str, make_edit: fn(edit State)) -> Bool {
 test "a market is never removed" {
   expect is_allowed("ADMIN_TOKEN", state => state.markets.put("SE", Market { name: "Sverige" }))
   expect not is_allowed("ADMIN_TOKEN", state => state.markets.remove("SE"))
+}
+
+test "an account keeps its name and its role" {
+  rekeyed = Account { role: :planner, key_hash: [7; 32] }
+  expect is_allowed("ADMIN_TOKEN", state => state.accounts.put("ann", rekeyed))
+  expect not is_allowed("ADMIN_TOKEN", state => state.accounts.put("stat", rekeyed))
+  expect not is_allowed("ADMIN_TOKEN", state => state.accounts.remove("ann"))
 }
