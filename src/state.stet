@@ -2,17 +2,13 @@
 import error
 import server/saved_state { Tx }
 import server/store
-
-// The id of a product, a market or a deadline. It needs no escaping in a URL.
-pub type Id = Text where is_id(it), "must be 1 to 64 letters, digits, - or _"
-
-fn is_id(text: Str) -> Bool {
-  1 <= text.size <= 64 and text.bytes.all(c => c.is_letter() or c.is_digit() or c is '-' | '_')
-}
+import ./group { Group }
+import ./id { is_id }
 
 pub type Label = Text where 1 <= it.size <= 200
 
 pub data Market { name: Label }
+pub data Product { name: Label, group: Group }
 
 // It's in lower case, so that no account can have the admin's id, which is ADMIN_TOKEN.
 pub type AccountName = Text
@@ -39,6 +35,7 @@ AccountIndexes is store.Indexes<Text, Account> {
 pub type State {
   pub accounts: store.Table<Text, Account, store.InMemory, AccountIndexes> = store.Table(),
   pub markets: store.Table<Text, Market> = store.Table(),
+  pub products: store.Table<Text, Product> = store.Table(),
 }
 
 pub State is store.Tables
@@ -54,7 +51,7 @@ pub State is saved_state.Stored {
 
   fn rules(before: State, after: State, edit tx: Tx) {
     // A new table won't compile until it's listed here.
-    State { accounts, markets } = after
+    State { accounts, markets, products } = after
 
     roles_stay = accounts.all_changes(before.accounts, (_, was, now) => {
       was is none or was?.role == now?.role
@@ -62,7 +59,10 @@ pub State is saved_state.Stored {
 
     tx.guard_rule("an account keeps its name and its role", roles_stay)
 
-    markets_stay = markets.all_changes(before.markets, (_, _, market) => market is not none)
-    tx.guard_rule("a market is never removed", markets_stay)
+    // Removing one would take its weeks out of every score.
+    catalog_stays = markets.all_changes(before.markets, (_, _, market) => market is not none)
+      and products.all_changes(before.products, (_, _, product) => product is not none)
+
+    tx.guard_rule("a market or a product is never removed", catalog_stays)
   }
 }

@@ -6,6 +6,7 @@ const today = Moment.from_seconds(1_800_000_000)
 fn example_state() -> State {
   var state = State {}
   state.markets.put("SE", Market { name: "Sweden" })
+  state.products.put("chair", Product { name: "Chair", group: "seating" })
   for (name, role) in [("stat", Role.model), ("ann", :planner), ("erp", :sales)] {
     state.accounts.put(name, Account { role, key_hash: none })
   }
@@ -22,9 +23,10 @@ fn is_allowed(user_id: Str, make_edit: fn(edit State)) -> Bool {
   tx.broken_rule is none
 }
 
-test "a market is never removed" {
+test "a market or a product is never removed" {
   expect is_allowed("ADMIN_TOKEN", state => state.markets.put("SE", Market { name: "Sverige" }))
   expect not is_allowed("ADMIN_TOKEN", state => state.markets.remove("SE"))
+  expect not is_allowed("ADMIN_TOKEN", state => state.products.remove("chair"))
 }
 
 test "an account keeps its name and its role" {
