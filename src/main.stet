@@ -9,11 +9,13 @@ import server/saved_state
 import ./access
 import ./accounts
 import ./catalog
+import ./deadlines
 import ./state { database }
 
 fn add_routes(edit router: http.Router<Text>) {
   accounts.add_routes(edit router)
   catalog.add_routes(edit router)
+  deadlines.add_routes(edit router)
   router.health("/healthz", () => true)
 }
 

@@ -2,6 +2,7 @@
 import error
 import server/saved_state { Tx }
 import server/store
+import ./deadline { Deadline }
 import ./group { Group }
 import ./id { is_id }
 
@@ -36,6 +37,7 @@ pub type State {
   pub accounts: store.Table<Text, Account, store.InMemory, AccountIndexes> = store.Table(),
   pub markets: store.Table<Text, Market> = store.Table(),
   pub products: store.Table<Text, Product> = store.Table(),
+  pub deadlines: store.Table<Text, Deadline> = store.Table(),
 }
 
 pub State is store.Tables
@@ -51,7 +53,7 @@ pub State is saved_state.Stored {
 
   fn rules(before: State, after: State, edit tx: Tx) {
     // A new table won't compile until it's listed here.
-    State { accounts, markets, products } = after
+    State { accounts, markets, products, deadlines } = after
 
     roles_stay = accounts.all_changes(before.accounts, (_, was, now) => {
       was is none or was?.role == now?.role
@@ -64,5 +66,9 @@ pub State is saved_state.Stored {
       and products.all_changes(before.products, (_, _, product) => product is not none)
 
     tx.guard_rule("a market or a product is never removed", catalog_stays)
+
+    // A later deadline would let in forecasts that had missed it.
+    deadlines_stay = deadlines.all_old_rows(before.deadlines, _ => false)
+    tx.guard_rule("a deadline never moves", deadlines_stay)
   }
 }

@@ -1,12 +1,15 @@
 // These tests break each rule in `State.rules` on purpose. The routes never do, so nothing else
 // would notice if a rule were weakened or removed.
+import time
 
+const oak = Deadline { lead_days: 84, at: time.TimeOfDay.from_ms_since_midnight(0) }
 const today = Moment.from_seconds(1_800_000_000)
 
 fn example_state() -> State {
   var state = State {}
   state.markets.put("SE", Market { name: "Sweden" })
   state.products.put("chair", Product { name: "Chair", group: "seating" })
+  state.deadlines.put("oak", oak)
   for (name, role) in [("stat", Role.model), ("ann", :planner), ("erp", :sales)] {
     state.accounts.put(name, Account { role, key_hash: none })
   }
@@ -34,4 +37,11 @@ test "an account keeps its name and its role" {
   expect is_allowed("ADMIN_TOKEN", state => state.accounts.put("ann", rekeyed))
   expect not is_allowed("ADMIN_TOKEN", state => state.accounts.put("stat", rekeyed))
   expect not is_allowed("ADMIN_TOKEN", state => state.accounts.remove("ann"))
+}
+
+test "a deadline never moves" {
+  sooner = Deadline { ..oak, lead_days: 7 }
+  expect is_allowed("ADMIN_TOKEN", state => state.deadlines.put("fabric", sooner))
+  expect not is_allowed("ADMIN_TOKEN", state => state.deadlines.put("oak", sooner))
+  expect not is_allowed("ADMIN_TOKEN", state => state.deadlines.remove("oak"))
 }

@@ -1,0 +1,22 @@
+// An ordering deadline. It comes round once for each sales week, a fixed time ahead of it.
+import time
+import ./week { Week }
+
+pub type LeadDays = Int where 1 <= it <= 1_000
+
+// It falls `lead_days` before the week's Monday, at the time `at` in UTC.
+pub data Deadline { lead_days: LeadDays, at: time.TimeOfDay }
+
+// The last moment at which a forecast for `week` is on time.
+pub fn Deadline.cutoff(self, week: Week) -> Moment {
+  // No forecast that counts can have seen any of its own week's sales.
+  claim result < week.start()
+
+  week.start() - 24h * @lead_days + Duration.from_ms(@at.ms_since_midnight())
+}
+
+test "a deadline falls its lead time before the week" {
+  week = Week.read("2027-W22") else panic("that's a week")
+  at = time.TimeOfDay.of(16, 30, 0) else panic("that's a time")
+  expect some(Deadline { lead_days: 87, at }.cutoff(week)) == time.parse("2027-03-05T16:30:00Z")
+}
