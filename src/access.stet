@@ -1,15 +1,29 @@
 // Who is calling, and what they may do.
+import codec
+import error
 import keys { Keys }
 import settings
 import server/auth
 import server/http
 import server/verbs
-import ./state { database }
+import ./state { database, Role }
 
 const admin_rank = 10  // above every account's
 
 // Sets up the accounts and the catalog. They sign in with the token in ADMIN_TOKEN.
 pub type Admin = verbs.HasRole<Text, admin_rank>
+
+// A model or a planner.
+pub check Forecaster { pub caller: http.SignedIn<Text> }
+
+pub Forecaster is verbs.Caller<Text> {
+  checks = ["model or planner"]
+
+  fn admit(take by: http.SignedIn<Text>, _given: (), edit _tx: verbs.NoDatabase) -> Forecaster {
+    if by.role != Role.model.rank and by.role != Role.planner.rank { fail error.forbidden() }
+    Forecaster { caller: by }
+  }
+}
 
 pub fn read_admin_key() -> keys.Key {
   key = Keys.get("ADMIN_TOKEN") else fail settings.invalid("ADMIN_TOKEN", "is required")
@@ -28,7 +42,8 @@ pub fn sign_in(admin_key: keys.Key, request: http.SignInRequest) -> auth.SignIn<
   if proof is not none { return auth.by_proof(proof, admin_rank) }
 
   auth.by_hash(request.bearer(), hash => {
-    (name, account) = database.state().accounts.find(it => it.key_hash, hash) else return :unknown
+    found = database.state().accounts.find(it => it.key_hash, codec.hex(hash))
+    (name, account) = found else return :unknown
     :found(name, account.role.rank)
   })
 }

@@ -1,4 +1,5 @@
 // The routes for the models, planners, sales systems and managers that call the service.
+import codec
 import error
 import json { Json }
 import server/auth
@@ -32,7 +33,7 @@ fn create(admin: Admin, request: Request, new: NewAccount) -> Response {
   database.write(request, admin.caller, (state, _) => {
     if state.accounts.has(new.name) { fail error.conflict("That name is in use.", code: "taken") }
     token = auth.new_token()
-    account = Account { role: new.role, key_hash: token.hash }
+    account = Account { role: new.role, key_hash: codec.hex(token.hash) }
     state.accounts.insert(new.name, account)
     http.json_of(201, view(new.name, account)).with_token("key", token)
   })
@@ -41,7 +42,7 @@ fn create(admin: Admin, request: Request, new: NewAccount) -> Response {
 fn replace_key(admin: Admin, request: Request, id: AccountName) -> Response {
   database.write(request, admin.caller, (state, _) => {
     token = auth.new_token()
-    account = Account { ..error.found(state.accounts.get(id)), key_hash: token.hash }
+    account = Account { ..error.found(state.accounts.get(id)), key_hash: codec.hex(token.hash) }
     state.accounts.put(id, account)
     http.json_of(201, view(id, account)).with_token("key", token)
   })

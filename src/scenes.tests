@@ -22,3 +22,28 @@ pub fn holder_of(reply: Reply) -> TestClient {
 pub fn add_account(name: Str, role: Str) -> TestClient {
   holder_of(admin().post("/accounts", json.object().put("name", name).put("role", role).finish()))
 }
+
+// Runs `scene` on a server that has a few products, two markets, and a deadline `oak` that falls at
+// midnight two weeks before each week.
+pub fn with_catalog(scene: fn()) {
+  with_server(() => {
+    for market in ["SE", "DE"] {
+      set_up("/markets/{market}", json.object().put("name", market).finish())
+    }
+
+    for (id, group) in [("chair", "seating/chairs"), ("sofa", "seating"), ("desk", "tables")] {
+      set_up("/products/{id}", json.object().put("name", id).put("group", group).finish())
+    }
+
+    set_up("/deadlines/oak", `{"lead_days":14}`)
+    scene()
+  })
+}
+
+fn set_up(path: Str, body: Str) { expect admin().put(path, body).status() == 200 }
+
+// Posts one forecast for the market SE.
+pub fn forecast(client: TestClient, product: Str, week: Str, units: Str) -> Reply {
+  line = "\"product\":\"{product}\",\"market\":\"SE\",\"week\":\"{week}\",\"units\":{units}"
+  client.post("/forecasts", `{"forecasts":[{` + line + `}]}`)
+}

@@ -5,6 +5,8 @@ import server/store
 import ./deadline { Deadline }
 import ./group { Group }
 import ./id { is_id }
+import ./units { ForecastUnits }
+import ./week { WeekNumber }
 
 pub type Label = Text where 1 <= it.size <= 200
 
@@ -24,8 +26,8 @@ pub table Role | rank: Int {
 }
 
 // An account outlives its key, so that its forecasts are never credited to someone else.
-pub data Account { role: Role, key_hash: [u8; 32]? }
-pub data AccountIndexes { key_hash: store.Index<[u8; 32]> }
+pub data Account { role: Role, key_hash: Text? }  // The hash is in hex.
+pub data AccountIndexes { key_hash: store.Index<Text> }
 
 AccountIndexes is store.Indexes<Text, Account> {
   fn add_keys(edit self, _name: Text, account: Account) {
@@ -33,16 +35,40 @@ AccountIndexes is store.Indexes<Text, Account> {
   }
 }
 
+// What one batch forecast for one product and market, in one block of weeks. A row for each week
+// would take ten times as many reads to score.
+pub data Issue { source: Text, is_adjustment: Bool, received_at: Moment, points: List<Point> }
+pub data Point { week: WeekNumber, units: ForecastUnits }
+
+// Blocks are part of the saved keys, so their length can't change.
+pub fn block_of(week: WeekNumber) -> Int { week / 13 }
+
 pub type State {
   pub accounts: store.Table<Text, Account, store.InMemory, AccountIndexes> = store.Table(),
   pub markets: store.Table<Text, Market> = store.Table(),
   pub products: store.Table<Text, Product> = store.Table(),
   pub deadlines: store.Table<Text, Deadline> = store.Table(),
+
+  // By product, market, block and batch, so a week's forecasts are in the order that they came.
+  pub forecasts: store.Table<(Text, Text, Int, Int), Issue, store.OnDisk> = store.Table(),
+
+  pub readonly last_batch: Int = 0,
+  pub readonly last_stamp: Moment = Moment.epoch(),
 }
 
 pub State is store.Tables
 
 pub const database = saved_state.Database<State>.new()
+
+pub fn State.is_planner(self, name: Str) -> Bool { @accounts.get(name)?.role == :planner }
+
+// Returns a new batch's number and its time of arrival. That's never before the last batch's, even
+// if the machine's clock has been set back.
+pub fn State.stamp_batch(edit self, now: Moment) -> (Int, Moment) {
+  @last_batch += 1
+  @last_stamp = max(@last_stamp, now)
+  (@last_batch, @last_stamp)
+}
 
 pub State is saved_state.Stored {
   // A key may be revoked while a request that used it is still running.
@@ -53,7 +79,7 @@ pub State is saved_state.Stored {
 
   fn rules(before: State, after: State, edit tx: Tx) {
     // A new table won't compile until it's listed here.
-    State { accounts, markets, products, deadlines } = after
+    State { accounts, markets, products, deadlines, forecasts, last_batch, last_stamp } = after
 
     roles_stay = accounts.all_changes(before.accounts, (_, was, now) => {
       was is none or was?.role == now?.role
@@ -70,5 +96,18 @@ pub State is saved_state.Stored {
     // A later deadline would let in forecasts that had missed it.
     deadlines_stay = deadlines.all_old_rows(before.deadlines, _ => false)
     tx.guard_rule("a deadline never moves", deadlines_stay)
+
+    forecasts_stay = forecasts.all_old_rows(before.forecasts, _ => false)
+    tx.guard_rule("a forecast is never changed or removed", forecasts_stay)
+
+    is_honest = forecasts.all_changes(before.forecasts, ((_, _, _, batch), _, added) => {
+      issue = added else return true
+      issue.source == tx.user_id
+        and issue.is_adjustment == before.is_planner(tx.user_id)
+        and max(tx.now, before.last_stamp) <= issue.received_at <= last_stamp
+        and before.last_batch < batch <= last_batch
+    })
+
+    tx.guard_rule("a forecast has its true sender and isn't backdated", is_honest)
   }
 }

@@ -5,11 +5,19 @@ import time
 const oak = Deadline { lead_days: 84, at: time.TimeOfDay.from_ms_since_midnight(0) }
 const today = Moment.from_seconds(1_800_000_000)
 
+const issue = Issue { source: "stat", is_adjustment: false, received_at: today, points: [] }
+
+fn add_forecast(edit state: State, take added: Issue) {
+  (batch, _) = state.stamp_batch(today)
+  state.forecasts.insert(("chair", "SE", 0, batch), added)
+}
+
 fn example_state() -> State {
   var state = State {}
   state.markets.put("SE", Market { name: "Sweden" })
   state.products.put("chair", Product { name: "Chair", group: "seating" })
   state.deadlines.put("oak", oak)
+  add_forecast(edit state, issue)
   for (name, role) in [("stat", Role.model), ("ann", :planner), ("erp", :sales)] {
     state.accounts.put(name, Account { role, key_hash: none })
   }
@@ -33,7 +41,7 @@ test "a market or a product is never removed" {
 }
 
 test "an account keeps its name and its role" {
-  rekeyed = Account { role: :planner, key_hash: [7; 32] }
+  rekeyed = Account { role: :planner, key_hash: "07" }
   expect is_allowed("ADMIN_TOKEN", state => state.accounts.put("ann", rekeyed))
   expect not is_allowed("ADMIN_TOKEN", state => state.accounts.put("stat", rekeyed))
   expect not is_allowed("ADMIN_TOKEN", state => state.accounts.remove("ann"))
@@ -44,4 +52,24 @@ test "a deadline never moves" {
   expect is_allowed("ADMIN_TOKEN", state => state.deadlines.put("fabric", sooner))
   expect not is_allowed("ADMIN_TOKEN", state => state.deadlines.put("oak", sooner))
   expect not is_allowed("ADMIN_TOKEN", state => state.deadlines.remove("oak"))
+}
+
+test "a forecast is never changed or removed" {
+  key: (Text, Text, Int, Int) = ("chair", "SE", 0, 1)
+  better = Issue { ..issue, points: [Point { week: 0, units: 5 }] }
+  expect is_allowed("stat", state => add_forecast(edit state, better))
+  expect not is_allowed("stat", state => state.forecasts.put(key, better))
+  expect not is_allowed("stat", state => state.forecasts.remove(key))
+}
+
+test "a forecast has its true sender and isn't backdated" {
+  backdated = Issue { ..issue, received_at: today - 1ms }
+  expect not is_allowed("ann", state => add_forecast(edit state, Issue {
+    ..issue,
+    is_adjustment: true,
+  }))
+
+  expect not is_allowed("ann", state => add_forecast(edit state, Issue { ..issue, source: "ann" }))
+  expect not is_allowed("stat", state => add_forecast(edit state, backdated))
+  expect not is_allowed("stat", state => state.forecasts.insert(("chair", "SE", 0, 0), issue))
 }

@@ -1,0 +1,38 @@
+// What posting forecasts and posting sales have in common. A batch is saved whole or not at all.
+import error
+import json { Json }
+import server/http
+import ./state { State }
+import ./week { Week }
+
+pub const max_lines = 10_000
+pub const limits = http.Options { max_body: 4 << 20, cpu: 5s }
+
+pub data Receipt is Json { batch: Int, received_at: Moment, lines: Int }
+
+// What a line is about.
+pub data Subject { product: Text, market: Text, week: Week }
+
+// Fails unless each line is about a known product and market, and no two are about the same week of
+// them. `field` is the list's name in the request.
+pub fn check_subjects(state: State, field: Str, subjects: [Subject]) {
+  var seen = Set<Subject>()
+  for index, subject in subjects {
+    if not state.products.has(subject.product) {
+      refusal = error.bad_request("There's no such product.", code: "unknown_product")
+      fail error.with_field(refusal, "{field}[{index}].product")
+    }
+
+    if not state.markets.has(subject.market) {
+      refusal = error.bad_request("There's no such market.", code: "unknown_market")
+      fail error.with_field(refusal, "{field}[{index}].market")
+    }
+
+    if seen.has(subject) {
+      refusal = error.bad_request("An earlier line is about the same week.", code: "duplicate_line")
+      fail error.with_field(refusal, "{field}[{index}]")
+    }
+
+    seen.add(subject)
+  }
+}

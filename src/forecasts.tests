@@ -1,0 +1,50 @@
+import server/scenarios { move_clock, wait }
+import ./scenes { add_account, admin, forecast, with_catalog }
+
+with scenarios
+
+test "only models and planners post forecasts" {
+  with_catalog(() => {
+    for (role, status) in [("model", 201), ("planner", 201), ("sales", 403), ("manager", 403)] {
+      expect forecast(add_account(role, role), "chair", "2027-W20", "12.5").status() == status
+    }
+
+    expect forecast(admin(), "chair", "2027-W20", "12.5").status() == 403
+  })
+}
+
+test "a batch with a bad line is refused, and the reply says which" {
+  with_catalog(() => {
+    stat = add_account("stat", "model")
+    good = `{"product":"chair","market":"SE","week":"2027-W20","units":1}`
+    for (bad, field) in [
+      (good, "forecasts[1]"),
+      (good.replace("chair", "throne"), "forecasts[1].product"),
+      (good.replace("SE", "se"), "forecasts[1].market"),
+      (good.replace("W20", "W53"), "forecasts[1].week"),
+      (good.replace(":1", ":-1"), "forecasts[1].units"),
+      (good.replace(":1", ":1.005"), "forecasts[1].units"),
+      (good.replace(":1", `:1,"received_at":"2020-01-01T00:00:00Z"`), "forecasts[1].received_at"),
+    ] {
+      reply = stat.post("/forecasts", `{"forecasts":[` + "{good},{bad}]}")
+      expect reply.status() == 400 and reply.text_at("field") == field
+    }
+
+    expect stat.post("/forecasts", `{"forecasts":[]}`).status() == 400
+    expect forecast(stat, "chair", "2027-W20", "1").int_at("batch") == 1
+  })
+}
+
+test "setting the machine's clock back doesn't backdate a forecast" {
+  with_catalog(() => {
+    stat = add_account("stat", "model")
+    first = forecast(stat, "chair", "2027-W20", "1").text_at("received_at")
+    expect first.starts_with("2027-03-01T09:00")
+
+    move_clock(-48h)
+    expect forecast(stat, "desk", "2027-W21", "1").text_at("received_at") == first
+
+    wait(72h)
+    expect forecast(stat, "desk", "2027-W21", "1").text_at("received_at").starts_with("2027-03-02")
+  })
+}

@@ -1,0 +1,8 @@
+// Amounts of furniture.
+
+// A total or a difference. A forecast needn't be whole, since slow sellers average under one a
+// week.
+pub type Units = Decimal(2)
+
+// What's forecast for one product in one market and week.
+pub type ForecastUnits = Units where 0 <= it <= 10_000_000
