@@ -2,6 +2,7 @@
 import error
 import json { Json }
 import server/http
+import ./catalog
 import ./state { State }
 import ./week { Week }
 
@@ -18,16 +19,8 @@ pub data Subject { product: Text, market: Text, week: Week }
 pub fn check_subjects(state: State, field: Str, subjects: [Subject]) {
   var seen = Set<Subject>()
   for index, subject in subjects {
-    if not state.products.has(subject.product) {
-      refusal = error.bad_request("There's no such product.", code: "unknown_product")
-      fail error.with_field(refusal, "{field}[{index}].product")
-    }
-
-    if not state.markets.has(subject.market) {
-      refusal = error.bad_request("There's no such market.", code: "unknown_market")
-      fail error.with_field(refusal, "{field}[{index}].market")
-    }
-
+    catalog.check_product(state, subject.product, "{field}[{index}].product")
+    catalog.check_market(state, subject.market, "{field}[{index}].market")
     if seen.has(subject) {
       refusal = error.bad_request("An earlier line is about the same week.", code: "duplicate_line")
       fail error.with_field(refusal, "{field}[{index}]")

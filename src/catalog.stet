@@ -1,17 +1,32 @@
 // The routes for what's sold, and where.
+import error
 import json { Json }
 import server/http { Request, Response, SignedIn }
 import server/verbs { Verbs }
 import ./access { Admin }
 import ./group { Group }
 import ./id { Id }
-import ./state { database, Label, Market, Product }
+import ./state { database, Label, Market, Product, State }
 
 pub fn add_routes(edit router: http.Router<Text>) {
   router.read("GET /markets", list_markets)
   router.write("PUT /markets/:id", put_market)
   router.read("GET /products", list_products)
   router.write("PUT /products/:id", put_product)
+}
+
+// These two refuse an id that a request gave in `field`, unless it's in the catalog.
+pub fn check_product(state: State, id: Str, field: Str) {
+  if state.products.has(id) { return }
+  fail error.with_field(
+    error.bad_request("There's no such product.", code: "unknown_product"),
+    field,
+  )
+}
+
+pub fn check_market(state: State, id: Str, field: Str) {
+  if state.markets.has(id) { return }
+  fail error.with_field(error.bad_request("There's no such market.", code: "unknown_market"), field)
 }
 
 data MarketBody is Json { name: Label }

@@ -7,11 +7,19 @@ import server/verbs { Verbs }
 import ./access { Admin }
 import ./deadline { Deadline, LeadDays }
 import ./id { Id }
-import ./state { database }
+import ./state { database, State }
 
 pub fn add_routes(edit router: http.Router<Text>) {
   router.read("GET /deadlines", list)
   router.write("PUT /deadlines/:id", put)
+}
+
+// Returns the deadline that a request names in its field `deadline`.
+pub fn find(state: State, id: Str) -> Deadline {
+  state.deadlines.get(id) else {
+    refusal = error.bad_request("There's no such deadline.", code: "unknown_deadline")
+    fail error.with_field(refusal, "deadline")
+  }
 }
 
 const midnight = time.TimeOfDay { hour: 0, minute: 0, second: 0, ms: 0 }

@@ -1,15 +1,20 @@
 // The routes for forecasts.
 import json { Json }
-import server/http { Request, Response }
+import server/http { Request, Response, SignedIn }
 import server/verbs { Verbs }
 import ./access { Forecaster }
 import ./batch { Receipt, Subject }
+import ./catalog
+import ./deadlines
+import ./history
 import ./id { Id }
+import ./standing { Status }
 import ./state { block_of, database, Issue, Point }
 import ./units { ForecastUnits }
 import ./week { Week }
 
 pub fn add_routes(edit router: http.Router<Text>) {
+  router.read("GET /forecasts", list)
   router.with(batch.limits, group => group.write("POST /forecasts", post))
 }
 
@@ -45,4 +50,41 @@ fn points_by_block(lines: [Line]) -> Map<(Text, Text, Int), List<Point>> {
   }
 
   blocks
+}
+
+data Wanted is http.Query { product: Id, market: Id, week: Week, deadline: Id? }
+
+// `cutoff` and `status` are there if the request names a deadline.
+data ForecastList is Json { cutoff: Moment?, forecasts: List<ForecastView> }
+
+data ForecastView {
+  batch: Int,
+  source: Text,
+  received_at: Moment,
+  units: ForecastUnits,
+  status: Status?,
+}
+
+fn list(_: SignedIn<Text>, request: Request, wanted: Wanted) -> ForecastList {
+  database.read(request, state => {
+    catalog.check_product(state, wanted.product, "product")
+    catalog.check_market(state, wanted.market, "market")
+    var cutoff: Moment? = none
+    if wanted.deadline is some(id) { cutoff = deadlines.find(state, id).cutoff(wanted.week) }
+
+    week = wanted.week.number
+    weeks = history.forecasts(state, wanted.product, wanted.market, week, week)
+    var views = List<ForecastView>()
+    for at, forecast in weeks[0] {
+      views.push(ForecastView {
+        batch: forecast.batch,
+        source: forecast.source,
+        received_at: forecast.received_at,
+        units: forecast.units,
+        status: cutoff.map(moment => standing.status(weeks[0], at, moment)),
+      })
+    }
+
+    ForecastList { cutoff, forecasts: views }
+  })
 }

@@ -1,4 +1,4 @@
-import server/scenarios { move_clock, wait }
+import server/scenarios { move_clock, power_loss, start, wait }
 import ./scenes { add_account, admin, forecast, with_catalog }
 
 with scenarios
@@ -46,5 +46,34 @@ test "setting the machine's clock back doesn't backdate a forecast" {
 
     wait(72h)
     expect forecast(stat, "desk", "2027-W21", "1").text_at("received_at").starts_with("2027-03-02")
+  })
+}
+
+test "every version is kept, and the one that stood at a deadline is marked" {
+  with_catalog(() => {
+    (stat, ann) = (add_account("stat", "model"), add_account("ann", "planner"))
+    _ = forecast(stat, "chair", "2027-W12", "10")
+    _ = forecast(ann, "chair", "2027-W12", "15")
+    _ = forecast(stat, "chair", "2027-W12", "11.25")
+    _ = forecast(stat, "chair", "2027-W13", "99")
+    _ = forecast(stat, "sofa", "2027-W12", "99")
+    move_clock(24h * 7)
+    _ = forecast(stat, "chair", "2027-W12", "14")
+    power_loss()
+    start([])
+
+    path = "/forecasts?product=chair&market=SE&week=2027-W12"
+    listed = json.decode<ForecastList>(ann.get("{path}&deadline=oak").body)
+    expect "{listed.cutoff else panic("there's a deadline")}".starts_with("2027-03-08T00:00:00")
+    expect listed.forecasts.map(it => (it.source, it.units.text(), it.status)) == [
+      ("stat", "10.00", :replaced),
+      ("ann", "15.00", :stood),
+      ("stat", "11.25", :stood),
+      ("stat", "14.00", :late),
+    ]
+
+    expect ann.get(path).int_at("forecasts.size") == 4 and not ann.get(path).contains("status")
+    expect ann.get("{path}&deadline=pine").text_at("error") == "unknown_deadline"
+    expect ann.get(path.replace("SE", "DE")).int_at("forecasts.size") == 0
   })
 }
