@@ -25,6 +25,17 @@ pub Forecaster is verbs.Caller<Text> {
   }
 }
 
+pub check SalesSystem { pub caller: http.SignedIn<Text> }
+
+pub SalesSystem is verbs.Caller<Text> {
+  checks = ["sales"]
+
+  fn admit(take by: http.SignedIn<Text>, _given: (), edit _tx: verbs.NoDatabase) -> SalesSystem {
+    if by.role != Role.sales.rank { fail error.forbidden() }
+    SalesSystem { caller: by }
+  }
+}
+
 pub fn read_admin_key() -> keys.Key {
   key = Keys.get("ADMIN_TOKEN") else fail settings.invalid("ADMIN_TOKEN", "is required")
   if not keys.has_min_size(key, 16) {

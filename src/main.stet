@@ -12,6 +12,7 @@ import ./accounts
 import ./catalog
 import ./deadlines
 import ./forecasts
+import ./sales
 import ./state { database }
 
 fn add_routes(edit router: http.Router<Text>) {
@@ -19,6 +20,7 @@ fn add_routes(edit router: http.Router<Text>) {
   catalog.add_routes(edit router)
   deadlines.add_routes(edit router)
   forecasts.add_routes(edit router)
+  sales.add_routes(edit router)
   router.health("/healthz", () => true)
 }
 

@@ -47,3 +47,21 @@ pub fn forecast(client: TestClient, product: Str, week: Str, units: Str) -> Repl
   line = "\"product\":\"{product}\",\"market\":\"SE\",\"week\":\"{week}\",\"units\":{units}"
   client.post("/forecasts", `{"forecasts":[{` + line + `}]}`)
 }
+
+// Posts one week's sales for the market SE.
+pub fn sell(
+  client: TestClient,
+  product: Str,
+  week: Str,
+  units: Int,
+  out_of_stock: Bool = false,
+) -> Reply {
+  line = json.object()
+    .put("product", product)
+    .put("market", "SE")
+    .put("week", week)
+    .put("units", units)
+    .put("out_of_stock", out_of_stock)
+
+  client.post("/sales", `{"sales":[` + line.finish() + `]}`)
+}

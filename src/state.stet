@@ -5,6 +5,7 @@ import server/store
 import ./deadline { Deadline }
 import ./group { Group }
 import ./id { is_id }
+import ./sales_report { SalesReport }
 import ./units { ForecastUnits }
 import ./week { WeekNumber }
 
@@ -52,6 +53,9 @@ pub type State {
   // By product, market, block and batch, so a week's forecasts are in the order that they came.
   pub forecasts: store.Table<(Text, Text, Int, Int), Issue, store.OnDisk> = store.Table(),
 
+  // By product, market, week and batch.
+  pub sales: store.Table<(Text, Text, Int, Int), SalesReport, store.OnDisk> = store.Table(),
+
   pub readonly last_batch: Int = 0,
   pub readonly last_stamp: Moment = Moment.epoch(),
 }
@@ -70,6 +74,12 @@ pub fn State.stamp_batch(edit self, now: Moment) -> (Int, Moment) {
   (@last_batch, @last_stamp)
 }
 
+// Whether a new row is in a new batch, and is dated no earlier than the clock or the last batch.
+fn is_stamped(before: State, after: State, now: Moment, batch: Int, received_at: Moment) -> Bool {
+  before.last_batch < batch <= after.last_batch
+    and max(now, before.last_stamp) <= received_at <= after.last_stamp
+}
+
 pub State is saved_state.Stored {
   // A key may be revoked while a request that used it is still running.
   fn check_caller(self, user: saved_state.AppUser, _now: Moment) {
@@ -79,7 +89,16 @@ pub State is saved_state.Stored {
 
   fn rules(before: State, after: State, edit tx: Tx) {
     // A new table won't compile until it's listed here.
-    State { accounts, markets, products, deadlines, forecasts, last_batch, last_stamp } = after
+    State {
+      accounts,
+      markets,
+      products,
+      deadlines,
+      forecasts,
+      sales,
+      last_batch: _,
+      last_stamp: _,
+    } = after
 
     roles_stay = accounts.all_changes(before.accounts, (_, was, now) => {
       was is none or was?.role == now?.role
@@ -104,10 +123,18 @@ pub State is saved_state.Stored {
       issue = added else return true
       issue.source == tx.user_id
         and issue.is_adjustment == before.is_planner(tx.user_id)
-        and max(tx.now, before.last_stamp) <= issue.received_at <= last_stamp
-        and before.last_batch < batch <= last_batch
+        and is_stamped(before, after, tx.now, batch, issue.received_at)
     })
 
     tx.guard_rule("a forecast has its true sender and isn't backdated", is_honest)
+
+    // Baselines are worked out from the reports that had arrived by a deadline.
+    sales_stay = sales.all_changes(before.sales, ((_, _, _, batch), was, added) => {
+      was is none
+        and added is some(report)
+        and is_stamped(before, after, tx.now, batch, report.received_at)
+    })
+
+    tx.guard_rule("a sales report is never changed, removed or backdated", sales_stay)
   }
 }

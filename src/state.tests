@@ -12,12 +12,20 @@ fn add_forecast(edit state: State, take added: Issue) {
   state.forecasts.insert(("chair", "SE", 0, batch), added)
 }
 
+const report = SalesReport { received_at: today, units: 3, out_of_stock: false }
+
+fn add_sales(edit state: State, added: SalesReport) {
+  (batch, _) = state.stamp_batch(today)
+  state.sales.insert(("chair", "SE", 0, batch), added)
+}
+
 fn example_state() -> State {
   var state = State {}
   state.markets.put("SE", Market { name: "Sweden" })
   state.products.put("chair", Product { name: "Chair", group: "seating" })
   state.deadlines.put("oak", oak)
   add_forecast(edit state, issue)
+  add_sales(edit state, report)
   for (name, role) in [("stat", Role.model), ("ann", :planner), ("erp", :sales)] {
     state.accounts.put(name, Account { role, key_hash: none })
   }
@@ -72,4 +80,14 @@ test "a forecast has its true sender and isn't backdated" {
   expect not is_allowed("ann", state => add_forecast(edit state, Issue { ..issue, source: "ann" }))
   expect not is_allowed("stat", state => add_forecast(edit state, backdated))
   expect not is_allowed("stat", state => state.forecasts.insert(("chair", "SE", 0, 0), issue))
+}
+
+test "a sales report is never changed, removed or backdated" {
+  key: (Text, Text, Int, Int) = ("chair", "SE", 0, 2)
+  (corrected, backdated) =
+    (SalesReport { ..report, units: 4 }, SalesReport { ..report, received_at: today - 1ms })
+  expect is_allowed("erp", state => add_sales(edit state, corrected))
+  expect not is_allowed("erp", state => state.sales.put(key, corrected))
+  expect not is_allowed("erp", state => state.sales.remove(key))
+  expect not is_allowed("erp", state => add_sales(edit state, backdated))
 }

@@ -6,3 +6,6 @@ pub type Units = Decimal(2)
 
 // What's forecast for one product in one market and week.
 pub type ForecastUnits = Units where 0 <= it <= 10_000_000
+
+// What sold of one product in one market and week, before any returns.
+pub type SoldUnits = Int where 0 <= it <= 10_000_000

@@ -1,0 +1,66 @@
+// The routes for what sold, and when stock ran out.
+import error
+import json { Json }
+import server/http { Request, Response, SignedIn }
+import server/verbs { Verbs }
+import ./access { SalesSystem }
+import ./batch { Receipt, Subject }
+import ./catalog
+import ./id { Id }
+import ./sales_report { SalesReport }
+import ./state { database }
+import ./units { SoldUnits }
+import ./week { Week }
+
+pub fn add_routes(edit router: http.Router<Text>) {
+  router.read("GET /sales", list)
+  router.with(batch.limits, group => group.write("POST /sales", post))
+}
+
+// `out_of_stock` has no default, so that a correction can't clear it by leaving it out.
+data Line { product: Id, market: Id, week: Week, units: SoldUnits, out_of_stock: Bool }
+type Lines = List<Line> where 1 <= it.size <= batch.max_lines
+data Batch is Json { sales: Lines }
+
+fn post(system: SalesSystem, request: Request, body: Batch) -> Response {
+  lines = body.sales
+  subjects =
+    lines.map(line => Subject { product: line.product, market: line.market, week: line.week })
+
+  database.write(request, system.caller, (state, tx) => {
+    batch.check_subjects(state, "sales", subjects)
+    (number, received_at) = state.stamp_batch(tx.now)
+    for index, line in lines {
+      // Part of a week's sales would make every forecast look too high.
+      if tx.now < line.week.end() {
+        refusal = error.bad_request("That week hasn't ended.", code: "week_not_over")
+        fail error.with_field(refusal, "sales[{index}].week")
+      }
+
+      report = SalesReport { received_at, units: line.units, out_of_stock: line.out_of_stock }
+      state.sales.insert((line.product, line.market, line.week.number, number), report)
+    }
+
+    http.json_of(201, Receipt { batch: number, received_at, lines: lines.size })
+  })
+}
+
+data Wanted is http.Query { product: Id, market: Id, week: Week }
+data ReportView { batch: Int, received_at: Moment, units: Int, out_of_stock: Bool }
+data ReportList is Json { sales: List<ReportView> }
+
+fn list(_: SignedIn<Text>, request: Request, wanted: Wanted) -> ReportList {
+  database.read(request, state => {
+    catalog.check_product(state, wanted.product, "product")
+    catalog.check_market(state, wanted.market, "market")
+    rows = state.sales.all().under((wanted.product, wanted.market, wanted.week.number)).to_list()
+    sales = rows.map((((_, _, _, number), report)) => ReportView {
+      batch: number,
+      received_at: report.received_at,
+      units: report.units,
+      out_of_stock: report.out_of_stock,
+    })
+
+    ReportList { sales }
+  })
+}
