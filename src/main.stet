@@ -10,6 +10,7 @@ import server/saved_state_disk
 import ./access
 import ./accounts
 import ./catalog
+import ./clock
 import ./deadlines
 import ./forecasts
 import ./sales
@@ -18,6 +19,7 @@ import ./state { database }
 fn add_routes(edit router: http.Router<Text>) {
   accounts.add_routes(edit router)
   catalog.add_routes(edit router)
+  clock.add_routes(edit router)
   deadlines.add_routes(edit router)
   forecasts.add_routes(edit router)
   sales.add_routes(edit router)

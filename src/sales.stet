@@ -39,6 +39,7 @@ fn post(system: SalesSystem, request: Request, body: Batch) -> Response {
 
       report = SalesReport { received_at, units: line.units, out_of_stock: line.out_of_stock }
       state.sales.insert((line.product, line.market, line.week.number, number), report)
+      state.mark_sold(line.week)
     }
 
     http.json_of(201, Receipt { batch: number, received_at, lines: lines.size })

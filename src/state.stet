@@ -7,7 +7,7 @@ import ./group { Group }
 import ./id { is_id }
 import ./sales_report { SalesReport }
 import ./units { ForecastUnits }
-import ./week { WeekNumber }
+import ./week { Week, WeekNumber }
 
 pub type Label = Text where 1 <= it.size <= 200
 
@@ -58,6 +58,7 @@ pub type State {
 
   pub readonly last_batch: Int = 0,
   pub readonly last_stamp: Moment = Moment.epoch(),
+  pub readonly sold_through: Moment = Moment.epoch(),  // the end of the last week that has sales
 }
 
 pub State is store.Tables
@@ -66,18 +67,25 @@ pub const database = saved_state.Database<State>.new()
 
 pub fn State.is_planner(self, name: Str) -> Bool { @accounts.get(name)?.role == :planner }
 
-// Returns a new batch's number and its time of arrival. That's never before the last batch's, even
-// if the machine's clock has been set back.
+// Returns a new batch's number and its time of arrival. Even if the machine's clock has been set
+// back, that's not before the last batch's, or in a week whose sales are in.
 pub fn State.stamp_batch(edit self, now: Moment) -> (Int, Moment) {
   @last_batch += 1
-  @last_stamp = max(@last_stamp, now)
+  @last_stamp = max(now, max(@last_stamp, @sold_through))
   (@last_batch, @last_stamp)
 }
 
-// Whether a new row is in a new batch, and is dated no earlier than the clock or the last batch.
+// Goes by the machine's clock again, though the last batch was dated later.
+pub fn State.reset_stamps(edit self, now: Moment) { @last_stamp = now }
+
+pub fn State.mark_sold(edit self, week: Week) { @sold_through = max(@sold_through, week.end()) }
+
+// Whether a new row is in a new batch, and is dated no earlier than anything known to have
+// happened.
 fn is_stamped(before: State, after: State, now: Moment, batch: Int, received_at: Moment) -> Bool {
   before.last_batch < batch <= after.last_batch
     and max(now, before.last_stamp) <= received_at <= after.last_stamp
+    and before.sold_through <= received_at
 }
 
 pub State is saved_state.Stored {
@@ -98,6 +106,7 @@ pub State is saved_state.Stored {
       sales,
       last_batch: _,
       last_stamp: _,
+      sold_through,
     } = after
 
     roles_stay = accounts.all_changes(before.accounts, (_, was, now) => {
@@ -136,5 +145,13 @@ pub State is saved_state.Stored {
     })
 
     tx.guard_rule("a sales report is never changed, removed or backdated", sales_stay)
+
+    // With the rule on forecasts, this makes a week's standing forecasts final once it has sales.
+    weeks_stay_closed = before.sold_through <= sold_through
+      and sales.all_changes(before.sales, ((_, _, week, _), _, _) => {
+        WeekNumber.of(week) is some(number) and Week { number }.end() <= sold_through
+      })
+
+    tx.guard_rule("a week that has sales is never reopened", weeks_stay_closed)
   }
 }

@@ -17,6 +17,7 @@ const report = SalesReport { received_at: today, units: 3, out_of_stock: false }
 fn add_sales(edit state: State, added: SalesReport) {
   (batch, _) = state.stamp_batch(today)
   state.sales.insert(("chair", "SE", 0, batch), added)
+  state.mark_sold(Week { number: 0 })
 }
 
 fn example_state() -> State {
@@ -90,4 +91,12 @@ test "a sales report is never changed, removed or backdated" {
   expect not is_allowed("erp", state => state.sales.put(key, corrected))
   expect not is_allowed("erp", state => state.sales.remove(key))
   expect not is_allowed("erp", state => add_sales(edit state, backdated))
+}
+
+test "a week that has sales is never reopened" {
+  expect not is_allowed("erp", state => state.sold_through -= 1ms)
+  expect not is_allowed("erp", state => {
+    (batch, _) = state.stamp_batch(today)
+    state.sales.insert(("chair", "SE", 1, batch), report)
+  })
 }
