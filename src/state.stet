@@ -113,20 +113,24 @@ pub State is saved_state.Stored {
       was is none or was?.role == now?.role
     })
 
-    tx.guard_rule("an account keeps its name and its role", roles_stay)
+    kept_roles_stay = tx.keeps_rule("an account keeps its name and its role", roles_stay)
+    proved require kept_roles_stay
 
     // Removing one would take its weeks out of every score.
     catalog_stays = markets.all_changes(before.markets, (_, _, market) => market is not none)
       and products.all_changes(before.products, (_, _, product) => product is not none)
 
-    tx.guard_rule("a market or a product is never removed", catalog_stays)
+    kept_catalog_stays = tx.keeps_rule("a market or a product is never removed", catalog_stays)
+    proved require kept_catalog_stays
 
     // A later deadline would let in forecasts that had missed it.
     deadlines_stay = deadlines.all_old_rows(before.deadlines, _ => false)
-    tx.guard_rule("a deadline never moves", deadlines_stay)
+    kept_deadlines_stay = tx.keeps_rule("a deadline never moves", deadlines_stay)
+    proved require kept_deadlines_stay
 
     forecasts_stay = forecasts.all_old_rows(before.forecasts, _ => false)
-    tx.guard_rule("a forecast is never changed or removed", forecasts_stay)
+    kept_forecasts_stay = tx.keeps_rule("a forecast is never changed or removed", forecasts_stay)
+    proved require kept_forecasts_stay
 
     is_honest = forecasts.all_changes(before.forecasts, ((_, _, _, batch), _, added) => {
       issue = added else return true
@@ -135,7 +139,8 @@ pub State is saved_state.Stored {
         and is_stamped(before, after, tx.now, batch, issue.received_at)
     })
 
-    tx.guard_rule("a forecast has its true sender and isn't backdated", is_honest)
+    kept_is_honest = tx.keeps_rule("a forecast has its true sender and isn't backdated", is_honest)
+    proved require kept_is_honest
 
     // Baselines are worked out from the reports that had arrived by a deadline.
     sales_stay = sales.all_changes(before.sales, ((_, _, _, batch), was, added) => {
@@ -144,7 +149,9 @@ pub State is saved_state.Stored {
         and is_stamped(before, after, tx.now, batch, report.received_at)
     })
 
-    tx.guard_rule("a sales report is never changed, removed or backdated", sales_stay)
+    kept_sales_stay =
+      tx.keeps_rule("a sales report is never changed, removed or backdated", sales_stay)
+    proved require kept_sales_stay
 
     // With the rule on forecasts, this makes a week's standing forecasts final once it has sales.
     weeks_stay_closed = before.sold_through <= sold_through
@@ -152,6 +159,8 @@ pub State is saved_state.Stored {
         WeekNumber.of(week) is some(number) and Week { number }.end() <= sold_through
       })
 
-    tx.guard_rule("a week that has sales is never reopened", weeks_stay_closed)
+    kept_weeks_stay_closed =
+      tx.keeps_rule("a week that has sales is never reopened", weeks_stay_closed)
+    proved require kept_weeks_stay_closed
   }
 }
