@@ -1,0 +1,54 @@
+// Simple forecasts that anyone could have made at a deadline, from the sales known then.
+import ./sales_report { SalesReport }
+import ./units { ForecastUnits, SoldUnits, Units }
+
+pub type Baseline = last_week | average | last_year
+
+pub const weeks_in_year = 52
+const weeks_in_average = 8
+
+// What a week's demand was known to be at `cutoff`. It's none if no report had arrived, or if stock
+// had run out, since sales then understate it.
+pub fn known_demand(reports: [SalesReport], cutoff: Moment) -> SoldUnits? {
+  claim if result is some(units) {
+    any report in reports {
+      report.received_at <= cutoff and not report.out_of_stock and report.units == units
+    }
+  }
+
+  report = try reports.last_where(report => report.received_at <= cutoff)
+  if report.out_of_stock { none } else { report.units }
+}
+
+// A report or a correction that arrives after the deadline gives a baseline no hindsight.
+pub proof fn late_report_is_unknown(
+  reports: [SalesReport],
+  late: SalesReport,
+  with_late: [SalesReport],
+  cutoff: Moment,
+) {
+  require late.received_at > cutoff, with_late == reports + [late]
+  claim known_demand(with_late, cutoff) == known_demand(reports, cutoff)
+}
+
+// `demand` is what was known of the weeks that lead up to the one forecast, oldest first.
+pub fn Baseline.forecast(self, demand: [SoldUnits?]) -> ForecastUnits? {
+  match self {
+    :last_week => mean_of_latest(demand, 1)
+    :average => mean_of_latest(demand, weeks_in_average)
+    :last_year => Units.units(100 * try try demand.get(demand.size - weeks_in_year))
+  }
+}
+
+// The mean of the last `wanted` weeks that are known, or of as many as there are.
+fn mean_of_latest(demand: [SoldUnits?], wanted: Int) -> ForecastUnits? {
+  var total = 0, count = 0
+  for week in reverse demand {
+    if count == wanted { break }
+    total += week else continue
+    count += 1
+  }
+
+  if count == 0 { return none }
+  Units.units(100 * total).div(count, :half_even)
+}
