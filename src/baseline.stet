@@ -1,6 +1,6 @@
 // Simple forecasts that anyone could have made at a deadline, from the sales known then.
 import ./sales_report { SalesReport }
-import ./units { ForecastUnits, SoldUnits, Units }
+import ./units { ForecastUnits, SoldUnits, Units, max_weekly_units }
 
 pub type Baseline = last_week | average | last_year
 
@@ -41,9 +41,11 @@ pub fn Baseline.forecast(self, demand: [SoldUnits?]) -> ForecastUnits? {
 }
 
 // The mean of the last `wanted` weeks that are known, or of as many as there are.
-fn mean_of_latest(demand: [SoldUnits?], wanted: Int) -> ForecastUnits? {
+fn mean_of_latest(demand: [SoldUnits?], wanted: u8) -> ForecastUnits? {
   var total = 0, count = 0
   for week in reverse demand {
+    invariant 0 <= count <= wanted and 0 <= total <= count * max_weekly_units
+
     if count == wanted { break }
     total += week else continue
     count += 1

@@ -28,6 +28,21 @@ pub fn standing(forecasts: [Forecast], source: Str, cutoff: Moment) -> Size? {
   )
 }
 
+// The position of the last forecast from any planner that had arrived by `cutoff`.
+pub fn standing_adjustment(forecasts: [Forecast], cutoff: Moment) -> Size? {
+  claim if result is some(at) {
+    at < forecasts.size and forecasts[at].is_adjustment and forecasts[at].received_at <= cutoff
+  }
+
+  claim every at, forecast in forecasts {
+    if forecast.is_adjustment and forecast.received_at <= cutoff {
+      result is some(chosen) and at <= chosen
+    }
+  }
+
+  forecasts.find_last_where(forecast => forecast.received_at <= cutoff and forecast.is_adjustment)
+}
+
 // What became of a forecast at a deadline.
 pub type Status = stood | replaced | late
 

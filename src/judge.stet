@@ -1,0 +1,106 @@
+// Decides whether one product's week in one market is scored, and with which forecasts. It decides
+// once for all the contenders, so that none is scored on a week that another isn't.
+import ./baseline { Baseline }
+import ./sales_report { SalesReport }
+import ./standing { Forecast, standing, standing_adjustment }
+import ./units { ForecastUnits, SoldUnits }
+
+// A forecast that competes in a scoreboard.
+pub type Contender =
+  | account(Text)
+  | adjusted(model: Text)  // the planners' forecast where there is one, and otherwise the model's
+  | baseline(Baseline)
+
+// All that's known of one product, market and week.
+pub data Cell {
+  cutoff: Moment,
+  forecasts: [Forecast],
+  reports: [SalesReport],
+  earlier_demand: [SoldUnits?],  // of the weeks before this one, as it was known at the cutoff
+}
+
+fn Cell.is_planned(self) -> Bool { @forecasts.any(forecast => forecast.received_at <= @cutoff) }
+
+fn Cell.planner(self) -> Text? {
+  @forecasts[try standing_adjustment(@forecasts, @cutoff)].source
+}
+
+pub type Outcome =
+  | unplanned  // no sales report, and no forecast on time
+  | awaiting_sales
+  | out_of_stock
+  | incomplete(forecasts: List<ForecastUnits?>)
+  | scored(Comparison)
+
+// `forecasts` has one for each contender. `planner` made the adjustment that stood.
+pub data Comparison { sold: SoldUnits, forecasts: List<ForecastUnits>, planner: Text? }
+
+fn Contender.forecast(self, cell: Cell) -> ForecastUnits? {
+  at = match self {
+    :account(name) => standing(cell.forecasts, name, cell.cutoff)
+    :adjusted(model) => standing_adjustment(cell.forecasts, cell.cutoff)
+      else standing(cell.forecasts, model, cell.cutoff)
+    :baseline(kind) => return kind.forecast(cell.earlier_demand)
+  }
+
+  cell.forecasts[try at].units
+}
+
+pub fn judge(contenders: [Contender], cell: Cell) -> Outcome {
+  claim never panics
+
+  // A week without stock is never scored, and is always reported as that.
+  claim (result is :out_of_stock) == (cell.reports.last() is some(report) and report.out_of_stock)
+
+  // A week that had stock is scored whatever it sold, even nothing, if every contender forecast it.
+  // A week that nobody reported isn't.
+  claim (result is :scored(_))
+    == (cell.reports.last() is some(report)
+      and not report.out_of_stock
+      and every contender in contenders { contender.forecast(cell) is not none })
+
+  // Then every contender is scored, on its own forecast and against the same sales.
+  claim if result is :scored(comparison) {
+    cell.reports.last()?.units == comparison.sold
+      and comparison.forecasts.size == contenders.size
+      and every at, contender in contenders { contender.forecast(cell) == comparison.forecasts[at] }
+  }
+
+  claim if result is :scored(comparison) { comparison.planner == cell.planner() }
+  claim if result is :incomplete(offered) {
+    offered.size == contenders.size
+      and every at, contender in contenders { contender.forecast(cell) == offered[at] }
+  }
+
+  claim (result is :awaiting_sales) == (cell.reports.is_empty() and cell.is_planned())
+  claim (result is :unplanned) == (cell.reports.is_empty() and not cell.is_planned())
+
+  report = cell.reports.last() else {
+    return if cell.is_planned() { :awaiting_sales } else { :unplanned }
+  }
+
+  if report.out_of_stock { return :out_of_stock }
+
+  offered = contenders.map(contender => contender.forecast(cell))
+  var forecasts = List<ForecastUnits>()
+  for forecast in offered { forecasts.push(forecast else return :incomplete(offered)) }
+
+  :scored(Comparison { sold: report.units, forecasts, planner: cell.planner() })
+}
+
+// A forecast that arrives after the deadline changes nothing about a week: not anyone's forecast,
+// and not whether the week is scored or how it's counted.
+pub proof fn late_forecast_changes_nothing(
+  contenders: [Contender],
+  cell: Cell,
+  late: Forecast,
+  with_late: [Forecast],
+) {
+  require late.received_at > cell.cutoff, with_late == cell.forecasts + [late]
+  claim judge(contenders, Cell { ..cell, forecasts: with_late }) == judge(contenders, cell)
+
+  later = Cell { ..cell, forecasts: with_late }
+  prove later.is_planned() == cell.is_planned()
+  prove later.planner() == cell.planner()
+  prove every contender in contenders { contender.forecast(later) == contender.forecast(cell) }
+}
