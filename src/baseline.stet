@@ -1,6 +1,6 @@
 // Simple forecasts that anyone could have made at a deadline, from the sales known then.
 import ./sales_report { SalesReport }
-import ./units { ForecastUnits, SoldUnits, Units, max_weekly_units }
+import ./units { ForecastUnits, SoldUnits, max_weekly_units, whole }
 
 pub type Baseline = last_week | average | last_year
 
@@ -36,7 +36,7 @@ pub fn Baseline.forecast(self, demand: [SoldUnits?]) -> ForecastUnits? {
   match self {
     :last_week => mean_of_latest(demand, 1)
     :average => mean_of_latest(demand, weeks_in_average)
-    :last_year => Units.units(100 * try try demand.get(demand.size - weeks_in_year))
+    :last_year => whole(try try demand.get(demand.size - weeks_in_year))
   }
 }
 
@@ -52,5 +52,5 @@ fn mean_of_latest(demand: [SoldUnits?], wanted: u8) -> ForecastUnits? {
   }
 
   if count == 0 { return none }
-  Units.units(100 * total).div(count, :half_even)
+  whole(total).div(count, :half_even)
 }

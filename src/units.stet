@@ -6,6 +6,8 @@ pub const max_weekly_units = 10_000_000
 // week.
 pub type Units = Decimal(2)
 
+pub fn whole(count: Int) -> Units { Units.units(100 * count) }
+
 // What's forecast for one product in one market and week.
 pub type ForecastUnits = Units where 0 <= it <= max_weekly_units
 
