@@ -1,4 +1,5 @@
 // Reads what's been posted about one product in one market.
+import ./sales_report { SalesReport }
 import ./standing { Forecast }
 import ./state { block_of, State }
 import ./week { WeekNumber }
@@ -29,6 +30,23 @@ pub fn forecasts(
         units: point.units,
       })
     }
+  }
+
+  weeks
+}
+
+// Returns a list for each week from `first` to `last`, in the order that its reports arrived.
+pub fn sales(
+  state: State,
+  product: Str,
+  market: Str,
+  first: WeekNumber,
+  last: WeekNumber,
+) -> List<List<SalesReport>> {
+  var weeks = List.filled(last - first + 1, List<SalesReport>())
+  for row in state.sales.all().from((product, market, first)).through((product, market, last)) {
+    (_, _, week, _) = row.key()
+    weeks[week - first].push(row.value())
   }
 
   weeks

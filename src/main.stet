@@ -14,6 +14,7 @@ import ./clock
 import ./deadlines
 import ./forecasts
 import ./sales
+import ./scoreboard
 import ./state { database }
 
 fn add_routes(edit router: http.Router<Text>) {
@@ -23,6 +24,7 @@ fn add_routes(edit router: http.Router<Text>) {
   deadlines.add_routes(edit router)
   forecasts.add_routes(edit router)
   sales.add_routes(edit router)
+  scoreboard.add_routes(edit router)
   router.health("/healthz", () => true)
 }
 

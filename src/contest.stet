@@ -1,0 +1,39 @@
+// Runs the stored forecasts and sales past the judge.
+import ./baseline { known_demand, weeks_in_year }
+import ./deadline { Deadline }
+import ./history
+import ./judge { Cell, Contender, Outcome, judge }
+import ./state { State }
+import ./week { Week, WeekNumber }
+
+// Who competes, at which deadline, and over which weeks.
+pub data Contest {
+  contenders: List<Contender>,
+  deadline: Deadline,
+  first: WeekNumber,
+  last: WeekNumber,
+} where first <= last
+
+// Returns an outcome for each of the contest's weeks.
+pub fn Contest.outcomes(self, state: State, product: Str, market: Str) -> List<Outcome> {
+  // Baselines look at the year before the deadline's own week, wherever the contest starts.
+  lookback = @deadline.lead_days.ceil_div(7) + weeks_in_year
+  earliest = max(@first - lookback, 0)
+  reports = history.sales(state, product, market, earliest, @last)
+
+  var outcomes = List<Outcome>()
+  for offset, forecasts in history.forecasts(state, product, market, @first, @last) {
+    week = Week { number: @first + offset }
+    cutoff = @deadline.cutoff(week)
+    at = week.number - earliest
+    earlier_demand = reports[..at].last_items(lookback).map(it => known_demand(it, cutoff))
+    outcomes.push(judge(@contenders, Cell {
+      cutoff,
+      forecasts,
+      reports: reports[at],
+      earlier_demand,
+    }))
+  }
+
+  outcomes
+}

@@ -1,0 +1,103 @@
+// The route that scores forecasts.
+import error
+import json { Json }
+import server/http { Request, SignedIn }
+import server/verbs { Verbs }
+import ./baseline { Baseline }
+import ./catalog
+import ./contest { Contest }
+import ./deadlines
+import ./id { Id }
+import ./judge { Contender }
+import ./scores { Score, scores }
+import ./state { database, AccountName, State }
+import ./tally { Counts, Tally }
+import ./week { Week }
+
+pub fn add_routes(edit router: http.Router<Text>) {
+  router.with(http.Options { time_limit: 2m }, group => group.read("GET /scoreboard", show))
+}
+
+const max_weeks = 261  // five years
+type Rivals = List<AccountName> where it.size <= 10
+
+data Wanted is http.Query {
+  deadline: Id,
+  from: Week,
+  to: Week,
+  model: AccountName,
+  rival: Rivals = [],
+  baseline: List<Text> = [],
+  market: Id?,
+}
+
+data Scoreboard is Json { weeks: Counts, sold: Int, scores: List<Score> }
+
+fn show(_: SignedIn<Text>, request: Request, wanted: Wanted) -> Scoreboard {
+  if not 0 <= wanted.to.number - wanted.from.number < max_weeks {
+    fail error.with_field(error.bad_request("must end a run of 1 to {max_weeks} weeks"), "to")
+  }
+
+  database.read(request, state => {
+    contest = Contest {
+      contenders: contenders(state, wanted),
+      deadline: deadlines.find(state, wanted.deadline),
+      first: wanted.from.number,
+      last: wanted.to.number,
+    }
+
+    chosen_markets = markets(state, wanted)
+    var tally = Tally(contest.contenders.size)
+    for product in state.products.all().keys() {
+      for market in chosen_markets {
+        for outcome in contest.outcomes(state, product, market) { tally.add(outcome) }
+      }
+    }
+
+    Scoreboard { weeks: tally.counts, sold: tally.sold, scores: scores(contest.contenders, tally) }
+  })
+}
+
+// The reader chooses them. If they came from who has posted, a late forecast could bring in a
+// contender, and so take weeks out of everyone's score.
+fn contenders(state: State, wanted: Wanted) -> List<Contender> {
+  if state.accounts.get(wanted.model)?.role != :model {
+    fail error.with_field(
+      error.bad_request("There's no such model.", code: "unknown_model"),
+      "model",
+    )
+  }
+
+  var chosen: List<Contender> = [:account(wanted.model), :adjusted(wanted.model)]
+  for rival in wanted.rival {
+    if state.accounts.get(rival)?.role is not some(:model | :planner) {
+      refusal = error.bad_request("There's no such model or planner.", code: "unknown_rival")
+      fail error.with_field(refusal, "rival")
+    }
+
+    chosen.push_unique(:account(rival))
+  }
+
+  for baseline in baselines(wanted.baseline) { chosen.push_unique(:baseline(baseline)) }
+
+  chosen
+}
+
+// last_year has to be asked for, since it would leave out every product that's under a year old.
+fn baselines(names: [Text]) -> List<Baseline> {
+  if names.is_empty() { return [:last_week, :average] }
+  if names == ["none"] { return [] }
+  names.map(
+    name => error.check_field(
+      "baseline",
+      Baseline.from_name(name),
+      "must be last_week, average or last_year, or else just none",
+    )
+  )
+}
+
+fn markets(state: State, wanted: Wanted) -> List<Text> {
+  market = wanted.market else return state.markets.all().keys()
+  catalog.check_market(state, market, "market")
+  [market]
+}

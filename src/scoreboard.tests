@@ -1,0 +1,119 @@
+import server/scenarios { TestClient, move_clock }
+import ./scenes { add_account, admin, forecast, sell, with_catalog }
+
+with scenarios
+
+const board = "/scoreboard?deadline=oak&from=2027-W12&to=2027-W15&model=stat"
+
+data Cast { stat: TestClient, ann: TestClient, erp: TestClient }
+
+// The model forecasts 10 chairs a week, and Ann raises two of those weeks. The weeks then sell 14,
+// nothing, 3 before stock runs out, and an amount that's not yet reported.
+fn play_spring() -> Cast {
+  cast = Cast {
+    stat: add_account("stat", "model"),
+    ann: add_account("ann", "planner"),
+    erp: add_account("erp", "sales"),
+  }
+
+  for (week, units) in [("2027-W07", 4), ("2027-W08", 8)] {
+    _ = sell(cast.erp, "chair", week, units)
+  }
+
+  for week in 12..=15 { _ = forecast(cast.stat, "chair", "2027-W{week}", "10") }
+  for week in [12, 14] { _ = forecast(cast.ann, "chair", "2027-W{week}", "15") }
+
+  move_clock(24h * 49)
+  _ = sell(cast.erp, "chair", "2027-W12", 14)
+  _ = sell(cast.erp, "chair", "2027-W13", 0)
+  _ = sell(cast.erp, "chair", "2027-W14", 3, out_of_stock: true)
+  cast
+}
+
+fn read(path: Str) -> Scoreboard { json.decode<Scoreboard>(admin().get(path).body) }
+
+test "the model, its adjustments and the baselines are scored on the same weeks" {
+  with_catalog(() => {
+    _ = play_spring()
+    shown = read(board)
+    expect shown.weeks == Counts { scored: 2, out_of_stock: 1, awaiting_sales: 1 }
+    expect shown.sold == 14
+    expect shown.scores.map(score => (score.name, score.kind, score.forecast, score.absolute_error))
+      == [
+        ("stat", :account, 20, 14),
+        ("stat", :adjusted, 25, 11),
+        ("last_week", :baseline, 16, 14),
+        ("average", :baseline, 12, 14),
+      ]
+
+    expect shown.scores[1] == Score {
+      ..shown.scores[1],
+      mean_absolute_error: 5.5,
+      error_percent: 78.57,
+      bias: 11,
+      bias_percent: 78.57,
+      gain_over_baseline_percent: 21.43,
+    }
+  })
+}
+
+test "perfect forecasts that come late change nothing" {
+  with_catalog(() => {
+    cast = play_spring()
+    before = admin().get(board).body
+    for client in [cast.stat, cast.ann, add_account("bo", "planner")] {
+      expect forecast(client, "chair", "2027-W13", "0").status() == 201
+      expect forecast(client, "desk", "2027-W13", "0").status() == 201
+    }
+
+    expect admin().get(board).body == before
+  })
+}
+
+test "a week that a rival didn't forecast is left out for everyone" {
+  with_catalog(() => {
+    _ = play_spring()
+    shown = read("{board}&rival=ann&baseline=none")
+    expect shown.weeks == Counts { scored: 1, out_of_stock: 1, awaiting_sales: 1, incomplete: 1 }
+    expect shown.scores.map(score => (score.absolute_error, score.missing))
+      == [(4, 0), (1, 0), (1, 1)]
+  })
+}
+
+test "a correction changes the sales that are scored, and not the baselines" {
+  with_catalog(() => {
+    cast = play_spring()
+    _ = sell(cast.erp, "chair", "2027-W08", 500)
+    _ = sell(cast.erp, "chair", "2027-W13", 2)
+    expect read(board).sold == 16
+    expect read(board).scores.map(score => score.forecast) == [20, 25, 16, 12]
+  })
+}
+
+test "with no sales to divide by, there's an error but no percentage" {
+  with_catalog(() => {
+    _ = play_spring()
+    only_zero = read(board.replace("W12", "W13")).scores[0]
+    expect only_zero.absolute_error == 10 and only_zero.error_percent is none
+    expect read("{board}&market=DE").weeks == Counts {}
+    expect read("{board}&market=DE").scores[0].mean_absolute_error is none
+  })
+}
+
+test "a request that can't be scored says which field is wrong" {
+  with_catalog(() => {
+    _ = play_spring()
+    for (path, field) in [
+      (board.replace("oak", "pine"), "deadline"),
+      (board.replace("stat", "ann"), "model"),
+      (board.replace("2027-W15", "2027-W11"), "to"),
+      (board.replace("2027-W15", "2033-W01"), "to"),
+      ("{board}&rival=erp", "rival"),
+      ("{board}&baseline=guess", "baseline"),
+      ("{board}&market=FR", "market"),
+    ] {
+      reply = admin().get(path)
+      expect reply.status() == 400 and reply.text_at("field") == field
+    }
+  })
+}

@@ -1,0 +1,78 @@
+// The figures that managers read, worked out from a tally.
+import json { Json }
+import ./judge { Contender }
+import ./tally { Tally }
+import ./units { Units, whole }
+
+pub type Percent = Decimal(2)
+pub type Kind = account | adjusted | baseline
+
+// A figure is null if it would divide by zero. Bias is positive when the forecast was too high.
+pub data Score {
+  name: Text,
+  kind: Kind,
+  forecast: Units,
+  absolute_error: Units,
+  mean_absolute_error: Units?,
+  error_percent: Percent?,
+  bias: Units,
+  bias_percent: Percent?,
+  gain_over_baseline_percent: Percent?,
+  missing: Int,
+}
+
+pub Score is Json { writes_null = true }
+
+pub fn percent(part: Units, base: Units) -> Percent? {
+  if base == 0 { return none }
+  Percent.units(part.units.mul_div(10_000, base.units, :half_even) else panic("a percentage fits"))
+}
+
+pub fn scores(contenders: [Contender], tally: Tally) -> List<Score> {
+  sold = whole(tally.sold)
+  weeks = tally.counts.scored
+  baseline_error = least_baseline_error(contenders, tally)
+
+  var found = List<Score>()
+  for at, contender in contenders {
+    totals = tally.totals[at]
+    (name, kind) = name_and_kind(contender)
+    found.push(Score {
+      name,
+      kind,
+      forecast: totals.forecast,
+      absolute_error: totals.error,
+      mean_absolute_error: if weeks > 0 { totals.error.div(weeks, :half_even) } else { none },
+      error_percent: percent(totals.error, sold),
+      bias: totals.forecast - sold,
+      bias_percent: percent(totals.forecast - sold, sold),
+      gain_over_baseline_percent: if baseline_error is some(least) {
+        percent(least - totals.error, least)
+      } else {
+        none
+      },
+      missing: totals.missing,
+    })
+  }
+
+  found
+}
+
+fn least_baseline_error(contenders: [Contender], tally: Tally) -> Units? {
+  var errors = List<Units>()
+  for at, contender in contenders {
+    if contender is :baseline(_) { errors.push(tally.totals[at].error) }
+  }
+
+  errors.min()
+}
+
+fn name_and_kind(contender: Contender) -> (Text, Kind) {
+  match contender {
+    :account(name) => (name, :account)
+    :adjusted(model) => (model, :adjusted)
+    :baseline(baseline) => (baseline.name, :baseline)
+  }
+}
+
+expect percent(1, 3) == 33.33 and percent(-2, 3) == -66.67 and percent(5, 0) is none
