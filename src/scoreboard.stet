@@ -4,14 +4,15 @@ import json { Json }
 import server/http { Request, SignedIn }
 import server/verbs { Verbs }
 import ./baseline { Baseline }
+import ./board { Entry, Row }
 import ./catalog
 import ./contest { Contest }
 import ./deadlines
+import ./group { Group, is_within }
+import ./hierarchy { Place, places_of }
 import ./id { Id }
 import ./judge { Contender }
-import ./scores { Score, scores }
 import ./state { database, AccountName, State }
-import ./tally { Counts, Tally }
 import ./week { Week }
 
 pub fn add_routes(edit router: http.Router<Text>) {
@@ -20,6 +21,7 @@ pub fn add_routes(edit router: http.Router<Text>) {
 
 const max_weeks = 261  // five years
 type Rivals = List<AccountName> where it.size <= 10
+type Depth = Int where 0 <= it <= 9
 
 data Wanted is http.Query {
   deadline: Id,
@@ -29,9 +31,12 @@ data Wanted is http.Query {
   rival: Rivals = [],
   baseline: List<Text> = [],
   market: Id?,
+  group: Group = "",
+  product: Id?,
+  depth: Depth = 1,
 }
 
-data Scoreboard is Json { weeks: Counts, sold: Int, scores: List<Score> }
+data Scoreboard is Json { rows: List<Row> }
 
 fn show(_: SignedIn<Text>, request: Request, wanted: Wanted) -> Scoreboard {
   if not 0 <= wanted.to.number - wanted.from.number < max_weeks {
@@ -46,15 +51,7 @@ fn show(_: SignedIn<Text>, request: Request, wanted: Wanted) -> Scoreboard {
       last: wanted.to.number,
     }
 
-    chosen_markets = markets(state, wanted)
-    var tally = Tally(contest.contenders.size)
-    for product in state.products.all().keys() {
-      for market in chosen_markets {
-        for outcome in contest.outcomes(state, product, market) { tally.add(outcome) }
-      }
-    }
-
-    Scoreboard { weeks: tally.counts, sold: tally.sold, scores: scores(contest.contenders, tally) }
+    Scoreboard { rows: board.rows(state, contest, entries(state, wanted), markets(state, wanted)) }
   })
 }
 
@@ -94,6 +91,32 @@ fn baselines(names: [Text]) -> List<Baseline> {
       "must be last_week, average or last_year, or else just none",
     )
   )
+}
+
+fn entries(state: State, wanted: Wanted) -> List<Entry> {
+  if wanted.product is some(id) {
+    catalog.check_product(state, id, "product")
+    product = state.products.get(id) else panic("it was just checked")
+    if not is_within(product.group, wanted.group) {
+      fail error.with_field(error.bad_request("The product isn't in that group."), "group")
+    }
+
+    return [Entry { product: id, places: [Place { group: product.group, product: id }] }]
+  }
+
+  found = state.products.all().to_list().filter_map(((id, product)) => {
+    places = places_of(id, product.group, wanted.group, wanted.depth)
+    if places.is_empty() { none } else { Entry { product: id, places } }
+  })
+
+  if found.is_empty() {
+    fail error.with_field(
+      error.bad_request("That group has no products.", code: "unknown_group"),
+      "group",
+    )
+  }
+
+  found
 }
 
 fn markets(state: State, wanted: Wanted) -> List<Text> {

@@ -1,9 +1,12 @@
 import server/scenarios { TestClient, move_clock }
 import ./scenes { add_account, admin, forecast, sell, with_catalog }
+import ./scores { Score }
+import ./tally { Counts }
+import ./units { Units }
 
 with scenarios
 
-const board = "/scoreboard?deadline=oak&from=2027-W12&to=2027-W15&model=stat"
+const spring = "/scoreboard?deadline=oak&from=2027-W12&to=2027-W15&model=stat"
 
 data Cast { stat: TestClient, ann: TestClient, erp: TestClient }
 
@@ -30,12 +33,13 @@ fn play_spring() -> Cast {
   cast
 }
 
-fn read(path: Str) -> Scoreboard { json.decode<Scoreboard>(admin().get(path).body) }
+fn rows_at(path: Str) -> List<Row> { json.decode<Scoreboard>(admin().get(path).body).rows }
+fn read(path: Str) -> Row { rows_at(path)[0] }
 
 test "the model, its adjustments and the baselines are scored on the same weeks" {
   with_catalog(() => {
     _ = play_spring()
-    shown = read(board)
+    shown = read(spring)
     expect shown.weeks == Counts { scored: 2, out_of_stock: 1, awaiting_sales: 1 }
     expect shown.sold == 14
     expect shown.scores.map(score => (score.name, score.kind, score.forecast, score.absolute_error))
@@ -60,20 +64,20 @@ test "the model, its adjustments and the baselines are scored on the same weeks"
 test "perfect forecasts that come late change nothing" {
   with_catalog(() => {
     cast = play_spring()
-    before = admin().get(board).body
+    before = admin().get(spring).body
     for client in [cast.stat, cast.ann, add_account("bo", "planner")] {
       expect forecast(client, "chair", "2027-W13", "0").status() == 201
       expect forecast(client, "desk", "2027-W13", "0").status() == 201
     }
 
-    expect admin().get(board).body == before
+    expect admin().get(spring).body == before
   })
 }
 
 test "a week that a rival didn't forecast is left out for everyone" {
   with_catalog(() => {
     _ = play_spring()
-    shown = read("{board}&rival=ann&baseline=none")
+    shown = read("{spring}&rival=ann&baseline=none")
     expect shown.weeks == Counts { scored: 1, out_of_stock: 1, awaiting_sales: 1, incomplete: 1 }
     expect shown.scores.map(score => (score.absolute_error, score.missing))
       == [(4, 0), (1, 0), (1, 1)]
@@ -85,18 +89,18 @@ test "a correction changes the sales that are scored, and not the baselines" {
     cast = play_spring()
     _ = sell(cast.erp, "chair", "2027-W08", 500)
     _ = sell(cast.erp, "chair", "2027-W13", 2)
-    expect read(board).sold == 16
-    expect read(board).scores.map(score => score.forecast) == [20, 25, 16, 12]
+    expect read(spring).sold == 16
+    expect read(spring).scores.map(score => score.forecast) == [20, 25, 16, 12]
   })
 }
 
 test "with no sales to divide by, there's an error but no percentage" {
   with_catalog(() => {
     _ = play_spring()
-    only_zero = read(board.replace("W12", "W13")).scores[0]
+    only_zero = read(spring.replace("W12", "W13")).scores[0]
     expect only_zero.absolute_error == 10 and only_zero.error_percent is none
-    expect read("{board}&market=DE").weeks == Counts {}
-    expect read("{board}&market=DE").scores[0].mean_absolute_error is none
+    expect read("{spring}&market=DE").weeks == Counts {}
+    expect read("{spring}&market=DE").scores[0].mean_absolute_error is none
   })
 }
 
@@ -104,16 +108,50 @@ test "a request that can't be scored says which field is wrong" {
   with_catalog(() => {
     _ = play_spring()
     for (path, field) in [
-      (board.replace("oak", "pine"), "deadline"),
-      (board.replace("stat", "ann"), "model"),
-      (board.replace("2027-W15", "2027-W11"), "to"),
-      (board.replace("2027-W15", "2033-W01"), "to"),
-      ("{board}&rival=erp", "rival"),
-      ("{board}&baseline=guess", "baseline"),
-      ("{board}&market=FR", "market"),
+      (spring.replace("oak", "pine"), "deadline"),
+      (spring.replace("stat", "ann"), "model"),
+      (spring.replace("2027-W15", "2027-W11"), "to"),
+      (spring.replace("2027-W15", "2033-W01"), "to"),
+      ("{spring}&rival=erp", "rival"),
+      ("{spring}&baseline=guess", "baseline"),
+      ("{spring}&market=FR", "market"),
+      ("{spring}&group=seat", "group"),
+      ("{spring}&group=tables&product=chair", "group"),
+      ("{spring}&product=throne", "product"),
     ] {
       reply = admin().get(path)
       expect reply.status() == 400 and reply.text_at("field") == field
     }
   })
+}
+
+test "each group's row adds up the products below it" {
+  with_catalog(() => {
+    cast = play_spring()
+    move_clock(24h * 7)
+    for product in ["chair", "sofa", "desk"] { _ = forecast(cast.stat, product, "2027-W20", "10") }
+    move_clock(24h * 28)
+    for (product, units) in [("chair", 11), ("sofa", 8), ("desk", 14)] {
+      _ = sell(cast.erp, product, "2027-W20", units)
+    }
+
+    may = "/scoreboard?deadline=oak&from=2027-W20&to=2027-W20&model=stat&baseline=none"
+    expect errors_at("{may}&depth=9") == [
+      ("", none, 7),
+      ("seating", none, 3),
+      ("seating", "sofa", 2),
+      ("seating/chairs", none, 1),
+      ("seating/chairs", "chair", 1),
+      ("tables", none, 4),
+      ("tables", "desk", 4),
+    ]
+
+    expect errors_at(may) == [("", none, 7), ("seating", none, 3), ("tables", none, 4)]
+    expect errors_at("{may}&group=seating&depth=0") == [("seating", none, 3)]
+    expect errors_at("{may}&product=sofa") == [("seating", "sofa", 2)]
+  })
+}
+
+fn errors_at(path: Str) -> List<(Text, Text?, Units)> {
+  rows_at(path).map(row => (row.group, row.product, row.scores[0].absolute_error))
 }
