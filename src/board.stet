@@ -1,5 +1,6 @@
 // Builds a scoreboard's rows, one for each place in the hierarchy.
 import json { Json }
+import ./bias { WeeklyMisses }
 import ./contest { Contest }
 import ./hierarchy { Place }
 import ./judge { Outcome }
@@ -30,13 +31,18 @@ pub fn rows(state: State, contest: Contest, entries: [Entry], markets: [Text]) -
 }
 
 // What's been added up for one place.
-type Sums { tally: Tally }
+type Sums { tally: Tally, misses: WeeklyMisses }
 
-fn Sums.new(contest: Contest) -> Sums { Sums { tally: Tally(contest.contenders.size) } }
+fn Sums.new(contest: Contest) -> Sums {
+  Sums { tally: Tally(contest.contenders.size), misses: WeeklyMisses() }
+}
 
 // `outcomes` has one for each of the contest's weeks.
 fn Sums.add(edit self, outcomes: [Outcome]) {
-  for outcome in outcomes { @tally.add(outcome) }
+  for week, outcome in outcomes {
+    @tally.add(outcome)
+    if outcome is :scored(comparison) { @misses.add(week, comparison) }
+  }
 }
 
 fn Sums.row(self, place: Place, contest: Contest) -> Row {
@@ -45,6 +51,6 @@ fn Sums.row(self, place: Place, contest: Contest) -> Row {
     product: place.product,
     weeks: @tally.counts,
     sold: @tally.sold,
-    scores: scores(contest.contenders, @tally),
+    scores: scores(contest.contenders, @tally, @misses),
   }
 }

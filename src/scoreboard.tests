@@ -155,3 +155,20 @@ test "each group's row adds up the products below it" {
 fn errors_at(path: Str) -> List<(Text, Text?, Units)> {
   rows_at(path).map(row => (row.group, row.product, row.scores[0].absolute_error))
 }
+
+test "a planner who's always hopeful shows a persistent bias" {
+  with_catalog(() => {
+    cast = play_spring()
+    for week in 20..28 {
+      _ = forecast(cast.stat, "desk", "2027-W{week}", "10")
+      _ = forecast(cast.ann, "desk", "2027-W{week}", "13")
+    }
+
+    move_clock(24h * 100)
+    for week in 20..28 { _ = sell(cast.erp, "desk", "2027-W{week}", 9 + week % 2 * 2) }
+
+    summer = read("/scoreboard?deadline=oak&from=2027-W20&to=2027-W27&model=stat&baseline=none")
+    expect summer.scores.map(it => (it.weeks_over, it.weeks_under, it.persistent_bias))
+      == [(4, 4, none), (8, 0, :over)]
+  })
+}

@@ -1,5 +1,6 @@
 // The figures that managers read, worked out from a tally.
 import json { Json }
+import ./bias { Direction, WeeklyMisses }
 import ./judge { Contender }
 import ./tally { Tally }
 import ./units { Units, whole }
@@ -17,6 +18,9 @@ pub data Score {
   error_percent: Percent?,
   bias: Units,
   bias_percent: Percent?,
+  weeks_over: Int,
+  weeks_under: Int,
+  persistent_bias: Direction?,
   gain_over_baseline_percent: Percent?,
   missing: Int,
 }
@@ -28,7 +32,7 @@ pub fn percent(part: Units, base: Units) -> Percent? {
   Percent.units(part.units.mul_div(10_000, base.units, :half_even) else panic("a percentage fits"))
 }
 
-pub fn scores(contenders: [Contender], tally: Tally) -> List<Score> {
+pub fn scores(contenders: [Contender], tally: Tally, misses: WeeklyMisses) -> List<Score> {
   sold = whole(tally.sold)
   weeks = tally.counts.scored
   baseline_error = least_baseline_error(contenders, tally)
@@ -36,6 +40,7 @@ pub fn scores(contenders: [Contender], tally: Tally) -> List<Score> {
   var found = List<Score>()
   for at, contender in contenders {
     totals = tally.totals[at]
+    lean = misses.lean_of(at)
     (name, kind) = name_and_kind(contender)
     found.push(Score {
       name,
@@ -46,6 +51,9 @@ pub fn scores(contenders: [Contender], tally: Tally) -> List<Score> {
       error_percent: percent(totals.error, sold),
       bias: totals.forecast - sold,
       bias_percent: percent(totals.forecast - sold, sold),
+      weeks_over: lean.weeks_over,
+      weeks_under: lean.weeks_under,
+      persistent_bias: lean.persistent,
       gain_over_baseline_percent: if baseline_error is some(least) {
         percent(least - totals.error, least)
       } else {
