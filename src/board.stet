@@ -1,14 +1,23 @@
 // Builds a scoreboard's rows, one for each place in the hierarchy.
 import json { Json }
+import ./adjustments { Adjustments, AdjustmentsView }
 import ./bias { WeeklyMisses }
-import ./contest { Contest }
+import ./contest { Contest, adjusted_at, model_at }
 import ./hierarchy { Place }
 import ./judge { Outcome }
 import ./scores { Score, scores }
 import ./state { State }
 import ./tally { Counts, Tally }
 
-pub data Row { group: Text, product: Text?, weeks: Counts, sold: Int, scores: List<Score> }
+pub data Row {
+  group: Text,
+  product: Text?,
+  weeks: Counts,
+  sold: Int,
+  scores: List<Score>,
+  adjustments: AdjustmentsView,
+}
+
 pub Row is Json { writes_null = true }
 
 // A product to score, and the rows that it counts toward.
@@ -31,17 +40,22 @@ pub fn rows(state: State, contest: Contest, entries: [Entry], markets: [Text]) -
 }
 
 // What's been added up for one place.
-type Sums { tally: Tally, misses: WeeklyMisses }
+type Sums { tally: Tally, misses: WeeklyMisses, adjustments: Adjustments }
 
 fn Sums.new(contest: Contest) -> Sums {
-  Sums { tally: Tally(contest.contenders.size), misses: WeeklyMisses() }
+  Sums { tally: Tally(contest.contenders.size), misses: WeeklyMisses(), adjustments: Adjustments() }
 }
 
 // `outcomes` has one for each of the contest's weeks.
 fn Sums.add(edit self, outcomes: [Outcome]) {
   for week, outcome in outcomes {
     @tally.add(outcome)
-    if outcome is :scored(comparison) { @misses.add(week, comparison) }
+    :scored(comparison) = outcome else continue
+    @misses.add(week, comparison)
+    if comparison.planner is some(planner) {
+      forecasts = comparison.forecasts
+      @adjustments.add(planner, comparison.sold, forecasts[model_at], forecasts[adjusted_at])
+    }
   }
 }
 
@@ -52,5 +66,6 @@ fn Sums.row(self, place: Place, contest: Contest) -> Row {
     weeks: @tally.counts,
     sold: @tally.sold,
     scores: scores(contest.contenders, @tally, @misses),
+    adjustments: @adjustments.view(),
   }
 }

@@ -6,13 +6,20 @@ import ./judge { Cell, Contender, Outcome, judge }
 import ./state { State }
 import ./week { Week, WeekNumber }
 
+// Every contest has a model, and that model as the planners adjusted it, in these positions.
+pub const model_at = 0
+pub const adjusted_at = 1
+
 // Who competes, at which deadline, and over which weeks.
 pub data Contest {
   contenders: List<Contender>,
   deadline: Deadline,
   first: WeekNumber,
   last: WeekNumber,
-} where first <= last
+}
+  where first <= last
+    and contenders.get(model_at) is some(:account(_))
+    and contenders.get(adjusted_at) is some(:adjusted(_))
 
 // Returns an outcome for each of the contest's weeks.
 pub fn Contest.outcomes(self, state: State, product: Str, market: Str) -> List<Outcome> {

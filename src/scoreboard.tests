@@ -172,3 +172,15 @@ test "a planner who's always hopeful shows a persistent bias" {
       == [(4, 4, none), (8, 0, :over)]
   })
 }
+
+test "each planner is credited with their adjustments in the weeks that were scored" {
+  with_catalog(() => {
+    _ = play_spring()
+    reply = admin().get(spring)
+    expect reply.json_at("rows.0.adjustments.by_planner.ann")
+      == reply.json_at("rows.0.adjustments.overall")
+    overall = read(spring).adjustments.overall
+    expect (overall.helped, overall.hurt, overall.value_added) == (1, 0, 3)
+    expect read("{spring}&group=tables").adjustments.by_planner.is_empty()
+  })
+}
