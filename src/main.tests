@@ -1,0 +1,95 @@
+// Tests of the whole server under failures, races and generated requests.
+import tasks
+import server/access_test { Customer }
+import server/request_search
+import server/scenarios { Reply, TestClient, as_user, move_clock }
+import ./scenes { add_account, admin, forecast, sell, with_catalog }
+
+with scenarios
+
+const chair_forecasts = "/forecasts?product=chair&market=SE&week=2027-W12"
+
+// Posts a batch that's saved as two rows, under an idempotency key of its own.
+fn post_pair(client: TestClient, number: Int) -> Reply {
+  line = `{"product":"chair","market":"SE","week":"2027-W12","units":` + "{number}}"
+  body = `{"forecasts":[` + "{line},{line.replace("chair", "desk")}]}"
+  client.with_header("idempotency-key", "key-{number}").post("/forecasts", body)
+}
+
+test "whatever fails, an acknowledged batch is kept whole and a retry doesn't save it twice" {
+  set_time_limit(5m)
+  with_catalog(() => {
+    stat = add_account("stat", "model")
+    replies = simulate(() => tasks.map_index(2, number => post_pair(stat, number)))
+
+    (chairs, desks) =
+      (stat.get(chair_forecasts), stat.get(chair_forecasts.replace("chair", "desk")))
+    expect chairs.body == desks.body
+    for number, reply in replies {
+      if reply.end is :status(201) { expect chairs.contains("\"units\":{number}.00") }
+    }
+
+    expect tasks.map_index(2, number => post_pair(stat, number)).all(reply => reply.status() == 201)
+    expect stat.get(chair_forecasts).int_at("forecasts.size") == 2
+  })
+}
+
+test "when planners post at once, all are kept and the last batch is the plan" {
+  set_time_limit(5m)
+  with_catalog(() => {
+    _ = forecast(add_account("stat", "model"), "chair", "2027-W12", "10")
+    planners = ["ann", "bo", "cy"].map(name => add_account(name, "planner"))
+    batches = simulate(only: [], () => tasks.map_index(3, at => {
+      forecast(planners[at], "chair", "2027-W12", "{at}").int_at("batch")
+    }))
+
+    expect batches.sorted() == [2, 3, 4]
+    move_clock(24h * 28)
+    _ = sell(add_account("erp", "sales"), "chair", "2027-W12", 0)
+    board =
+      admin().get("/scoreboard?deadline=oak&from=2027-W12&to=2027-W12&model=stat&baseline=none")
+    expect board.json_at("rows.0.scores.1.forecast")
+      == "{batches.find(4) else panic("it's there")}.00"
+  })
+}
+
+// Everyone works for one company and may read everything, so a "customer" is just a set of roles.
+fn set_up_team(name: Str) -> Customer {
+  (model, planner) =
+    (add_account("{name}-model", "model"), add_account("{name}-planner", "planner"))
+  (erp, manager) = (add_account("{name}-erp", "sales"), add_account("{name}-manager", "manager"))
+  spare = add_account("{name}-spare", "planner")
+  _ = add_account("{name}-unused", "manager")
+  _ = admin().post("/accounts/{name}-unused/key", "")
+  _ = admin().delete("/accounts/{name}-unused/key")
+  _ = admin().put("/deadlines/{name}", `{"lead_days":7}`)
+
+  _ = forecast(model, "chair", "2027-W12", "10")
+  _ = forecast(planner, "chair", "2027-W12", "12")
+  _ = sell(erp, "chair", "2027-W08", 9)
+  _ = manager.get(chair_forecasts)
+  _ = manager.get("/sales?product=chair&market=SE&week=2027-W08")
+  _ = manager.get("/scoreboard?deadline=oak&from=2027-W08&to=2027-W12&model={name}-model")
+
+  Customer {
+    people: [planner, model, erp, manager],
+    staff: [admin()],
+    staff_only: ["POST DELETE /accounts/*", "PUT /*", "/clock/reset"],
+    refused: [
+      (manager, "POST PUT DELETE /*"),
+      (erp, "POST /forecasts"),
+      (model, "POST /sales"),
+      (planner, "POST /sales"),
+    ],
+    leavers: [(spare, admin().new_request("DELETE", "/accounts/{name}-spare/key", ""))],
+  }
+}
+
+test "each route refuses strangers, and roles that may not use it" {
+  set_time_limit(5m)
+  access_test.run(with_catalog, set_up_team, [:shared("/*")])
+}
+
+test "no sequence of requests breaks a rule or gets a 500" (seed: request_search.Seed) {
+  request_search.run(with_catalog, seed, set_up_team)
+}
