@@ -18,3 +18,19 @@
 5. An issued forecast is never lost, changed, backdated or put under another's name.
 6. A baseline knows only the sales that had arrived by the deadline.
 7. A deadline never moves.
+
+## Other rules
+- A forecast that arrives in the deadline's own millisecond is on time.
+- A forecast can be replaced but not withdrawn. An adjustment stands even if the model posts again.
+- Of several planners on one week, only the last who was on time is credited in `adjustments`.
+- Scores use the latest sales report, so a correction can change a score. It can't change a baseline
+  whose deadline has passed.
+- A week with no sales report and no forecast on time isn't counted at all.
+- Scores follow today's hierarchy, so a product that's moved takes its history with it.
+- A new deadline applies to past weeks too, by when each forecast arrived.
+- Units are 0 to 10,000,000 a week. Sales are whole and before returns. A forecast may have two
+  decimal places, and one with more is refused. Figures are rounded half to even.
+- Ids are up to 64 letters, digits, - or _, and their case matters. Account names are in lower case.
+  The hierarchy has up to 8 levels of groups, and a lead time is 1 to 1,000 days.
+- Accounts, products, markets and deadlines are never removed, and an account's role never changes.
+- Every account may read everything. All belong to one company, so there are no quotas.

@@ -1,3 +1,111 @@
 # Forecast Accuracy Scoreboard
 
-An HTTP service that keeps every issued furniture forecast and scores it against later sales.
+An HTTP service that keeps every issued furniture forecast and scores it against later sales. It
+picks the forecast that stood at each ordering deadline, compares it with simple baselines, and shows
+error, persistent bias and the value of planners' adjustments at each level of the product hierarchy.
+
+## Running it
+
+    stet build
+    export ADMIN_TOKEN=$(openssl rand -hex 16)
+    tmp/main &
+
+It listens on `HOST` (127.0.0.1) and `PORT` (8080), and keeps its data in the folder `DATA` (data).
+The admin sets up the catalog and a deadline, and gives each caller a key, which is shown once:
+
+    api() { key=$1 path=$2; shift 2; curl -s "127.0.0.1:8080$path" -H "Authorization: Bearer $key" "$@"; }
+    account() { api $ADMIN_TOKEN /accounts --json "$1" | sed 's/.*"key":"\([^"]*\)".*/\1/'; }
+
+    api $ADMIN_TOKEN /markets/SE -X PUT --json '{"name":"Sweden"}'
+    api $ADMIN_TOKEN /products/oslo -X PUT --json '{"name":"Oslo chair","group":"seating/chairs"}'
+    api $ADMIN_TOKEN /deadlines/oak -X PUT --json '{"lead_days":87,"at":"16:00"}'
+    STAT=$(account '{"name":"stat","role":"model"}')
+    ERP=$(account '{"name":"erp","role":"sales"}')
+
+    api $STAT /forecasts --json '{"forecasts":[{"product":"oslo","market":"SE","week":"2029-W20","units":12.5}]}'
+    api $ERP /sales --json '{"sales":[{"product":"oslo","market":"SE","week":"2026-W50","units":3,"out_of_stock":true}]}'
+    api $STAT '/forecasts?product=oslo&market=SE&week=2029-W20&deadline=oak'
+    api $STAT '/scoreboard?deadline=oak&model=stat&from=2026-W50&to=2029-W20'
+
+That scoreboard counts one week without stock and one that awaits its sales. Old forecasts can't be
+imported as on time, so the first scores come a lead time after you start. Old sales can be
+imported, and feed the baselines of the deadlines that follow.
+
+## Routes
+
+| Route | Who | What |
+|-|-|-|
+| `POST /accounts` | admin | Adds a `model`, `planner`, `sales` or `manager` account |
+| `POST`, `DELETE /accounts/:name/key` | admin | Replaces or revokes its key |
+| `PUT /markets/:id`, `/products/:id` | admin | Adds or renames one. A product's `group` is its path in the hierarchy |
+| `PUT /deadlines/:id` | admin | Adds a deadline, which falls `lead_days` before each week's Monday, `at` a time in UTC (00:00) |
+| `POST /clock/reset` | admin | Goes by the machine's clock again, after one that ran fast has been put right |
+| `POST /forecasts` | model, planner | Saves a batch, with the sender's name and the server's time |
+| `POST /sales` | sales | Saves a batch about weeks that have ended. Posting a week again corrects it |
+| `GET /forecasts`, `/sales` | any key | Every version for a `product`, `market` and `week`. With `deadline`, says which of each sender's forecasts `stood`, or were `replaced` or `late` |
+| `GET /scoreboard` | any key | See below |
+| `GET /accounts`, `/markets`, `/products`, `/deadlines` | any key | Lists them. For more products, pass a page's `next` as `from` |
+| `GET /healthz` | anyone | Says whether it's ready |
+
+Weeks are ISO weeks in UTC. A batch has up to 10,000 lines, and is saved whole or not at all. Send an
+`Idempotency-Key` header to retry one safely.
+
+## The scoreboard
+
+| Parameter | Meaning |
+|-|-|
+| `deadline`, `from`, `to` | The deadline, and up to 261 sales weeks. Required |
+| `model` | Required. It competes twice: by itself, and `adjusted`, with the last planner's forecast in its place wherever one stood |
+| `rival` | Another model or a planner to compare. Up to 10 |
+| `baseline` | Any of `last_week`, `average` and `last_year`, or `none`. The default is the first two |
+| `group`, `depth` | The top row, and how many levels to show below it. The defaults are everything, and 1 |
+| `product`, `market` | Only that one |
+
+A baseline uses the weeks with stock whose sales had arrived by the deadline, going back a year.
+`last_week` repeats the latest of them, `average` is the mean of the latest 8 or as many as there
+are, and `last_year` repeats the week that's 52 weeks before the one forecast.
+
+The reply has a row for each group or product:
+
+- **`weeks`** counts each product's weeks in each market. They're `scored`, `out_of_stock`,
+  `awaiting_sales`, or `incomplete` if any contender had no forecast on time. Only scored weeks go
+  into the figures below, and into `sold`.
+- **`scores`** has an entry for each contender.
+  - `absolute_error` adds up the misses without their signs. `mean_absolute_error` divides that by
+    the scored weeks, and `error_percent` by the sales (WAPE).
+  - `bias` is forecast minus sales. `weeks_over` and `weeks_under` go by the row's total in each
+    week, and `persistent_bias` is `over`, `under` or null (NOTES.md has the threshold).
+  - `gain_over_baseline_percent` is how much less error it had than the row's best baseline.
+  - `missing` is how many of the incomplete weeks it had no forecast for.
+- **`adjustments`** covers the scored weeks in which a planner's forecast stood, `overall` and
+  `by_planner`. It counts those that `helped`, `hurt` or made `no_difference`. `value_added` is the
+  model's error minus the planner's, so it's negative if they did harm.
+
+A figure that would divide by zero is null.
+
+## What's proved, and what's tested
+
+Proved:
+
+- A forecast that's dated after the deadline changes nothing about how its week is judged. The one
+  that stands for a sender is their last that was on time.
+- No route changes or removes a forecast, a sales report or a deadline. A forecast has its sender's
+  name. Nothing is dated before the machine's clock, before the last batch (unless the admin has
+  reset the clock), or in a week whose sales were already in.
+- A week is scored for every contender against the same sales, or for none. It's scored exactly when
+  its last report says that it had stock and every contender forecast it, even if it sold nothing.
+- A week without stock is counted, and adds nothing to any contender's totals. A scored week adds
+  each contender's exact miss to its error.
+- A sales report that's dated after the deadline doesn't change the demand that baselines are given
+  for its week.
+
+The proofs trust the store and the machine's clock. If that's set back across a deadline, and no
+batch has arrived since the deadline, a late forecast is taken as on time.
+
+Only tested: reading the right rows for each week, the calendar, choosing the adjusted forecast, the
+baselines' arithmetic, the hierarchy, percentages, persistent bias, the value of adjustments, who may
+call what, and surviving crashes. The counts, errors, bias and value added are also compared with a
+plain scoreboard, over random histories.
+
+On four cores, a year's scoreboard for 1,000 products in 5 markets, with 26 versions of each
+forecast, took 0.7 s. The server used 140 MB of memory and 175 MB of disk.
