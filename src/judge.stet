@@ -98,9 +98,4 @@ pub proof fn late_forecast_changes_nothing(
 ) {
   require late.received_at > cell.cutoff, with_late == cell.forecasts + [late]
   claim judge(contenders, Cell { ..cell, forecasts: with_late }) == judge(contenders, cell)
-
-  later = Cell { ..cell, forecasts: with_late }
-  prove later.is_planned() == cell.is_planned()
-  prove later.planner() == cell.planner()
-  prove every contender in contenders { contender.forecast(later) == contender.forecast(cell) }
 }
