@@ -90,8 +90,8 @@ Proved:
 - A forecast that's dated after the deadline changes nothing about how its week is judged. The one
   that stands for a sender is their last that was on time.
 - No route changes or removes a forecast, a sales report or a deadline. A forecast has its sender's
-  name. Nothing is dated before the machine's clock, before the last batch (unless the admin has
-  reset the clock), or in a week whose sales were already in.
+  name. Nothing is dated before the machine's clock, or before the end of a week whose sales were
+  already in.
 - A week is scored for every contender against the same sales, or for none. It's scored exactly when
   its last report says that it had stock and every contender forecast it, even if it sold nothing.
 - A week without stock is counted, and adds nothing to any contender's totals. A scored week adds
@@ -99,8 +99,9 @@ Proved:
 - A sales report that's dated after the deadline doesn't change the demand that baselines are given
   for its week.
 
-The proofs trust the store and the machine's clock. If that's set back across a deadline, and no
-batch has arrived since the deadline, a late forecast is taken as on time.
+The proofs trust the store and the machine's clock. If that's set back, a batch is still dated no
+earlier than the one before it, until the admin resets the clock. That's only tested, and doesn't
+catch a late forecast if no batch had arrived since its deadline.
 
 Only tested: reading the right rows for each week, the calendar, choosing the adjusted forecast, the
 baselines' arithmetic, the hierarchy, percentages, persistent bias, the value of adjustments, who may
