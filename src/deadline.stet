@@ -12,6 +12,12 @@ pub fn Deadline.cutoff(self, week: Week) -> Moment {
   // No forecast that counts can have seen any of its own week's sales.
   claim result < week.start()
 
+  // It falls exactly `lead_days` before the week's Monday, when a clock in UTC shows `at`.
+  claim result.micros()
+    == week.start().micros()
+      - @lead_days * 86_400_000_000
+      + (((@at.hour * 60 + @at.minute) * 60 + @at.second) * 1_000 + @at.ms) * 1_000
+
   week.start() - 24h * @lead_days + Duration.from_ms(@at.ms_since_midnight())
 }
 

@@ -40,7 +40,7 @@ pub fn with_catalog(scene: fn()) {
   })
 }
 
-fn set_up(path: Str, body: Str) { expect admin().put(path, body).status() == 200 }
+pub fn set_up(path: Str, body: Str) { expect admin().put(path, body).status() == 200 }
 
 // Posts one forecast for the market SE.
 pub fn forecast(client: TestClient, product: Str, week: Str, units: Str) -> Reply {

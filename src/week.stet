@@ -10,6 +10,12 @@ const first_monday = -3  // 1970-W01 began three days before 1970 did.
 pub fn Week.start(self) -> Moment { Moment.from_seconds((first_monday + @number * 7) * 86_400) }
 pub fn Week.end(self) -> Moment { @start() + 24h * 7 }
 
+// Weeks last seven days, with no gap between them, and one began as 2027-03-01 did, on a Monday.
+pub proof fn weeks_run_from_monday(week: Week) {
+  claim week.start().micros() == (1_803_859_200 + (week.number - 2_983) * 604_800) * 1_000_000
+  claim week.end().micros() == week.start().micros() + 604_800 * 1_000_000
+}
+
 pub Week is Shown {
   fn text(self) -> Text {
     (year, week) = time.date(@start()).iso_week()

@@ -1,0 +1,123 @@
+// Scores deadlines like a real workshop's, which aren't whole weeks and don't fall at midnight.
+import json
+import time
+import server/scenarios { TestClient, move_clock }
+import ./board { Row }
+import ./scenes { add_account, admin, forecast, sell, set_up, with_catalog }
+import ./tally { Counts }
+import ./units { Units }
+
+with scenarios
+
+data Cast { stat: TestClient, ann: TestClient, erp: TestClient }
+
+fn add_cast() -> Cast {
+  Cast {
+    stat: add_account("stat", "model"),
+    ann: add_account("ann", "planner"),
+    erp: add_account("erp", "sales"),
+  }
+}
+
+fn moment(text: Str) -> Moment { time.parse(text) else panic("that's a time") }
+
+// Moves the server's clock to `target`. A forecast about another product tells what it shows now.
+fn Cast.go_to(self, target: Str) {
+  now = moment(forecast(@stat, "desk", "2040-W01", "0").text_at("received_at"))
+  move_clock(moment(target) - now)
+}
+
+fn chairs(deadline: Str, week: Str, options: Str) -> Row {
+  path = "/scoreboard?deadline={deadline}&from={week}&to={week}&model=stat&product=chair&{options}"
+  json.decode<Row>(admin().get(path).json_at("rows.0"))
+}
+
+fn Row.forecasts(self) -> List<Units> { @scores.map(score => score.forecast) }
+
+test "a deadline of 87 days at 16:00 takes what came by that time of day" {
+  with_catalog(() => {
+    set_up("/deadlines/teak", `{"lead_days":87,"at":"16:00"}`)
+    cast = add_cast()
+
+    // 2027-W22 begins on May 31, and 87 days before that is Friday, March 5.
+    for (arrival, units) in [
+      ("2027-03-04T16:00:01Z", 1),
+      ("2027-03-05T15:59:59Z", 2),
+      ("2027-03-05T16:00:01Z", 3),
+    ] {
+      cast.go_to(arrival)
+      _ = forecast(cast.stat, "chair", "2027-W22", "{10 + units}")
+      _ = forecast(cast.ann, "chair", "2027-W22", "{20 + units}")
+      _ = sell(cast.erp, "chair", "2027-W08", 30 + units)
+    }
+
+    cast.go_to("2027-06-07T00:00:00Z")
+    _ = sell(cast.erp, "chair", "2027-W22", 13)
+    expect chairs("teak", "2027-W22", "baseline=last_week").forecasts() == [12, 22, 32]
+  })
+}
+
+test "a forecast is scored if it came in the deadline's millisecond, and not in the next" {
+  with_catalog(() => {
+    cast = add_cast()
+    cast.go_to("2027-03-05T16:00:00Z")
+    arrival = moment(forecast(cast.stat, "chair", "2027-W22", "10").text_at("received_at"))
+    cast.go_to("2027-06-07T00:00:00Z")
+    _ = sell(cast.erp, "chair", "2027-W22", 13)
+
+    // A test can't choose when a request arrives, so it fits the deadlines to the arrival.
+    for (id, cutoff) in [("met", arrival), ("missed", arrival - 1ms)] {
+      at = time.TimeOfDay.from_ms_since_midnight(cutoff.ms() % 86_400_000)
+      set_up("/deadlines/{id}", json.object().put("lead_days", 87).put("at", "{at}").finish())
+    }
+
+    expect chairs("met", "2027-W22", "baseline=none").weeks == Counts { scored: 1 }
+    expect chairs("missed", "2027-W22", "baseline=none").weeks == Counts { incomplete: 1 }
+  })
+}
+
+test "two deadlines score the same forecasts, each as they stood then" {
+  with_catalog(() => {
+    set_up("/deadlines/teak", `{"lead_days":87,"at":"16:00"}`)
+    cast = add_cast()
+    _ = sell(cast.erp, "chair", "2027-W08", 4)
+    _ = forecast(cast.stat, "chair", "2027-W22", "10")
+
+    cast.go_to("2027-05-10T12:00:00Z")
+    _ = sell(cast.erp, "chair", "2027-W18", 16)
+    _ = forecast(cast.stat, "chair", "2027-W22", "17")
+    _ = forecast(cast.ann, "chair", "2027-W22", "20")
+
+    cast.go_to("2027-06-07T00:00:00Z")
+    _ = sell(cast.erp, "chair", "2027-W22", 20)
+    (early, late) = (chairs("teak", "2027-W22", ""), chairs("oak", "2027-W22", ""))
+    expect early.forecasts() == [10, 10, 4, 4] and early.adjustments.by_planner.is_empty()
+    expect late.forecasts() == [17, 20, 16, 10] and late.adjustments.overall.value_added == 3
+  })
+}
+
+test "a deadline of more than a year looks back a year from itself" {
+  with_catalog(() => {
+    set_up("/deadlines/walnut", `{"lead_days":450,"at":"08:30"}`)
+    cast = add_cast()
+
+    // For 2028-W22 it falls on 2027-03-06, in 2027-W09. 2026-W10 is 52 weeks before that one.
+    for (week, units) in [("2026-W09", 900), ("2026-W10", 2), ("2027-W08", 6)] {
+      _ = sell(cast.erp, "chair", week, units)
+    }
+
+    cast.go_to("2027-03-06T08:29:00Z")
+    _ = forecast(cast.stat, "chair", "2028-W22", "10")
+    cast.go_to("2027-03-06T08:31:00Z")
+    _ = forecast(cast.stat, "chair", "2028-W22", "7")
+
+    cast.go_to("2028-06-05T00:00:00Z")
+    for week in ["2027-W22", "2028-W22"] { _ = sell(cast.erp, "chair", week, 7) }
+    expect chairs("walnut", "2028-W22", "").forecasts() == [10, 10, 6, 4]
+
+    // The week a year before hadn't even begun at the deadline.
+    hindsight = chairs("walnut", "2028-W22", "baseline=last_year")
+    expect hindsight.weeks == Counts { incomplete: 1 }
+    expect hindsight.scores.map(score => score.missing) == [0, 0, 1]
+  })
+}
