@@ -8,6 +8,7 @@ import ./scenes { add_account, admin, with_catalog }
 
 const products: List<Text> = ["chair", "sofa", "desk"]
 const markets: List<Text> = ["SE", "DE"]
+const baselines: List<Text> = ["last_week", "average", "last_year"]
 const weeks_played = 75
 
 // Weeks are counted from the scene's first, and forecasts are in hundredths.
@@ -110,54 +111,123 @@ fn Posts.offers(self, spot: Spot, names: [Text]) -> List<Int?> {
   })
 }
 
-fn hundredths_at(row: json.Node, name: Str) -> Int {
-  (row.at(name).float() * 100).round().to_int() else panic("that's a number")
+// One spot's week, with what each contender had offered by the deadline.
+data Played { week: Int, is_planned: Bool, report: Reported?, offers: List<Int?>, planner: Text? }
+
+fn Posts.played(self, spot: Spot, names: [Text]) -> Played {
+  on_time = @forecasts.filter(it => it.spot == spot and it.at <= monday(spot.week - 2))
+  Played {
+    week: spot.week,
+    is_planned: not on_time.is_empty(),
+    report: @sales.last_where(it => it.spot == spot),
+    offers: @offers(spot, names),
+    planner: on_time.last_where(it => it.who is "ann" | "bo")?.who,
+  }
 }
 
-fn Posts.expect_row(self, row: json.Node, spots: [Spot], names: [Text]) {
-  var counts = Map<Text, Int>(), value_added = Map<Text, Int>(), sold = 0
-  var misses = List.filled(names.size, List<Int>())
-  for spot in spots {
-    on_time = @forecasts.filter(it => it.spot == spot and it.at <= monday(spot.week - 2))
-    offers = @offers(spot, names)
-    report = @sales.last_where(it => it.spot == spot) else {
-      if not on_time.is_empty() { counts.increment("awaiting_sales") }
-      continue
-    }
+fn Played.had_stock(self) -> Bool { @report?.out_of_stock == false }
+fn Played.is_scored(self) -> Bool { @had_stock() and not @offers.has(none) }
+fn Played.sold(self) -> Int { 100 * (@report?.units else panic("it was scored")) }
+fn Played.offer(self, at: Int) -> Int { @offers[at] else panic("it was scored") }
+fn Played.miss(self, at: Int) -> Int { @offer(at) - @sold() }
 
-    if report.out_of_stock {
-      counts.increment("out_of_stock")
-      continue
-    }
+// These write a row's JSON, so that a figure can't be left out of the comparison.
+fn object(members: [(Text, Text)]) -> Text {
+  "\{{members.map(((name, value)) => "\"{name}\":{value}").join(",")}}"
+}
 
-    if offers.has(none) {
-      counts.increment("incomplete")
-      continue
-    }
+fn decimal(hundredths: Int) -> Text {
+  sign = if hundredths < 0 { "-" } else { "" }
+  "{sign}{hundredths.abs() / 100}.{(hundredths.abs() % 100).zero_pad(2)}"
+}
 
-    counts.increment("scored")
-    sold += report.units
-    these = offers.filter_map(offer => offer).map(offer => offer - report.units * 100)
-    for at, miss in these { misses[at].push(miss) }
-    if on_time.last_where(it => it.who is "ann" | "bo") is some(adjustment) {
-      value_added.get_or_insert(adjustment.who, 0) += these[0].abs() - these[1].abs()
-    }
+fn ratio(hundredths: Int, divisor: Int) -> Text {
+  decimal(hundredths.mul_div(1, divisor, :half_even) else return "null")
+}
+
+fn percent(part: Int, base: Int) -> Text { ratio(part * 10_000, base) }
+
+fn leans_up(weekly_misses: [Int]) -> Bool {
+  over = weekly_misses.filter(miss => miss > 0)
+  under = weekly_misses.filter(miss => miss < 0)
+  weekly_misses.size >= 8
+    and F64(over.size) >= 0.75 * F64(weekly_misses.size)
+    and over.sum() >= -3 * under.sum()
+}
+
+fn plain_score(weeks: [Played], names: [Text], at: Int) -> Text {
+  scored = weeks.filter(it => it.is_scored())
+  (sold, bias) = (scored.sum(it => it.sold()), scored.sum(it => it.miss(at)))
+  errors = List.filled_by(names.size, each => scored.sum(it => it.miss(each).abs()))
+  weekly = scored.group_by(it => it.week).map((_, same) => same.sum(it => it.miss(at)))
+  persistent = if leans_up(weekly) {
+    `"over"`
+  } else if leans_up(weekly.map(miss => -miss)) {
+    `"under"`
+  } else {
+    "null"
   }
 
-  expect counts.has("scored") and row.at("sold").int() == sold
-  for name in ["scored", "out_of_stock", "awaiting_sales", "incomplete"] {
-    expect row.at("weeks").at(name).int() == (counts.get(name) else 0)
+  best_baseline = baselines.filter_map(name => errors.get(try names.find(name))).min()
+  gain = best_baseline.map(best => percent(best - errors[at], best)) else "null"
+  (name, kind) = match names[at] {
+    "adjusted" => (names[0][..], "adjusted")
+    else => (names[at][..], if baselines.has(names[at]) { "baseline" } else { "account" })
   }
 
-  for at, these in misses {
-    expect hundredths_at(row.at("scores").item(at), "bias") == these.sum()
-    expect hundredths_at(row.at("scores").item(at), "absolute_error")
-      == these.sum(miss => miss.abs())
-  }
+  object([
+    ("name", json.quote(name)),
+    ("kind", json.quote(kind)),
+    ("forecast", decimal(scored.sum(it => it.offer(at)))),
+    ("absolute_error", decimal(errors[at])),
+    ("mean_absolute_error", ratio(errors[at], scored.size)),
+    ("error_percent", percent(errors[at], sold)),
+    ("bias", decimal(bias)),
+    ("bias_percent", percent(bias, sold)),
+    ("weeks_over", "{weekly.count(miss => miss > 0)}"),
+    ("weeks_under", "{weekly.count(miss => miss < 0)}"),
+    ("persistent_bias", persistent),
+    ("gain_over_baseline_percent", gain),
+    ("missing", "{weeks.count(it => it.had_stock() and it.offers[at] is none)}"),
+  ])
+}
 
-  for planner, value in value_added {
-    expect hundredths_at(row.at("adjustments").at("by_planner").at(planner), "value_added") == value
-  }
+fn plain_value(adjusted: [Played]) -> Text {
+  gains = adjusted.map(it => it.miss(0).abs() - it.miss(1).abs())
+  model_error = adjusted.sum(it => it.miss(0).abs())
+  object([
+    ("helped", "{gains.count(gain => gain > 0)}"),
+    ("hurt", "{gains.count(gain => gain < 0)}"),
+    ("no_difference", "{gains.count(gain => gain == 0)}"),
+    ("model_error", decimal(model_error)),
+    ("adjusted_error", decimal(adjusted.sum(it => it.miss(1).abs()))),
+    ("value_added", decimal(gains.sum())),
+    ("value_added_percent", percent(gains.sum(), model_error)),
+  ])
+}
+
+fn plain_row(group: Str, product: Str?, weeks: [Played], names: [Text]) -> Text {
+  scored = weeks.filter(it => it.is_scored())
+  counts = object([
+    ("scored", "{scored.size}"),
+    ("out_of_stock", "{weeks.count(it => it.report?.out_of_stock == true)}"),
+    ("awaiting_sales", "{weeks.count(it => it.report is none and it.is_planned)}"),
+    ("incomplete", "{weeks.count(it => it.had_stock() and it.offers.has(none))}"),
+  ])
+
+  by_planner = Set.of(scored.filter_map(it => it.planner)).keys().sorted().map(planner => {
+    (copy planner, plain_value(scored.filter(it => it.planner == planner)))
+  })
+
+  overall = plain_value(scored.filter(it => it.planner is not none))
+  object([
+    ("group", json.quote(group)),
+    ("product", product.map(id => json.quote(id)) else "null"),
+    ("weeks", counts),
+    ("sold", "{scored.sum(it => it.sold()) / 100}"),
+    ("scores", "[{List.filled_by(names.size, at => plain_score(weeks, names, at)).join(",")}]"),
+    ("adjustments", object([("overall", overall), ("by_planner", object(by_planner))])),
+  ])
 }
 
 test "the scoreboard agrees with a plain one" with scenarios {
@@ -176,10 +246,16 @@ test "the scoreboard agrees with a plain one" with scenarios {
 
     for (options, names, first) in contests {
       range = "from={week_name(first)}&to={week_name(weeks_played)}"
-      board = json.parse(admin().get("/scoreboard?deadline=oak&model=stat&{range}{options}").body)
-      members: List<List<Text>> = [products, ["chair", "sofa"], ["desk"]]
-      for at, chosen in members {
-        posts.expect_row(board.at("rows").item(at), spots_in(chosen, first, weeks_played), names)
+      board = admin().get("/scoreboard?deadline=oak&model=stat&{range}{options}")
+      groups: List<(Text, List<Text>)> = [
+        ("", products),
+        ("seating", ["chair", "sofa"]),
+        ("tables", ["desk"]),
+      ]
+      for at, (group, chosen) in groups {
+        weeks = spots_in(chosen, first, weeks_played).map(spot => posts.played(spot, names))
+        expect weeks.any(it => it.is_scored())
+        expect board.json_at("rows.{at}") == plain_row(group, none, weeks, names)
       }
     }
   })
