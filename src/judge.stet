@@ -1,6 +1,7 @@
 // Decides whether one product's week in one market is scored, and with which forecasts. It decides
 // once for all the contenders, so that none is scored on a week that another isn't.
 import ./baseline { Baseline }
+import ./rulebook { Evidence }
 import ./sales_report { SalesReport }
 import ./standing { Forecast, standing, standing_adjustment }
 import ./units { ForecastUnits, SoldUnits }
@@ -19,9 +20,19 @@ pub data Cell {
   earlier_demand: [SoldUnits?],  // of the weeks before this one, as it was known at the cutoff
 }
 
+pub spec fn Cell.evidence(self) -> Evidence {
+  Evidence {
+    on_time: @forecasts.filter(forecast => forecast.received_at <= @cutoff),
+    last_report: @reports.last(),
+    earlier_demand: @earlier_demand,
+  }
+}
+
 fn Cell.is_planned(self) -> Bool { @forecasts.any(forecast => forecast.received_at <= @cutoff) }
 
 fn Cell.planner(self) -> Text? {
+  claim result == @evidence().adjustment()?.source
+
   @forecasts[try standing_adjustment(@forecasts, @cutoff)].source
 }
 
@@ -36,6 +47,8 @@ pub type Outcome =
 pub data Comparison { sold: SoldUnits, forecasts: List<ForecastUnits>, planner: Text? }
 
 fn Contender.forecast(self, cell: Cell) -> ForecastUnits? {
+  claim result == cell.evidence().offer(self)
+
   at = match self {
     :account(name) => standing(cell.forecasts, name, cell.cutoff)
     :adjusted(model) => standing_adjustment(cell.forecasts, cell.cutoff)
@@ -48,6 +61,7 @@ fn Contender.forecast(self, cell: Cell) -> ForecastUnits? {
 
 pub fn judge(contenders: [Contender], cell: Cell) -> Outcome {
   claim never panics
+  claim result == cell.evidence().outcome(contenders)
 
   // A week without stock is never scored, and is always reported as that.
   claim (result is :out_of_stock) == (cell.reports.last() is some(report) and report.out_of_stock)

@@ -1,0 +1,48 @@
+// What a week's outcome should be, for claims to compare the code with. It's written from README.md
+// and NOTES.md, and shares no helper with the code that chooses forecasts. Keep it that way.
+import ./judge { Comparison, Contender, Outcome }
+import ./sales_report { SalesReport }
+import ./standing { Forecast }
+import ./units { ForecastUnits, SoldUnits }
+
+// All that a week's outcome may depend on.
+pub spec data Evidence {
+  on_time: [Forecast],  // in the order that they arrived
+  last_report: SalesReport?,
+  earlier_demand: [SoldUnits?],
+}
+
+pub spec fn Evidence.last_from(self, source: Str) -> Forecast? {
+  @on_time.last_where(forecast => forecast.source == source)
+}
+
+pub spec fn Evidence.adjustment(self) -> Forecast? {
+  @on_time.last_where(forecast => forecast.is_adjustment)
+}
+
+// The forecast that a contender is scored on. `Baseline.forecast` has claims of its own.
+pub spec fn Evidence.offer(self, contender: Contender) -> ForecastUnits? {
+  require @earlier_demand.size <= 1 << 48
+
+  match contender {
+    :account(name) => @last_from(name)?.units
+    :adjusted(model) => @adjustment()?.units else @last_from(model)?.units
+    :baseline(kind) => kind.forecast(@earlier_demand)
+  }
+}
+
+pub spec fn Evidence.outcome(self, contenders: [Contender]) -> Outcome {
+  require @earlier_demand.size <= 1 << 48, contenders.size <= 1 << 48
+
+  report = @last_report else return if @on_time.is_empty() { :unplanned } else { :awaiting_sales }
+  if report.out_of_stock { return :out_of_stock }
+
+  offers = contenders.map(contender => @offer(contender))
+  if offers.has(none) { return :incomplete(offers) }
+
+  :scored(Comparison {
+    sold: report.units,
+    forecasts: offers.map(offer => offer else 0),
+    planner: @adjustment()?.source,
+  })
+}
