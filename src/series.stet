@@ -1,0 +1,73 @@
+// Reads a run of one product's rows in one market. The tables of forecasts and of sales both have
+// keys of this form.
+import server/store
+
+// A product, a market, a week or a block of weeks, and a batch.
+pub type SeriesKey = (Text, Text, Int, Int)
+
+pub spec fn is_between(key: SeriesKey, product: Str, market: Str, first: Int, last: Int) -> Bool {
+  key.0 == product and key.1 == market and first <= key.2 <= last
+}
+
+// Returns the rows for the weeks or blocks from `first` to `last`, in the order of their keys.
+pub fn between<V: Copy + Owned + store.DiskRow>(
+  table: store.Table<SeriesKey, V, store.OnDisk>,
+  product: Str,
+  market: Str,
+  first: Int,
+  last: Int,
+) -> List<(SeriesKey, V)> {
+  claim identical(
+    result,
+    table.entries().filter(row => is_between(row.0, product, market, first, last)),
+  )
+
+  (start, end) = (prefix(product, market, first), prefix(product, market, last))
+  prove every key: SeriesKey {
+    if key.0 == product and key.1 == market {
+      start.follows(key) == (key.2 < first)
+        and end.follows(key) == (key.2 < last)
+        and end.covers(key) == (key.2 == last)
+    }
+  } by {
+    prefixes_are_in_order(product, market, first, key.2, key.3)
+    prefixes_are_in_order(product, market, last, key.2, key.3)
+  }
+
+  walk = table.all().under((product, market)).from(start).through(end)
+  prove every key: SeriesKey {
+    identical(
+      walk.rows_left().get(key),
+      if is_between(key, product, market, first, last) { table.row(key) } else { none },
+    )
+  }
+
+  rows = walk.to_list()
+  spec wanted = table.entries().filter(row => is_between(row.0, product, market, first, last))
+  prove every row in rows { table.entries().has(row) }
+  prove every row in rows { wanted.has(row) }
+  prove every row in wanted { rows.has(row) }
+  proof filter_keeps_order(table.entries(), row => is_between(row.0, product, market, first, last))
+  proof same_members_sorted(rows, wanted, (a, b) => a.0 < b.0)
+  rows
+}
+
+spec fn is_in_order<V: Exact>(rows: [(SeriesKey, V)]) -> Bool {
+  every j in 0..rows.size {
+    every i in 0..j { rows[i].0 < rows[j].0 }
+  }
+}
+
+proof fn filter_keeps_order<V: Exact>(rows: [(SeriesKey, V)], keep: fn((SeriesKey, V)) -> Bool) {
+  require is_in_order(rows)
+  claim is_in_order(rows.filter(keep))
+}
+
+fn prefix(product: Str, market: Str, period: Int) -> store.Prefix<SeriesKey> {
+  (product, market, period)
+}
+
+proof fn prefixes_are_in_order(product: Text, market: Text, period: Int, other: Int, batch: Int) {
+  claim prefix(product, market, period).follows((product, market, other, batch)) == (other < period)
+  claim prefix(product, market, period).covers((product, market, other, batch)) == (other == period)
+}
