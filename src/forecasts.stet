@@ -27,13 +27,12 @@ fn post(forecaster: Forecaster, request: Request, body: Batch) -> Response {
   lines = body.forecasts
   subjects =
     lines.map(line => Subject { product: line.product, market: line.market, week: line.week })
-  blocks = points_by_block(lines)
 
   database.write(request, forecaster.caller, (state, tx) => {
     batch.check_subjects(state, "forecasts", subjects)
     is_adjustment = state.is_planner(tx.user_id)
     (number, received_at) = state.stamp_batch(tx.now)
-    for (product, market, block), points in blocks {
+    for (product, market, block), points in points_by_block(lines) {
       issue = Issue { source: tx.user_id, is_adjustment, received_at, points }
       state.forecasts.insert((product, market, block, number), issue)
     }
@@ -43,6 +42,22 @@ fn post(forecaster: Forecaster, request: Request, body: Batch) -> Response {
 }
 
 fn points_by_block(lines: [Line]) -> Map<(Text, Text, Int), List<Point>> {
+  claim every (_, _, block), points in result {
+    every point in points { block_of(point.week) == block }
+  }
+
+  // No line is lost, changed or put under another product or market.
+  claim every key: (Text, Text, Int) {
+    (result.get(key) else [])
+      == lines
+        .filter(
+          line => line.product == key.0
+            and line.market == key.1
+            and block_of(line.week.number) == key.2
+        )
+        .map(line => Point { week: line.week.number, units: line.units })
+  }
+
   var blocks = Map<(Text, Text, Int), List<Point>>()
   for line in lines {
     point = Point { week: line.week.number, units: line.units }

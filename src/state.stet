@@ -104,7 +104,7 @@ pub State is saved_state.Stored {
       deadlines,
       forecasts,
       sales,
-      last_batch: _,
+      last_batch,
       last_stamp: _,
       sold_through,
     } = after
@@ -142,6 +142,20 @@ pub State is saved_state.Stored {
     kept_is_honest = tx.keeps_rule("a forecast has its true sender and isn't backdated", is_honest)
     proved require kept_is_honest
 
+    // Readers only look in a week's own block, so a forecast in another would be lost.
+    is_filed = forecasts.all_changes(before.forecasts, ((_, _, block, _), _, added) => {
+      issue = added else return true
+      issue.points.all(point => block_of(point.week) == block)
+    })
+
+    kept_is_filed = tx.keeps_rule("a forecast is saved under its own block", is_filed)
+    proved require kept_is_filed
+
+    // The highest batch is taken as the last to arrive.
+    kept_batches_rise =
+      tx.keeps_rule("batch numbers never go back", before.last_batch <= last_batch)
+    proved require kept_batches_rise
+
     // Baselines are worked out from the reports that had arrived by a deadline.
     sales_stay = sales.all_changes(before.sales, ((_, _, _, batch), was, added) => {
       was is none
@@ -152,6 +166,14 @@ pub State is saved_state.Stored {
     kept_sales_stay =
       tx.keeps_rule("a sales report is never changed, removed or backdated", sales_stay)
     proved require kept_sales_stay
+
+    // Part of a week's sales would make forecasts look too high, and baselines too low.
+    weeks_had_ended = sales.all_changes(before.sales, ((_, _, week, _), _, _) => {
+      WeekNumber.of(week) is some(number) and Week { number }.end() <= tx.now
+    })
+
+    kept_weeks_had_ended = tx.keeps_rule("a week has no sales until it ends", weeks_had_ended)
+    proved require kept_weeks_had_ended
 
     // With the rule on forecasts, this makes a week's standing forecasts final once it has sales.
     weeks_stay_closed = before.sold_through <= sold_through

@@ -83,6 +83,27 @@ test "a forecast has its true sender and isn't backdated" {
   expect not is_allowed("stat", state => state.forecasts.insert(("chair", "SE", 0, 0), issue))
 }
 
+test "a forecast is saved under its own block" {
+  (week, is_in_block) = each((12, true), (13, false))
+  added = Issue { ..issue, points: [Point { week: 0, units: 5 }, Point { week, units: 5 }] }
+  expect is_allowed("stat", state => add_forecast(edit state, added)) == is_in_block
+}
+
+test "batch numbers never go back" {
+  expect not is_allowed("ADMIN_TOKEN", state => state.last_batch -= 1)
+}
+
+test "a week has no sales until it ends" {
+  // `today` is in 2027-W02.
+  (name, has_ended) = each(("2027-W01", true), ("2027-W02", false))
+  week = Week.read(name) else panic("that's a week")
+  expect has_ended == is_allowed("erp", state => {
+    (batch, _) = state.stamp_batch(today)
+    state.sales.insert(("chair", "SE", week.number, batch), report)
+    state.mark_sold(week)
+  })
+}
+
 test "a sales report is never changed, removed or backdated" {
   key: (Text, Text, Int, Int) = ("chair", "SE", 0, 2)
   (corrected, backdated) =
