@@ -3,6 +3,7 @@ import ./baseline { known_demand, weeks_in_year }
 import ./deadline { Deadline }
 import ./history
 import ./judge { Cell, Contender, Outcome, judge }
+import ./rulebook { evidence }
 import ./state { State }
 import ./week { Week, WeekNumber }
 
@@ -21,8 +22,18 @@ pub data Contest {
     and contenders.get(model_at) is some(:account(_))
     and contenders.get(adjusted_at) is some(:adjusted(_))
 
+// The outcome that the rulebook gives a week.
+pub spec fn Contest.due(self, state: State, product: Str, market: Str, week: Week) -> Outcome {
+  evidence(state, product, market, week, @deadline).outcome(@contenders)
+}
+
 // Returns an outcome for each of the contest's weeks.
 pub fn Contest.outcomes(self, state: State, product: Str, market: Str) -> List<Outcome> {
+  claim result.size == @last - @first + 1
+  claim every offset, outcome in result {
+    outcome == @due(state, product, market, Week { number: @first + offset })
+  }
+
   // Baselines look at the year before the deadline's own week, wherever the contest starts.
   lookback = @deadline.lead_days.ceil_div(7) + weeks_in_year
   earliest = max(@first - lookback, 0)
@@ -30,16 +41,23 @@ pub fn Contest.outcomes(self, state: State, product: Str, market: Str) -> List<O
 
   var outcomes = List<Outcome>()
   for offset, forecasts in history.forecasts(state, product, market, @first, @last) {
+    invariant outcomes.size == offset
+    invariant every done, outcome in outcomes {
+      outcome == @due(state, product, market, Week { number: @first + done })
+    }
+
     week = Week { number: @first + offset }
     cutoff = @deadline.cutoff(week)
     at = week.number - earliest
     earlier_demand = reports[..at].last_items(lookback).map(it => known_demand(it, cutoff))
-    outcomes.push(judge(@contenders, Cell {
-      cutoff,
-      forecasts,
-      reports: reports[at],
-      earlier_demand,
-    }))
+    cell = Cell { cutoff, forecasts, reports: reports[at], earlier_demand }
+    spec stored = evidence(state, product, market, week, @deadline)
+    prove cell.evidence().on_time == stored.on_time
+    prove cell.evidence().last_report == stored.last_report
+    prove earlier_demand.size == stored.earlier_demand.size
+    prove every i in 0..earlier_demand.size { earlier_demand[i] == stored.earlier_demand[i] }
+    prove cell.evidence() == stored
+    outcomes.push(judge(@contenders, cell))
   }
 
   outcomes

@@ -18,6 +18,8 @@ pub spec fn forecasts_in(
 }
 
 spec fn forecasts_among(points: [Point], issue: Issue, batch: Int, week: Int) -> [Forecast] {
+  claim every forecast in result { forecast.received_at == issue.received_at }
+
   points.filter(point => point.week == week).map(point => Forecast {
     batch: Int.of(batch) else 0,  // A stored one always fits, but a proof's numbers have no limit.
     source: issue.source,

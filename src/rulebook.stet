@@ -1,15 +1,43 @@
 // What a week's outcome should be, for claims to compare the code with. It's written from README.md
 // and NOTES.md, and shares no helper with the code that chooses forecasts. Keep it that way.
+import ./baseline { demand_by }
+import ./deadline { Deadline }
+import ./history { forecasts_in, reports_in }
 import ./judge { Comparison, Contender, Outcome }
 import ./sales_report { SalesReport }
 import ./standing { Forecast }
+import ./state { State }
 import ./units { ForecastUnits, SoldUnits }
+import ./week { Week }
 
 // All that a week's outcome may depend on.
 pub spec data Evidence {
   on_time: [Forecast],  // in the order that they arrived
   last_report: SalesReport?,
   earlier_demand: [SoldUnits?],
+}
+
+// What the store holds about a week, as it's seen from `deadline`.
+pub spec fn evidence(
+  state: State,
+  product: Str,
+  market: Str,
+  week: Week,
+  deadline: Deadline,
+) -> Evidence {
+  claim result.earlier_demand.size <= 200
+
+  cutoff = deadline.cutoff(week)
+  forecasts = forecasts_in(state.forecasts.entries(), product, market, week.number)
+  deadline_week = (7 * week.number - deadline.lead_days).floor_div(7)
+  Evidence {
+    on_time: forecasts.filter(forecast => forecast.received_at <= cutoff),
+    last_report: reports_in(state.sales.entries(), product, market, week.number).last(),
+    earlier_demand: range_list(max(deadline_week - 52, 0), week.number).map(earlier => {
+      reports = reports_in(state.sales.entries(), product, market, earlier)
+      demand_by(reports.filter(report => report.received_at <= cutoff))
+    }),
+  }
 }
 
 pub spec fn Evidence.last_from(self, source: Str) -> Forecast? {

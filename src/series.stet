@@ -71,3 +71,39 @@ proof fn prefixes_are_in_order(product: Text, market: Text, period: Int, other: 
   claim prefix(product, market, period).follows((product, market, other, batch)) == (other < period)
   claim prefix(product, market, period).covers((product, market, other, batch)) == (other == period)
 }
+
+// Whether each table has all of the other's rows that count.
+pub spec fn agree_on<V: Copy + Owned + store.DiskRow>(
+  a: store.Table<SeriesKey, V, store.OnDisk>,
+  b: store.Table<SeriesKey, V, store.OnDisk>,
+  counts: fn(V) -> Bool,
+) -> Bool {
+  every key: SeriesKey {
+    if a.row(key) is some(row) and counts(row) { identical(b.row(key), some(row)) }
+  }
+    and every key: SeriesKey {
+      if b.row(key) is some(row) and counts(row) { identical(a.row(key), some(row)) }
+    }
+}
+
+pub proof fn same_rows<V: Copy + Owned + store.DiskRow>(
+  a: store.Table<SeriesKey, V, store.OnDisk>,
+  b: store.Table<SeriesKey, V, store.OnDisk>,
+  counts: fn(V) -> Bool,
+) {
+  require agree_on(a, b, counts)
+  claim identical(
+    a.entries().filter(row => counts(row.1)),
+    b.entries().filter(row => counts(row.1)),
+  )
+
+  spec in_a = a.entries().filter(row => counts(row.1))
+  spec in_b = b.entries().filter(row => counts(row.1))
+  prove every row in in_a { b.entries().has(row) }
+  prove every row in in_b { a.entries().has(row) }
+  prove every row in in_a { in_b.has(row) }
+  prove every row in in_b { in_a.has(row) }
+  filter_keeps_order(a.entries(), row => counts(row.1))
+  filter_keeps_order(b.entries(), row => counts(row.1))
+  same_members_sorted(in_a, in_b, (one, other) => one.0 < other.0)
+}

@@ -1,0 +1,100 @@
+// Proves that what arrives after a deadline gives nobody hindsight. Each lemma compares two stores,
+// and `Contest.outcomes` is proved to give what `Contest.due` says of any store.
+import ./baseline { Baseline }
+import ./contest { Contest }
+import ./deadline { Deadline }
+import ./history { forecasts_in, reports_in }
+import ./rulebook { evidence }
+import ./sales_report { SalesReport }
+import ./series { SeriesKey, agree_on, same_rows }
+import ./state { Issue, State }
+import ./week { Week }
+
+// If two stores differ only in forecasts that are dated after a week's deadline, however many and
+// from whomever, then the week has the same outcome in both.
+pub proof fn late_forecasts_change_nothing(
+  contest: Contest,
+  a: State,
+  b: State,
+  product: Str,
+  market: Str,
+  week: Week,
+) {
+  spec cutoff = contest.deadline.cutoff(week)
+
+  require identical(a.sales.entries(), b.sales.entries())
+  require agree_on(a.forecasts, b.forecasts, issue => issue.received_at <= cutoff)
+
+  claim contest.due(a, product, market, week) == contest.due(b, product, market, week)
+
+  same_rows(a.forecasts, b.forecasts, issue => issue.received_at <= cutoff)
+  forecasts_on_time(a.forecasts.entries(), product, market, week.number, cutoff)
+  forecasts_on_time(b.forecasts.entries(), product, market, week.number, cutoff)
+}
+
+// If two stores had the same sales reports by a week's deadline, then each baseline forecasts the
+// same for that week in both, whatever was reported or corrected since.
+pub proof fn baselines_have_no_hindsight(
+  baseline: Baseline,
+  deadline: Deadline,
+  a: State,
+  b: State,
+  product: Str,
+  market: Str,
+  week: Week,
+) {
+  spec cutoff = deadline.cutoff(week)
+
+  require agree_on(a.sales, b.sales, report => report.received_at <= cutoff)
+
+  claim evidence(a, product, market, week, deadline).offer(:baseline(baseline))
+    == evidence(b, product, market, week, deadline).offer(:baseline(baseline))
+
+  same_rows(a.sales, b.sales, report => report.received_at <= cutoff)
+  prove every earlier in 0..week.number {
+    reports_in(a.sales.entries(), product, market, earlier)
+        .filter(report => report.received_at <= cutoff)
+      == reports_in(b.sales.entries(), product, market, earlier)
+        .filter(report => report.received_at <= cutoff)
+  } by {
+    reports_on_time(a.sales.entries(), product, market, earlier, cutoff)
+    reports_on_time(b.sales.entries(), product, market, earlier, cutoff)
+  }
+
+  prove evidence(a, product, market, week, deadline).earlier_demand
+    == evidence(b, product, market, week, deadline).earlier_demand
+}
+
+proof fn forecasts_on_time(
+  rows: [(SeriesKey, Issue)],
+  product: Str,
+  market: Str,
+  week: Int,
+  cutoff: Moment,
+) {
+  claim forecasts_in(rows, product, market, week).filter(forecast => forecast.received_at <= cutoff)
+    == forecasts_in(rows.filter(row => row.1.received_at <= cutoff), product, market, week)
+
+  if rows.last() is some(newest) {
+    older = rows[..rows.size - 1]
+    added = forecasts_in([newest], product, market, week)
+    forecasts_on_time(older, product, market, week, cutoff)
+    prove rows == older + [newest]
+    prove forecasts_in(rows, product, market, week)
+      == forecasts_in(older, product, market, week) + added
+    prove every forecast in added { forecast.received_at == newest.1.received_at }
+    prove added.filter(forecast => forecast.received_at <= cutoff)
+      == if newest.1.received_at <= cutoff { added } else { [] }
+  }
+}
+
+proof fn reports_on_time(
+  rows: [(SeriesKey, SalesReport)],
+  product: Str,
+  market: Str,
+  week: Int,
+  cutoff: Moment,
+) {
+  claim reports_in(rows, product, market, week).filter(report => report.received_at <= cutoff)
+    == reports_in(rows.filter(row => row.1.received_at <= cutoff), product, market, week)
+}
