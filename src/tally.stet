@@ -73,6 +73,6 @@ pub fn Tally.add(edit self, outcome: Outcome) {
   }
 }
 
-spec fn one_if(condition: Bool) -> Int {
+pub spec fn one_if(condition: Bool) -> Int {
   if condition { 1 } else { 0 }
 }
