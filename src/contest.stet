@@ -27,12 +27,21 @@ pub spec fn Contest.due(self, state: State, product: Str, market: Str, week: Wee
   evidence(state, product, market, week, @deadline).outcome(@contenders)
 }
 
+pub spec fn Contest.all_due(self, state: State, product: Str, market: Str) -> [Outcome] {
+  opaque
+  range_list(@first, @last + 1).map(number => {
+    @due(state, product, market, Week { number: WeekNumber.of(number) else 0 })
+  })
+}
+
 // Returns an outcome for each of the contest's weeks.
 pub fn Contest.outcomes(self, state: State, product: Str, market: Str) -> List<Outcome> {
   claim result.size == @last - @first + 1
   claim every offset, outcome in result {
     outcome == @due(state, product, market, Week { number: @first + offset })
   }
+
+  claim result == @all_due(state, product, market)
 
   // Baselines look at the year before the deadline's own week, wherever the contest starts.
   lookback = @deadline.lead_days.ceil_div(7) + weeks_in_year

@@ -33,6 +33,15 @@ pub fn percent(part: Units, base: Units) -> Percent? {
 }
 
 pub fn scores(contenders: [Contender], tally: Tally, misses: WeeklyMisses) -> List<Score> {
+  require tally.totals.size == contenders.size
+  claim result.size == contenders.size
+  claim every at, score in result {
+    score.forecast == tally.totals[at].forecast
+      and score.absolute_error == tally.totals[at].error
+      and score.bias.units == score.forecast.units - 100 * tally.sold
+      and score.missing == tally.totals[at].missing
+  }
+
   sold = whole(tally.sold)
   weeks = tally.counts.scored
   baseline_error = least_baseline_error(contenders, tally)

@@ -52,6 +52,11 @@ pub fn Tally.add(edit self, outcome: Outcome) {
     }
   }
 
+  claim every at, was in old @totals {
+    @totals[at].missing
+      == was.missing + one_if(outcome is :incomplete(offers) and offers[at] is none)
+  }
+
   match outcome {
     :unplanned => {}
     :awaiting_sales => @counts.awaiting_sales += 1
