@@ -3,8 +3,8 @@ import json { Json }
 import ./adjustments { Adjustments, AdjustmentsView }
 import ./bias { WeeklyMisses }
 import ./contest { Contest, adjusted_at, model_at }
-import ./figures { Figure }
-import ./hierarchy { Place }
+import ./figures { Figure, total_at, value_added_is_error_saved }
+import ./hierarchy { Entry, Place }
 import ./judge { Outcome }
 import ./scores { Score, scores }
 import ./state { State }
@@ -38,30 +38,6 @@ pub spec fn Row.amount(self, figure: Figure) -> Int {
   }
 }
 
-// A product to score, and the rows that it counts toward.
-pub data Entry { product: Text, places: List<Place> }
-  where every j in 0..places.size {
-    every i in 0..j { places[i] != places[j] }
-  }
-
-// What a figure should come to at `place`.
-pub spec fn total_at(
-  place: Place,
-  figure: Figure,
-  state: State,
-  contest: Contest,
-  entries: [Entry],
-  markets: [Text],
-) -> Int {
-  entries.sum(entry => {
-    if entry.places.has(place) {
-      figure.of_product(state, contest, entry.product, markets)
-    } else {
-      0
-    }
-  })
-}
-
 pub fn rows(state: State, contest: Contest, entries: [Entry], markets: [Text]) -> List<Row> {
   // Each place has one row.
   claim every place: Place {
@@ -79,6 +55,12 @@ pub fn rows(state: State, contest: Contest, entries: [Entry], markets: [Text]) -
 
   claim every row in result { row.adjustments.planners_add_up() }
 
+  // The value of the adjustments is the model's error less the adjusted plan's.
+  claim every row in result {
+    row.adjustments.overall.value_added
+      == row.scores[model_at].absolute_error - row.scores[adjusted_at].absolute_error
+  }
+
   var board = Board {}
   for done, entry in entries {
     invariant every place: Place {
@@ -93,6 +75,14 @@ pub fn rows(state: State, contest: Contest, entries: [Entry], markets: [Text]) -
     }
 
     board.add_product(state, contest, entry, markets)
+  }
+
+  prove every place: Place {
+    board.amount(place, :effect(none, :value_added))
+      == board.amount(place, :absolute_error(model_at))
+        - board.amount(place, :absolute_error(adjusted_at))
+  } by {
+    value_added_is_error_saved(place, state, contest, entries, markets)
   }
 
   board.rows(contest)
@@ -193,7 +183,8 @@ fn Board.rows(self, contest: Contest) -> List<Row> {
 
   claim result.all_distinct(row => row.place())
   claim every row in result {
-    row.adjustments.planners_add_up()
+    row.scores.size == contest.contenders.size
+      and row.adjustments.planners_add_up()
       and every figure: Figure { row.amount(figure) == @amount(row.place(), figure) }
   }
 
@@ -202,7 +193,8 @@ fn Board.rows(self, contest: Contest) -> List<Row> {
   for done, place in places {
     invariant found.size == done and every at, row in found { row.place() == places[at] }
     invariant every row in found {
-      row.adjustments.planners_add_up()
+      row.scores.size == contest.contenders.size
+        and row.adjustments.planners_add_up()
         and every figure: Figure { row.amount(figure) == @amount(row.place(), figure) }
     }
 
@@ -272,6 +264,7 @@ fn Sums.add_week(edit self, week: Int, outcome: Outcome) {
 
 fn Sums.row(self, place: Place, contest: Contest) -> Row {
   claim result.place() == place and result.adjustments.planners_add_up()
+  claim result.scores.size == contest.contenders.size
   claim every figure: Figure { result.amount(figure) == @amount(figure) }
 
   Row {

@@ -19,8 +19,9 @@ pub data Contest {
   last: WeekNumber,
 }
   where first <= last
-    and contenders.get(model_at) is some(:account(_))
-    and contenders.get(adjusted_at) is some(:adjusted(_))
+    and contenders.get(model_at) is some(:account(model))
+    and contenders.get(adjusted_at) is some(:adjusted(adjusted))
+    and adjusted == model
 
 // The outcome that the rulebook gives a week.
 pub spec fn Contest.due(self, state: State, product: Str, market: Str, week: Week) -> Outcome {

@@ -1,7 +1,8 @@
 // The figures of a row that are totals, and what each week adds to them. Only claims use these, and
 // they count units in hundredths.
 import ./adjustments { Measure }
-import ./contest { Contest }
+import ./contest { Contest, adjusted_at, model_at }
+import ./hierarchy { Entry, Place }
 import ./judge { Outcome }
 import ./state { State }
 import ./tally { one_if }
@@ -50,4 +51,71 @@ pub spec fn Figure.of_product(
   markets: [Text],
 ) -> Int {
   markets.sum(market => contest.all_due(state, product, market).sum(outcome => @of_week(outcome)))
+}
+
+// What a figure should come to at `place`.
+pub spec fn total_at(
+  place: Place,
+  figure: Figure,
+  state: State,
+  contest: Contest,
+  entries: [Entry],
+  markets: [Text],
+) -> Int {
+  entries.sum(entry => {
+    if entry.places.has(place) {
+      figure.of_product(state, contest, entry.product, markets)
+    } else {
+      0
+    }
+  })
+}
+
+// This holds because the adjusted plan is the model's in each week that no planner is credited
+// with.
+pub proof fn value_added_is_error_saved(
+  place: Place,
+  state: State,
+  contest: Contest,
+  entries: [Entry],
+  markets: [Text],
+) {
+  claim total_at(place, :effect(none, :value_added), state, contest, entries, markets)
+    == total_at(place, :absolute_error(model_at), state, contest, entries, markets)
+      - total_at(place, :absolute_error(adjusted_at), state, contest, entries, markets)
+
+  prove every entry in entries {
+    Figure.effect(none, :value_added).of_product(state, contest, entry.product, markets)
+      == Figure.absolute_error(model_at).of_product(state, contest, entry.product, markets)
+        - Figure.absolute_error(adjusted_at).of_product(state, contest, entry.product, markets)
+  } by {
+    prove every market in markets {
+      saves_error(contest.all_due(state, entry.product, market))
+    } by {
+      each_week_saves_error(state, contest, entry.product, market)
+    }
+  }
+}
+
+spec fn saves_error(outcomes: [Outcome]) -> Bool {
+  outcomes.sum(outcome => Figure.effect(none, :value_added).of_week(outcome))
+    == outcomes.sum(outcome => Figure.absolute_error(model_at).of_week(outcome))
+      - outcomes.sum(outcome => Figure.absolute_error(adjusted_at).of_week(outcome))
+}
+
+proof fn each_week_saves_error(state: State, contest: Contest, product: Str, market: Str) {
+  claim saves_error(contest.all_due(state, product, market))
+
+  prove every outcome in contest.all_due(state, product, market) {
+    if outcome is :scored(week) {
+      week.forecasts.size >= 2
+        and (week.planner is not none or week.forecasts[0] == week.forecasts[1])
+    }
+  }
+
+  prove every outcome in contest.all_due(state, product, market) {
+    Figure.effect(none, :value_added).of_week(outcome)
+      == Figure.absolute_error(model_at).of_week(outcome)
+        - Figure.absolute_error(adjusted_at).of_week(outcome)
+  }
 }

@@ -4,6 +4,12 @@ import ./group { is_within, levels }
 // A group, or a product in that group.
 pub data Place { group: Text, product: Text? = none }
 
+// A product to score, and the rows that it counts toward.
+pub data Entry { product: Text, places: List<Place> }
+  where every j in 0..places.size {
+    every i in 0..j { places[i] != places[j] }
+  }
+
 // Sorts each group just before what's in it.
 pub fn Place.sort_key(self) -> (List<Text>, Text) { (levels(@group), @product else "") }
 

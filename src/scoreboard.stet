@@ -4,12 +4,12 @@ import json { Json }
 import server/http { Request, SignedIn }
 import server/verbs { Verbs }
 import ./baseline { Baseline }
-import ./board { Entry, Row }
+import ./board { Row }
 import ./catalog
 import ./contest { Contest }
 import ./deadlines
 import ./group { Group, is_within }
-import ./hierarchy { Place, places_of }
+import ./hierarchy { Entry, Place, places_of }
 import ./id { Id }
 import ./judge { Contender }
 import ./state { database, AccountName, State }
