@@ -3,12 +3,12 @@ import json { Json }
 import ./adjustments { Adjustments, AdjustmentsView }
 import ./bias { WeeklyMisses }
 import ./contest { Contest, adjusted_at, model_at }
-import ./figures { Figure, total_at, value_added_is_error_saved }
-import ./hierarchy { Entry, Place }
+import ./figures { Figure, split_total_adds_up, total_at, value_added_is_error_saved }
+import ./hierarchy { Entry, Place, is_split_among, is_tree }
 import ./judge { Outcome }
 import ./scores { Score, scores }
 import ./state { State }
-import ./tally { Counts, Tally }
+import ./tally { Counts, Tally, one_if }
 
 pub data Row {
   group: Text,
@@ -39,6 +39,8 @@ pub spec fn Row.amount(self, figure: Figure) -> Int {
 }
 
 pub fn rows(state: State, contest: Contest, entries: [Entry], markets: [Text]) -> List<Row> {
+  proved require is_tree(entries)
+
   // Each place has one row.
   claim every place: Place {
     result.any(row => row.place() == place) == entries.any(entry => entry.places.has(place))
@@ -51,6 +53,11 @@ pub fn rows(state: State, contest: Contest, entries: [Entry], markets: [Text]) -
     every figure: Figure {
       row.amount(figure) == total_at(row.place(), figure, state, contest, entries, markets)
     }
+  }
+
+  // A group's row adds up the rows that are directly below it, if the board goes that deep.
+  claim every row in result {
+    every figure: Figure { row.adds_up(result, figure) }
   }
 
   claim every row in result { row.adjustments.planners_add_up() }
@@ -85,7 +92,71 @@ pub fn rows(state: State, contest: Contest, entries: [Entry], markets: [Text]) -
     value_added_is_error_saved(place, state, contest, entries, markets)
   }
 
-  board.rows(contest)
+  found = board.rows(contest)
+  prove every row in found {
+    every figure: Figure { row.adds_up(found, figure) }
+  } by {
+    group_adds_up(row, found, figure, state, contest, entries, markets)
+  }
+
+  found
+}
+
+spec fn Row.adds_up(self, all: [Row], figure: Figure) -> Bool {
+  below = all.filter(row => row.place().parent() == @place())
+  below.is_empty() or @amount(figure) == below.sum(row => row.amount(figure))
+}
+
+proof fn group_adds_up(
+  group: Row,
+  all: [Row],
+  figure: Figure,
+  state: State,
+  contest: Contest,
+  entries: [Entry],
+  markets: [Text],
+) {
+  require is_tree(entries), all.has(group), all.all_distinct(row => row.place())
+  require every place: Place {
+    all.any(row => row.place() == place) == entries.any(entry => entry.places.has(place))
+  }
+
+  require every row in all {
+    row.amount(figure) == total_at(row.place(), figure, state, contest, entries, markets)
+  }
+
+  claim group.adds_up(all, figure)
+
+  below = all.filter(row => row.place().parent() == group.place())
+  places = below.map(row => row.place())
+  if below.size > 0 {
+    prove places.all_distinct(place => place)
+    prove every place: Place {
+      places.has(place)
+        == (place.parent() == group.place() and entries.any(it => it.places.has(place)))
+    }
+
+    prove entries.any(it => it.places.has(group.place()))
+    prove every entry in entries {
+      places.count(place => entry.places.has(place)) == one_if(entry.places.has(group.place()))
+    } by {
+      is_split_among(entries, group.place(), places, entry)
+    }
+
+    split_total_adds_up(group.place(), places, figure, state, contest, entries, markets)
+    prove every row in below {
+      row.amount(figure) == total_at(row.place(), figure, state, contest, entries, markets)
+    }
+
+    sum_same(
+      below,
+      row => row.amount(figure),
+      row => total_at(row.place(), figure, state, contest, entries, markets),
+    )
+    prove places.sum(place => total_at(place, figure, state, contest, entries, markets))
+      == below.sum(row => total_at(row.place(), figure, state, contest, entries, markets))
+    prove group.amount(figure) == total_at(group.place(), figure, state, contest, entries, markets)
+  }
 }
 
 type Board { by_place: Map<Place, Sums> = Map() }

@@ -119,3 +119,34 @@ proof fn each_week_saves_error(state: State, contest: Contest, product: Str, mar
         - Figure.absolute_error(adjusted_at).of_week(outcome)
   }
 }
+
+pub proof fn split_total_adds_up(
+  group: Place,
+  below: [Place],
+  figure: Figure,
+  state: State,
+  contest: Contest,
+  entries: [Entry],
+  markets: [Text],
+) {
+  require every entry in entries {
+    below.count(place => entry.places.has(place)) == one_if(entry.places.has(group))
+  }
+
+  claim total_at(group, figure, state, contest, entries, markets)
+    == below.sum(place => total_at(place, figure, state, contest, entries, markets))
+
+  if entries.last() is some(entry) {
+    rest = entries[..entries.size - 1]
+    split_total_adds_up(group, below, figure, state, contest, rest, markets)
+    own = figure.of_product(state, contest, entry.product, markets)
+    prove every place in below {
+      total_at(place, figure, state, contest, entries, markets)
+        == total_at(place, figure, state, contest, rest, markets)
+          + if entry.places.has(place) { own } else { 0 }
+    }
+
+    prove below.sum(place => if entry.places.has(place) { own } else { 0 })
+      == if entry.places.has(group) { own } else { 0 }
+  }
+}

@@ -9,7 +9,7 @@ import ./catalog
 import ./contest { Contest }
 import ./deadlines
 import ./group { Group, is_within }
-import ./hierarchy { Entry, Place, places_of }
+import ./hierarchy { Entry, Place, is_tree, places_of }
 import ./id { Id }
 import ./judge { Contender }
 import ./state { database, AccountName, State }
@@ -94,6 +94,30 @@ fn baselines(names: [Text]) -> List<Baseline> {
 }
 
 fn entries(state: State, wanted: Wanted) -> List<Entry> {
+  claim if succeeds {
+    is_tree(result) and result.all_distinct(entry => entry.product)
+  }
+
+  // A product only counts toward itself and the groups that it's in today.
+  claim if succeeds {
+    every entry in result {
+      state.products.row(entry.product) is some(product) and every place in entry.places {
+        Place { group: product.group, product: entry.product }.lineage().has(place)
+      }
+    }
+  }
+
+  // No product in the group is left out.
+  claim if succeeds and wanted.product is none {
+    every (id, product) in state.products.entries() {
+      if Place { group: product.group, product: id }.lineage().has(Place { group: wanted.group }) {
+        result.any(
+          entry => entry.product == id and entry.places[0] == Place { group: wanted.group }
+        )
+      }
+    }
+  }
+
   if wanted.product is some(id) {
     catalog.check_product(state, id, "product")
     product = state.products.get(id) else panic("it was just checked")
