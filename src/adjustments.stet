@@ -166,8 +166,6 @@ pub fn Adjustments.view(self) -> AdjustmentsView {
         == effects[..done].sum(it => it.value.amount(measure))
     }
 
-    prove not by_planner.has(entry.key)
-    prove @by_planner.get(entry.key) == entry.value
     by_planner[entry.key] = entry.value.value()
   }
 

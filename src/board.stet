@@ -130,13 +130,6 @@ proof fn group_adds_up(
   below = all.filter(row => row.place().parent() == group.place())
   places = below.map(row => row.place())
   if below.size > 0 {
-    prove places.all_distinct(place => place)
-    prove every place: Place {
-      places.has(place)
-        == (place.parent() == group.place() and entries.any(it => it.places.has(place)))
-    }
-
-    prove entries.any(it => it.places.has(group.place()))
     prove every entry in entries {
       places.count(place => entry.places.has(place)) == one_if(entry.places.has(group.place()))
     } by {
@@ -148,13 +141,6 @@ proof fn group_adds_up(
       row.amount(figure) == total_at(row.place(), figure, state, contest, entries, markets)
     }
 
-    sum_same(
-      below,
-      row => row.amount(figure),
-      row => total_at(row.place(), figure, state, contest, entries, markets),
-    )
-    prove places.sum(place => total_at(place, figure, state, contest, entries, markets))
-      == below.sum(row => total_at(row.place(), figure, state, contest, entries, markets))
     prove group.amount(figure) == total_at(group.place(), figure, state, contest, entries, markets)
   }
 }
@@ -194,21 +180,9 @@ fn Board.add_product(edit self, state: State, contest: Contest, entry: Entry, ma
     _ = @by_place.get_or_insert_by(place, () => Sums(contest))
   }
 
-  for done, market in markets {
+  for market in markets {
     invariant every place: Place {
       @by_place.has(place) == ((old @by_place).has(place) or entry.places.has(place))
-    }
-
-    invariant every place: Place {
-      every figure: Figure {
-        @amount(place, figure)
-          == (old self).amount(place, figure)
-            + if entry.places.has(place) {
-              figure.of_product(state, contest, entry.product, markets[..done])
-            } else {
-              0
-            }
-      }
     }
 
     @add_outcomes(entry, contest.outcomes(state, entry.product, market))
@@ -309,14 +283,7 @@ fn Sums.add(edit self, outcomes: [Outcome]) {
     @amount(figure) == (old self).amount(figure) + outcomes.sum(outcome => figure.of_week(outcome))
   }
 
-  for week, outcome in outcomes {
-    invariant every figure: Figure {
-      @amount(figure)
-        == (old self).amount(figure) + outcomes[..week].sum(done => figure.of_week(done))
-    }
-
-    @add_week(week, outcome)
-  }
+  for week, outcome in outcomes { @add_week(week, outcome) }
 }
 
 fn Sums.add_week(edit self, week: Int, outcome: Outcome) {

@@ -112,12 +112,6 @@ proof fn each_week_saves_error(state: State, contest: Contest, product: Str, mar
         and (week.planner is not none or week.forecasts[0] == week.forecasts[1])
     }
   }
-
-  prove every outcome in contest.all_due(state, product, market) {
-    Figure.effect(none, :value_added).of_week(outcome)
-      == Figure.absolute_error(model_at).of_week(outcome)
-        - Figure.absolute_error(adjusted_at).of_week(outcome)
-  }
 }
 
 pub proof fn split_total_adds_up(
@@ -140,11 +134,6 @@ pub proof fn split_total_adds_up(
     rest = entries[..entries.size - 1]
     split_total_adds_up(group, below, figure, state, contest, rest, markets)
     own = figure.of_product(state, contest, entry.product, markets)
-    prove every place in below {
-      total_at(place, figure, state, contest, entries, markets)
-        == total_at(place, figure, state, contest, rest, markets)
-          + if entry.places.has(place) { own } else { 0 }
-    }
 
     prove below.sum(place => if entry.places.has(place) { own } else { 0 })
       == if entry.places.has(group) { own } else { 0 }

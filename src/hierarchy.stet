@@ -72,15 +72,11 @@ pub proof fn is_split_among(entries: [Entry], group: Place, below: [Place], entr
 
   level = group.lineage().size - top.lineage().size
   prove level >= 0
-  prove every place in below { place.lineage().size == top.lineage().size + level + 1 }
   prove below.has(below[0]) and group.product is none
-  prove any it in entries { it.places.size > level + 1 }
   if entry.places.has(group) {
-    prove entry.places[level] == group and level + 1 < entry.places.size
     child = entry.places[level + 1]
     prove child.parent() == group and below.has(child)
     prove every place in below { entry.places.has(place) == (place == child) }
-    prove below.count(place => place == child) == 1
   } else {
     prove every place in below { not entry.places.has(place) }
   }

@@ -28,7 +28,11 @@ pub proof fn late_forecasts_change_nothing(
   claim contest.due(a, product, market, week) == contest.due(b, product, market, week)
 
   same_rows(a.forecasts, b.forecasts, issue => issue.received_at <= cutoff)
+
+  // In each store, the forecasts that were on time come from just those rows.
   forecasts_on_time(a.forecasts.entries(), product, market, week.number, cutoff)
+
+  // This step isn't needed, but the argument is the same for both.
   forecasts_on_time(b.forecasts.entries(), product, market, week.number, cutoff)
 }
 
@@ -60,9 +64,6 @@ pub proof fn baselines_have_no_hindsight(
     reports_on_time(a.sales.entries(), product, market, earlier, cutoff)
     reports_on_time(b.sales.entries(), product, market, earlier, cutoff)
   }
-
-  prove evidence(a, product, market, week, deadline).earlier_demand
-    == evidence(b, product, market, week, deadline).earlier_demand
 }
 
 proof fn forecasts_on_time(

@@ -99,10 +99,6 @@ pub proof fn same_rows<V: Copy + Owned + store.DiskRow>(
 
   spec in_a = a.entries().filter(row => counts(row.1))
   spec in_b = b.entries().filter(row => counts(row.1))
-  prove every row in in_a { b.entries().has(row) }
-  prove every row in in_b { a.entries().has(row) }
-  prove every row in in_a { in_b.has(row) }
-  prove every row in in_b { in_a.has(row) }
   filter_keeps_order(a.entries(), row => counts(row.1))
   filter_keeps_order(b.entries(), row => counts(row.1))
   same_members_sorted(in_a, in_b, (one, other) => one.0 < other.0)
