@@ -114,6 +114,7 @@ proof fn each_week_saves_error(state: State, contest: Contest, product: Str, mar
   }
 }
 
+// If a group's products are shared out among `below`, then so is its total.
 pub proof fn split_total_adds_up(
   group: Place,
   below: [Place],

@@ -5,7 +5,7 @@ import ./standing { Forecast }
 import ./state { block_of, Issue, Point, State }
 import ./week { WeekNumber }
 
-// Every forecast for one week that's in `rows`, in their order.
+// Every forecast for one week that's in `rows`, in their order. A block has 13 weeks.
 pub spec fn forecasts_in(
   rows: [(SeriesKey, Issue)],
   product: Str,

@@ -34,6 +34,7 @@ pub fn between<V: Copy + Owned + store.DiskRow>(
     prefixes_are_in_order(product, market, last, key.2, key.3)
   }
 
+  // `under` takes no row away. It tells the proof that no other product lies between the two ends.
   walk = table.all().under((product, market)).from(start).through(end)
   prove every key: SeriesKey {
     identical(
@@ -86,6 +87,7 @@ pub spec fn agree_on<V: Copy + Owned + store.DiskRow>(
     }
 }
 
+// Tables that agree on some rows also have those rows in the same order.
 pub proof fn same_rows<V: Copy + Owned + store.DiskRow>(
   a: store.Table<SeriesKey, V, store.OnDisk>,
   b: store.Table<SeriesKey, V, store.OnDisk>,

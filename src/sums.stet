@@ -1,0 +1,172 @@
+// The running totals behind a scoreboard's rows.
+part of board
+
+type Board { by_place: Map<Place, Sums> = Map() }
+
+spec fn Board.amount(self, place: Place, figure: Figure) -> Int {
+  @by_place.get(place)?.amount(figure) else 0
+}
+
+fn Board.add_product(edit self, state: State, contest: Contest, entry: Entry, markets: [Text]) {
+  claim every place: Place {
+    @by_place.has(place) == ((old @by_place).has(place) or entry.places.has(place))
+  }
+
+  claim every place: Place {
+    every figure: Figure {
+      @amount(place, figure)
+        == (old self).amount(place, figure)
+          + if entry.places.has(place) {
+            figure.of_product(state, contest, entry.product, markets)
+          } else {
+            0
+          }
+    }
+  }
+
+  for done, place in entry.places {
+    invariant every other: Place {
+      @by_place.has(other) == ((old @by_place).has(other) or entry.places[..done].has(other))
+    }
+
+    invariant every other: Place {
+      every figure: Figure { @amount(other, figure) == (old self).amount(other, figure) }
+    }
+
+    _ = @by_place.get_or_insert_by(place, () => Sums(contest))
+  }
+
+  for market in markets {
+    invariant every place: Place {
+      @by_place.has(place) == ((old @by_place).has(place) or entry.places.has(place))
+    }
+
+    @add_outcomes(entry, contest.outcomes(state, entry.product, market))
+  }
+}
+
+fn Board.add_outcomes(edit self, entry: Entry, outcomes: [Outcome]) {
+  claim every place: Place { @by_place.has(place) == (old @by_place).has(place) }
+  claim every place: Place {
+    every figure: Figure {
+      @amount(place, figure)
+        == (old self).amount(place, figure)
+          + if entry.places.has(place) {
+            outcomes.sum(outcome => figure.of_week(outcome))
+          } else {
+            0
+          }
+    }
+  }
+
+  for done, place in entry.places {
+    invariant every other: Place { @by_place.has(other) == (old @by_place).has(other) }
+    invariant every other: Place {
+      every figure: Figure {
+        @amount(other, figure)
+          == (old self).amount(other, figure)
+            + if entry.places[..done].has(other) {
+              outcomes.sum(outcome => figure.of_week(outcome))
+            } else {
+              0
+            }
+      }
+    }
+
+    @by_place[place].add(outcomes)
+  }
+}
+
+fn Board.rows(self, contest: Contest) -> List<Row> {
+  claim every place: Place {
+    result.any(row => row.place() == place) == @by_place.has(place)
+  }
+
+  claim result.all_distinct(row => row.place())
+  claim every row in result {
+    row.scores.size == contest.contenders.size
+      and row.adjustments.planners_add_up()
+      and every figure: Figure { row.amount(figure) == @amount(row.place(), figure) }
+  }
+
+  places = @by_place.keys().sorted_by(place => place.sort_key())
+  var found = List<Row>()
+  for done, place in places {
+    invariant found.size == done and every at, row in found { row.place() == places[at] }
+    invariant every row in found {
+      row.scores.size == contest.contenders.size
+        and row.adjustments.planners_add_up()
+        and every figure: Figure { row.amount(figure) == @amount(row.place(), figure) }
+    }
+
+    found.push(@by_place[place].row(place, contest))
+  }
+
+  found
+}
+
+// What's been added up for one place.
+type Sums { tally: Tally, misses: WeeklyMisses, adjustments: Adjustments }
+
+spec fn Sums.amount(self, figure: Figure) -> Int {
+  match figure {
+    :scored => @tally.counts.scored
+    :out_of_stock => @tally.counts.out_of_stock
+    :awaiting_sales => @tally.counts.awaiting_sales
+    :incomplete => @tally.counts.incomplete
+    :sold => 100 * @tally.sold
+    :forecast(at) => @tally.totals.get(at)?.forecast.units else 0
+    :absolute_error(at) => @tally.totals.get(at)?.error.units else 0
+    :bias(at) => if at < @tally.totals.size {
+      @tally.totals[at].forecast.units - 100 * @tally.sold
+    } else {
+      0
+    }
+    :missing(at) => @tally.totals.get(at)?.missing else 0
+    :effect(planner, measure) => @adjustments.amount(planner, measure)
+  }
+}
+
+fn Sums.new(contest: Contest) -> Sums {
+  claim every figure: Figure { result.amount(figure) == 0 }
+
+  Sums { tally: Tally(contest.contenders.size), misses: WeeklyMisses(), adjustments: Adjustments() }
+}
+
+// `outcomes` has one for each of the contest's weeks.
+fn Sums.add(edit self, outcomes: [Outcome]) {
+  claim every figure: Figure {
+    @amount(figure) == (old self).amount(figure) + outcomes.sum(outcome => figure.of_week(outcome))
+  }
+
+  for week, outcome in outcomes { @add_week(week, outcome) }
+}
+
+fn Sums.add_week(edit self, week: Int, outcome: Outcome) {
+  claim every figure: Figure {
+    @amount(figure) == (old self).amount(figure) + figure.of_week(outcome)
+  }
+
+  @tally.add(outcome)
+  :scored(comparison) = outcome else return
+  @misses.add(week, comparison)
+  if comparison.planner is some(planner) {
+    forecasts = comparison.forecasts
+    @adjustments.add(planner, comparison.sold, forecasts[model_at], forecasts[adjusted_at])
+  }
+}
+
+fn Sums.row(self, place: Place, contest: Contest) -> Row {
+  claim result.place() == place and result.adjustments.planners_add_up()
+  claim result.scores.size == contest.contenders.size
+  claim every figure: Figure { result.amount(figure) == @amount(figure) }
+
+  Row {
+    group: place.group,
+    product: place.product,
+    weeks: @tally.counts,
+    sold: @tally.sold,
+    scores: scores(contest.contenders, @tally, @misses),
+    adjustments: @adjustments.view(),
+  }
+}
