@@ -9,7 +9,7 @@ import ./deadlines
 import ./history
 import ./id { Id }
 import ./standing { Status }
-import ./state { block_of, database, Issue, Point }
+import ./state { block_of, database, Issue, Point, State }
 import ./units { ForecastUnits }
 import ./week { Week }
 
@@ -30,15 +30,52 @@ fn post(forecaster: Forecaster, request: Request, body: Batch) -> Response {
 
   database.write(request, forecaster.caller, (state, tx) => {
     batch.check_subjects(state, "forecasts", subjects)
-    is_adjustment = state.is_planner(tx.user_id)
-    (number, received_at) = state.stamp_batch(tx.now)
-    for (product, market, block), points in points_by_block(lines) {
-      issue = Issue { source: tx.user_id, is_adjustment, received_at, points }
-      state.forecasts.insert((product, market, block, number), issue)
+    http.json_of(201, save(edit state, lines, tx.user_id, tx.now))
+  })
+}
+
+fn save(edit state: State, lines: [Line], sender: Str, now: Moment) -> Receipt {
+  // Each line is saved as it was sent, with the batch and the time that its receipt gives.
+  claim every line in lines {
+    block = block_of(line.week.number)
+    state.forecasts.row((line.product, line.market, block, result.batch)) is some(issue)
+      and issue.received_at == result.received_at
+      and issue.points == points_in(lines, (line.product, line.market, block))
+  }
+
+  is_adjustment = state.is_planner(sender)
+  (number, received_at) = state.stamp_batch(now)
+  blocks = points_by_block(lines)
+  for (product, market, block), points in blocks {
+    invariant every key, saved in blocks {
+      _rest.has(key)
+        or (state.forecasts.row((key.0, key.1, key.2, number)) is some(issue)
+          and issue.received_at == received_at
+          and issue.points == saved)
     }
 
-    http.json_of(201, Receipt { batch: number, received_at, lines: lines.size })
-  })
+    issue = Issue { source: sender, is_adjustment, received_at, points }
+    state.forecasts.insert((product, market, block, number), issue)
+  }
+
+  prove every line in lines {
+    points_in(lines, (line.product, line.market, block_of(line.week.number))).size > 0
+  }
+
+  prove every line in lines {
+    blocks.has((line.product, line.market, block_of(line.week.number)))
+  }
+
+  Receipt { batch: number, received_at, lines: lines.size }
+}
+
+// What `lines` say about one product, market and block.
+spec fn points_in(lines: [Line], key: (Text, Text, Int)) -> [Point] {
+  lines
+    .filter(
+      line => line.product == key.0 and line.market == key.1 and block_of(line.week.number) == key.2
+    )
+    .map(line => Point { week: line.week.number, units: line.units })
 }
 
 fn points_by_block(lines: [Line]) -> Map<(Text, Text, Int), List<Point>> {
@@ -47,16 +84,7 @@ fn points_by_block(lines: [Line]) -> Map<(Text, Text, Int), List<Point>> {
   }
 
   // No line is lost, changed or put under another product or market.
-  claim every key: (Text, Text, Int) {
-    (result.get(key) else [])
-      == lines
-        .filter(
-          line => line.product == key.0
-            and line.market == key.1
-            and block_of(line.week.number) == key.2
-        )
-        .map(line => Point { week: line.week.number, units: line.units })
-  }
+  claim every key: (Text, Text, Int) { (result.get(key) else []) == points_in(lines, key) }
 
   var blocks = Map<(Text, Text, Int), List<Point>>()
   for line in lines {

@@ -8,7 +8,7 @@ import ./batch { Receipt, Subject }
 import ./catalog
 import ./id { Id }
 import ./sales_report { SalesReport }
-import ./state { database }
+import ./state { database, State }
 import ./units { SoldUnits }
 import ./week { Week }
 
@@ -29,21 +29,39 @@ fn post(system: SalesSystem, request: Request, body: Batch) -> Response {
 
   database.write(request, system.caller, (state, tx) => {
     batch.check_subjects(state, "sales", subjects)
-    (number, received_at) = state.stamp_batch(tx.now)
-    for index, line in lines {
-      // Part of a week's sales would make every forecast look too high.
-      if tx.now < line.week.end() {
-        refusal = error.bad_request("That week hasn't ended.", code: "week_not_over")
-        fail error.with_field(refusal, "sales[{index}].week")
-      }
+    http.json_of(201, save(edit state, lines, tx.now))
+  })
+}
 
-      report = SalesReport { received_at, units: line.units, out_of_stock: line.out_of_stock }
-      state.sales.insert((line.product, line.market, line.week.number, number), report)
-      state.mark_sold(line.week)
+fn save(edit state: State, lines: [Line], now: Moment) -> Receipt {
+  // A batch is only refused here for a week that hasn't ended.
+  claim fails == lines.any(line => now < line.week.end())
+
+  // Each line is saved as it was sent, with the batch and the time that its receipt gives.
+  claim if succeeds {
+    every line in lines {
+      state.sales.row((line.product, line.market, line.week.number, result.batch)) == SalesReport {
+        received_at: result.received_at,
+        units: line.units,
+        out_of_stock: line.out_of_stock,
+      }
+    }
+  }
+
+  (number, received_at) = state.stamp_batch(now)
+  for index, line in lines {
+    // Part of a week's sales would make every forecast look too high.
+    if now < line.week.end() {
+      refusal = error.bad_request("That week hasn't ended.", code: "week_not_over")
+      fail error.with_field(refusal, "sales[{index}].week")
     }
 
-    http.json_of(201, Receipt { batch: number, received_at, lines: lines.size })
-  })
+    report = SalesReport { received_at, units: line.units, out_of_stock: line.out_of_stock }
+    state.sales.insert((line.product, line.market, line.week.number, number), report)
+    state.mark_sold(line.week)
+  }
+
+  Receipt { batch: number, received_at, lines: lines.size }
 }
 
 data Wanted is http.Query { product: Id, market: Id, week: Week }

@@ -144,6 +144,14 @@ fn entries(state: State, wanted: Wanted) -> List<Entry> {
 }
 
 fn markets(state: State, wanted: Wanted) -> List<Text> {
+  // It's the market that was asked for, or else each one once.
+  claim if succeeds {
+    result.all_distinct(id => id) and every id: Text {
+      result.has(id)
+        == (state.markets.row(id) is not none and (wanted.market is none or wanted.market == id))
+    }
+  }
+
   market = wanted.market else return state.markets.all().keys()
   catalog.check_market(state, market, "market")
   [market]
