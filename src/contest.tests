@@ -54,6 +54,12 @@ test "a deadline of 87 days at 16:00 takes what came by that time of day" {
     cast.go_to("2027-06-07T00:00:00Z")
     _ = sell(cast.erp, "chair", "2027-W22", 13)
     expect chairs("teak", "2027-W22", "baseline=last_week").forecasts() == [12, 22, 32]
+
+    // The week's list tells the same story as its score.
+    listed = admin().get("/forecasts?product=chair&market=SE&week=2027-W22&deadline=teak")
+    expect listed.text_at("cutoff") == "2027-03-05T16:00:00.000Z"
+    expect List.filled_by(6, at => listed.text_at("forecasts.{at}.status"))
+      == ["replaced", "replaced", "stood", "stood", "late", "late"]
   })
 }
 
@@ -119,5 +125,38 @@ test "a deadline of more than a year looks back a year from itself" {
     hindsight = chairs("walnut", "2028-W22", "baseline=last_year")
     expect hindsight.weeks == Counts { incomplete: 1 }
     expect hindsight.scores.map(score => score.missing) == [0, 0, 1]
+  })
+}
+
+test "the longest deadline scores the largest amounts" {
+  with_catalog(() => {
+    set_up("/deadlines/ebony", `{"lead_days":1000,"at":"23:59:59.999"}`)
+    cast = add_cast()
+    _ = sell(cast.erp, "chair", "2027-W08", 10_000_000)
+
+    // 2029-W48 begins on November 26, which is 1,000 days after 2027-03-02.
+    cast.go_to("2027-03-02T23:59:00Z")
+    _ = forecast(cast.stat, "chair", "2029-W48", "9999999.99")
+    _ = forecast(cast.ann, "chair", "2029-W48", "0")
+    cast.go_to("2027-03-03T00:00:00Z")
+    _ = forecast(cast.ann, "chair", "2029-W48", "10000000")
+
+    cast.go_to("2029-12-03T00:00:00Z")
+    _ = sell(cast.erp, "chair", "2029-W48", 10_000_000)
+    shown = chairs("ebony", "2029-W48", "baseline=average")
+    expect shown.scores.map(score => score.absolute_error) == [0.01, 10_000_000, 0]
+    expect shown.scores.all(score => score.gain_over_baseline_percent is none)
+    expect shown.adjustments.overall.value_added_percent == -99_999_999_900
+  })
+}
+
+test "the first and last weeks of the calendar can be scored" {
+  with_catalog(() => {
+    set_up("/deadlines/ebony", `{"lead_days":1000}`)
+    cast = add_cast()
+    _ = sell(cast.erp, "chair", "1970-W01", 1)
+    _ = forecast(cast.stat, "chair", "9999-W52", "1")
+    expect chairs("ebony", "1970-W01", "").weeks == Counts { incomplete: 1 }
+    expect chairs("ebony", "9999-W52", "").weeks == Counts { awaiting_sales: 1 }
   })
 }

@@ -125,6 +125,27 @@ test "a request that can't be scored says which field is wrong" {
   })
 }
 
+test "a scoreboard takes up to 261 weeks and 10 rivals" {
+  with_catalog(() => {
+    _ = play_spring()
+    expect read(spring.replace("2027-W15", "2032-W12")).sold == 14
+    expect admin().get(spring.replace("2027-W15", "2032-W13")).text_at("field") == "to"
+
+    for number in 0..10 { _ = add_account("m{number}", "model") }
+    rivals = List.filled_by(10, number => "&rival=m{number}").join("")
+    expect read("{spring}{rivals}").scores.size == 14
+    expect admin().get("{spring}{rivals}&rival=ann").text_at("field") == "rival"
+  })
+}
+
+test "a contender that's named twice competes once" {
+  with_catalog(() => {
+    _ = play_spring()
+    expect read("{spring}&rival=ann&rival=stat&rival=ann&baseline=average&baseline=average")
+      == read("{spring}&rival=ann&baseline=average")
+  })
+}
+
 test "each group's row adds up the products below it" {
   with_catalog(() => {
     cast = play_spring()
