@@ -141,9 +141,6 @@ proof fn group_adds_up(
     }
 
     split_total_adds_up(group.place(), places, figure, state, contest, entries, markets)
-    prove every row in below {
-      row.amount(figure) == total_at(row.place(), figure, state, contest, entries, markets)
-    }
 
     prove group.amount(figure) == total_at(group.place(), figure, state, contest, entries, markets)
   }

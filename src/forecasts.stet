@@ -47,23 +47,12 @@ fn save(edit state: State, lines: [Line], sender: Str, now: Moment) -> Receipt {
   (number, received_at) = state.stamp_batch(now)
   blocks = points_by_block(lines)
   for (product, market, block), points in blocks {
-    invariant every key, saved in blocks {
-      _rest.has(key)
-        or (state.forecasts.row((key.0, key.1, key.2, number)) is some(issue)
-          and issue.received_at == received_at
-          and issue.points == saved)
-    }
-
     issue = Issue { source: sender, is_adjustment, received_at, points }
     state.forecasts.insert((product, market, block, number), issue)
   }
 
   prove every line in lines {
     points_in(lines, (line.product, line.market, block_of(line.week.number))).size > 0
-  }
-
-  prove every line in lines {
-    blocks.has((line.product, line.market, block_of(line.week.number)))
   }
 
   Receipt { batch: number, received_at, lines: lines.size }

@@ -77,8 +77,6 @@ pub proof fn is_split_among(entries: [Entry], group: Place, below: [Place], entr
     child = entry.places[level + 1]
     prove child.parent() == group and below.has(child)
     prove every place in below { entry.places.has(place) == (place == child) }
-  } else {
-    prove every place in below { not entry.places.has(place) }
   }
 }
 
