@@ -7,6 +7,9 @@
   demand, so the sales system flags the whole week.
 - **What does an adjustment adjust?** The model that the reader names. The plan is the last
   planner's forecast that stood at the deadline, or the model's where there's none.
+- **What is `last_year` at a deadline of a year or more?** Nothing, from 358 days up, since the week
+  that it repeats hadn't ended by then. Asking for it then leaves no week scored. It doesn't fall
+  back on the year before.
 - **What is persistent bias?** At least 8 scored weeks, three quarters of them missed on one side,
   with those misses at least three times the size of the misses on the other side.
 
@@ -18,11 +21,14 @@
 5. An issued forecast is never lost, changed, backdated or put under another's name.
 6. A baseline knows only the sales that had arrived by the deadline.
 7. A deadline never moves.
+8. A group's totals add up what's below it, and the planners' figures add up to the overall ones.
+9. The value of adjustments is the model's error less the adjusted plan's.
 
 ## Other rules
 - A forecast that arrives in the deadline's own millisecond is on time.
 - A forecast can be replaced but not withdrawn. An adjustment stands even if the model posts again.
 - Of several planners on one week, only the last who was on time is credited in `adjustments`.
+- A contender that's named twice competes once.
 - Scores use the latest sales report, so a correction can change a score. It can't change a baseline
   whose deadline has passed.
 - A week with no sales report and no forecast on time isn't counted at all.

@@ -85,28 +85,60 @@ A figure that would divide by zero is null.
 
 ## What's proved, and what's tested
 
-Proved:
+Proved about what's stored, for every route:
 
-- A forecast that's dated after the deadline changes nothing about how its week is judged. The one
-  that stands for a sender is their last that was on time.
-- No route changes or removes a forecast, a sales report or a deadline. A forecast has its sender's
-  name. Nothing is dated before the machine's clock, or before the end of a week whose sales were
-  already in.
+- A forecast, a sales report or a deadline is never changed or removed. A forecast has its sender's
+  name, and is filed where its week will be looked for.
+- Nothing is dated before the machine's clock, or before the end of a week whose sales were already
+  in. A week has no sales until it ends, and batch numbers never go back.
+
+Proved about a batch, once its JSON has been read:
+
+- If it's accepted, each line is saved as it was sent, at the time that its receipt gives.
+
+Proved about a scoreboard, from the stored rows up to its totals:
+
+- A deadline falls exactly `lead_days` before the week's Monday, at its time of day.
+- A model or a rival is scored on its last forecast that was on time. The adjusted plan is the last
+  planner's forecast that was on time, or else the model's.
+- Forecasts that are dated after a week's deadline change nothing about how that week is scored or
+  counted, however many there are.
+- Each baseline is what's described above, to the nearest hundredth. Sales that are dated after the
+  deadline change no baseline's forecast.
 - A week is scored for every contender against the same sales, or for none. It's scored exactly when
-  its last report says that it had stock and every contender forecast it, even if it sold nothing.
-- A week without stock is counted, and adds nothing to any contender's totals. A scored week adds
-  each contender's exact miss to its error.
-- A sales report that's dated after the deadline doesn't change the demand that baselines are given
-  for its week.
+  its last report says that it had stock and every contender forecast it, even if it sold nothing. A
+  week without stock is counted, and adds nothing to any contender's totals.
+- A row's totals add up each week of its products in the chosen markets, once. The totals are
+  `weeks`, `sold`, each contender's `forecast`, `absolute_error`, `bias` and `missing`, and all of
+  `adjustments` but its percentages.
+- No product in the chosen group is left out, and each counts only toward itself and the groups that
+  it's in. A group's totals are the sum of the rows directly below it, wherever those are shown.
+- In each row, the planners add up to `overall`, and its `value_added` is the model's
+  `absolute_error` less the adjusted plan's.
 
-The proofs trust the store and the machine's clock. If that's set back, a batch is still dated no
-earlier than the one before it, until the admin resets the clock. That's only tested, and doesn't
-catch a late forecast if no batch had arrived since its deadline.
+src/rulebook.stet and src/figures.stet define what those proofs compare the code with.
 
-Only tested: reading the right rows for each week, the calendar, choosing the adjusted forecast, the
-baselines' arithmetic, the hierarchy, percentages, persistent bias, the value of adjustments, who may
-call what, and surviving crashes. The counts, errors, bias and value added are also compared with a
-plain scoreboard, over random histories.
+The proofs cover requests that get an answer. They trust the store and the machine's clock. If
+that's set back, a batch is still dated no earlier than the one before it, until the admin resets
+the clock. That's only tested, and doesn't catch a late forecast if no batch had arrived since its
+deadline.
+
+Checked on every call, which gets a 500 if one fails: that no figure overflows, that a product isn't
+put in a row twice, and that each forecast that's read is filed under its own weeks.
+
+Only tested:
+
+- Reading a request and writing its reply. That includes the names of weeks, splitting a group's
+  path into levels, which deadline, weeks, contenders, product and depth were asked for, the name on
+  each score, and the order of rows.
+- `mean_absolute_error`, the percentages, `weeks_over`, `weeks_under`, persistent bias, and which
+  way a half is rounded.
+- That a batch isn't dated later than it came, that a valid one is accepted, and the `status` in
+  `GET /forecasts`.
+- Telling a planner from a model, who may call what, and surviving crashes and races.
+
+Whole replies are also compared with a plain scoreboard, over two years of random posts. That uses
+every parameter, and deadlines of 1, 14, 87 and 400 days, three of which don't fall at midnight.
 
 On four cores, a year's scoreboard for 1,000 products in 5 markets, with 26 versions of each
 forecast, took 0.7 s. The server used 140 MB of memory and 175 MB of disk.
