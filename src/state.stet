@@ -65,6 +65,8 @@ pub State is store.Tables
 
 pub const database = saved_state.Database<State>.new()
 
+pub fn State.new() -> State { State {} }
+
 pub fn State.is_planner(self, name: Str) -> Bool { @accounts.get(name)?.role == :planner }
 
 // Returns a new batch's number and its time of arrival. Even if the machine's clock has been set
