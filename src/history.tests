@@ -56,3 +56,25 @@ test "a planner can't stop a scoreboard from loading by flooding it with late fo
   for _ in 0..1_000 { forecast_quarter(edit state, "ann", late) }
   expect score_in_small_memory(state) == before
 }
+
+test "a scoreboard needs no more memory however often anyone repeats themselves" {
+  // They take turns, all at one moment, or hourly across each of the quarter's deadlines.
+  senders = each("stat", "ann", "stat ann bo", "erp", "corrections", "stat erp corrections ann")
+  (start, gap) = each((early, 0s), (early, 1h), (late, 1h))
+
+  var state = played_quarter()
+  for round in 0..3_000 {
+    now = start + gap * round
+    for sender in senders.words() {
+      match sender {
+        "erp" => for week in quarter.first - 18..quarter.first - 5 { report(edit state, week, now) }
+        "corrections" => for week in quarter.first..=quarter.last {
+          report(edit state, week, late + gap * round)
+        }
+        else => forecast_quarter(edit state, sender, now)
+      }
+    }
+  }
+
+  expect score_in_small_memory(state).scores == score_in_small_memory(played_quarter()).scores
+}
