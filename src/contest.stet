@@ -1,9 +1,12 @@
 // Runs the stored forecasts and sales past the judge.
-import ./baseline { known_demand, weeks_in_year }
+import ./baseline { demand_by, known_demand, weeks_in_year }
 import ./deadline { Deadline }
-import ./history
+import ./history { forecasts_in, reports_in }
 import ./judge { Cell, Contender, Outcome, judge }
-import ./rulebook { evidence }
+import ./latest { same_forecasts_stood, same_reports_stood }
+import ./rulebook { Evidence, evidence }
+import ./sales_report { SalesReport }
+import ./standing { Forecast }
 import ./state { State }
 import ./week { Week, WeekNumber }
 
@@ -47,10 +50,10 @@ pub fn Contest.outcomes(self, state: State, product: Str, market: Str) -> List<O
   // Baselines look at the year before the deadline's own week, wherever the contest starts.
   lookback = @deadline.lead_days.ceil_div(7) + weeks_in_year
   earliest = max(@first - lookback, 0)
-  reports = history.sales(state, product, market, earliest, @last)
+  reports = history.sales(state, product, market, earliest, @last, @deadline)
 
   var outcomes = List<Outcome>()
-  for offset, forecasts in history.forecasts(state, product, market, @first, @last) {
+  for offset, forecasts in history.forecasts(state, product, market, @first, @last, @deadline) {
     invariant outcomes.size == offset
     invariant every done, outcome in outcomes {
       outcome == @due(state, product, market, Week { number: @first + done })
@@ -62,13 +65,54 @@ pub fn Contest.outcomes(self, state: State, product: Str, market: Str) -> List<O
     earlier_demand = reports[..at].last_items(lookback).map(it => known_demand(it, cutoff))
     cell = Cell { cutoff, forecasts, reports: reports[at], earlier_demand }
     spec stored = evidence(state, product, market, week, @deadline)
-    prove cell.evidence().on_time == stored.on_time
     prove cell.evidence().last_report == stored.last_report
     prove earlier_demand.size == stored.earlier_demand.size
-    prove every i in 0..earlier_demand.size { earlier_demand[i] == stored.earlier_demand[i] }
-    prove cell.evidence() == stored
+    prove every i in 0..earlier_demand.size { earlier_demand[i] == stored.earlier_demand[i] } by {
+      same_demand(
+        reports[at - earlier_demand.size + i],
+        reports_in(state.sales.entries(), product, market, week.number - earlier_demand.size + i),
+        @deadline,
+        week,
+      )
+    }
+
+    spec all = forecasts_in(state.forecasts.entries(), product, market, week.number)
+    proof same_outcome(@contenders, cell, all, stored)
     outcomes.push(judge(@contenders, cell))
   }
 
   outcomes
+}
+
+// These two show that the versions that `history` leaves out make no difference.
+proof fn same_demand(kept: [SalesReport], all: [SalesReport], deadline: Deadline, week: Week) {
+  spec cutoff = deadline.cutoff(week)
+
+  require same_reports_stood(kept, all, deadline)
+
+  claim demand_by(kept.filter(it => it.received_at <= cutoff))
+    == demand_by(all.filter(it => it.received_at <= cutoff))
+
+  prove kept.filter(it => it.received_at <= cutoff).last()
+    == kept.last_where(it => deadline.first_week_for(it.received_at) <= week.number)
+  prove all.filter(it => it.received_at <= cutoff).last()
+    == all.last_where(it => deadline.first_week_for(it.received_at) <= week.number)
+}
+
+proof fn same_outcome(contenders: [Contender], cell: Cell, all: [Forecast], stored: Evidence) {
+  require contenders.size <= 1 << 48, stored.earlier_demand.size <= 200
+  require same_forecasts_stood(cell.forecasts, all, cell.cutoff)
+  require stored
+    == Evidence { ..cell.evidence(), on_time: all.filter(it => it.received_at <= cell.cutoff) }
+  claim cell.evidence().outcome(contenders) == stored.outcome(contenders)
+
+  prove cell.evidence().on_time.is_empty() == stored.on_time.is_empty()
+  prove cell.evidence().adjustment() == stored.adjustment()
+  prove every source: Text {
+    cell.evidence().last_from(source) == stored.last_from(source)
+  }
+
+  prove every contender in contenders {
+    cell.evidence().offer(contender) == stored.offer(contender)
+  }
 }

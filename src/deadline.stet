@@ -21,6 +21,13 @@ pub fn Deadline.cutoff(self, week: Week) -> Moment {
   week.start() - 24h * @lead_days + Duration.from_ms(@at.ms_since_midnight())
 }
 
+// The number of the first week that `arrival` is on time for, which may be outside the calendar.
+pub fn Deadline.first_week_for(self, arrival: Moment) -> Int {
+  claim every week: Week { (arrival <= @cutoff(week)) == (result <= week.number) }
+
+  (arrival - @cutoff(Week { number: 0 })).micros().ceil_div((24h * 7).micros())
+}
+
 test "a deadline falls its lead time before the week" {
   week = Week.read("2027-W22") else panic("that's a week")
   at = time.TimeOfDay.of(16, 30, 0) else panic("that's a time")

@@ -104,16 +104,15 @@ fn list(_: SignedIn<Text>, request: Request, wanted: Wanted) -> ForecastList {
     var cutoff: Moment? = none
     if wanted.deadline is some(id) { cutoff = deadlines.find(state, id).cutoff(wanted.week) }
 
-    week = wanted.week.number
-    weeks = history.forecasts(state, wanted.product, wanted.market, week, week)
+    versions = history.all_forecasts(state, wanted.product, wanted.market, wanted.week.number)
     var views = List<ForecastView>()
-    for at, forecast in weeks[0] {
+    for at, forecast in versions {
       views.push(ForecastView {
         batch: forecast.batch,
         source: forecast.source,
         received_at: forecast.received_at,
         units: forecast.units,
-        status: cutoff.map(moment => standing.status(weeks[0], at, moment)),
+        status: cutoff.map(moment => standing.status(versions, at, moment)),
       })
     }
 

@@ -1,9 +1,11 @@
 // Reads what's been posted about one product in one market.
+import ./deadline { Deadline }
+import ./latest { same_forecasts_stood, same_reports_stood }
 import ./sales_report { SalesReport }
 import ./series { SeriesKey, is_between }
 import ./standing { Forecast }
 import ./state { block_of, Issue, Point, State }
-import ./week { WeekNumber }
+import ./week { Week, WeekNumber }
 
 // Every forecast for one week that's in `rows`, in their order. A block has 13 weeks.
 pub spec fn forecasts_in(
@@ -41,51 +43,106 @@ pub spec fn reports_in(
     .map(row => row.1)
 }
 
-// Returns a list for each week from `first` to `last`, in the order that its forecasts arrived.
+fn forecast_at(key: SeriesKey, issue: Issue, point: Point) -> Forecast {
+  (_, _, block, batch) = key
+  if block_of(point.week) != block { panic("a forecast is saved under its own block") }
+  Forecast {
+    batch,
+    source: issue.source,
+    is_adjustment: issue.is_adjustment,
+    received_at: issue.received_at,
+    units: point.units,
+  }
+}
+
+// Returns every forecast for one week, in the order that they arrived.
+pub fn all_forecasts(state: State, product: Str, market: Str, week: WeekNumber) -> List<Forecast> {
+  claim result == forecasts_in(state.forecasts.entries(), product, market, week)
+
+  var found = List<Forecast>()
+  var reader = series.between(state.forecasts, product, market, block_of(week), block_of(week))
+  while reader.next() is some((key, issue)) {
+    invariant found == forecasts_in(reader.rows[..reader.done], product, market, week)
+
+    spec before = found
+    for seen, point in issue.points {
+      invariant found == before + forecasts_among(issue.points[..seen], issue, key.3, week)
+
+      if point.week == week { found.push(forecast_at(key, issue, point)) }
+    }
+  }
+
+  proof other_blocks_add_nothing(state.forecasts.entries(), product, market, week, week, week)
+  found
+}
+
+// Returns a list for each week from `first` to `last`, in the order that its forecasts arrived. It
+// leaves out those that can't matter at `deadline`.
 pub fn forecasts(
   state: State,
   product: Str,
   market: Str,
   first: WeekNumber,
   last: WeekNumber,
+  deadline: Deadline,
 ) -> List<List<Forecast>> {
   require first <= last
   claim result.size == last - first + 1
   claim every at, found in result {
-    found == forecasts_in(state.forecasts.entries(), product, market, first + at)
+    same_forecasts_stood(
+      found,
+      forecasts_in(state.forecasts.entries(), product, market, first + at),
+      deadline.cutoff(Week { number: first + at }),
+    )
   }
 
+  cutoffs = List.filled_by(last - first + 1, at => deadline.cutoff(Week { number: first + at }))
   var weeks = List.filled(last - first + 1, List<Forecast>())
-  rows = series.between(state.forecasts, product, market, block_of(first), block_of(last))
-  for done, ((_, _, block, batch), issue) in rows {
+  var reader = series.between(state.forecasts, product, market, block_of(first), block_of(last))
+  while reader.next() is some((key, issue)) {
     invariant weeks.size == last - first + 1
     invariant every at, found in weeks {
-      found == forecasts_in(rows[..done], product, market, first + at)
+      same_forecasts_stood(
+        found,
+        forecasts_in(reader.rows[..reader.done], product, market, first + at),
+        cutoffs[at],
+      )
     }
 
-    spec before = weeks
+    spec before = reader.rows[..reader.done - 1]
     for seen, point in issue.points {
-      invariant weeks.size == before.size
+      invariant weeks.size == last - first + 1
       invariant every at, found in weeks {
-        found == before[at] + forecasts_among(issue.points[..seen], issue, batch, first + at)
+        added = forecasts_among(issue.points[..seen], issue, key.3, first + at)
+        same_forecasts_stood(
+          found,
+          forecasts_in(before, product, market, first + at) + added,
+          cutoffs[at],
+        )
       }
 
-      invariant every earlier in issue.points[..seen] { block_of(earlier.week) == block }
+      invariant every earlier in issue.points[..seen] { block_of(earlier.week) == key.2 }
 
-      if block_of(point.week) != block { panic("a forecast is saved under its own block") }
+      forecast = forecast_at(key, issue, point)
+      prove every week in first..last + 1 {
+        forecasts_among(issue.points[..seen + 1], issue, key.3, week)
+          == forecasts_among(issue.points[..seen], issue, key.3, week)
+            + if week == point.week { [forecast] } else { [] }
+      }
+
       if not first <= point.week <= last { continue }
-      weeks[point.week - first].push(Forecast {
-        batch,
-        source: issue.source,
-        is_adjustment: issue.is_adjustment,
-        received_at: issue.received_at,
-        units: point.units,
-      })
+      offset = point.week - first
+      spec was = weeks[offset]
+      spec next = forecast
+      spec all = forecasts_in(before, product, market, point.week)
+        + forecasts_among(issue.points[..seen], issue, key.3, point.week)
+      latest.add_forecast(edit weeks[offset], forecast, cutoffs[offset])
+      proof latest.forecasts_keep_up(was, weeks[offset], all, next, cutoffs[offset])
     }
   }
 
   prove every week in first..last + 1 {
-    forecasts_in(rows, product, market, week)
+    forecasts_in(reader.rows, product, market, week)
       == forecasts_in(state.forecasts.entries(), product, market, week)
   } by {
     other_blocks_add_nothing(state.forecasts.entries(), product, market, first, last, week)
@@ -94,32 +151,50 @@ pub fn forecasts(
   weeks
 }
 
-// Returns a list for each week from `first` to `last`, in the order that its reports arrived.
+// The same, for sales reports.
 pub fn sales(
   state: State,
   product: Str,
   market: Str,
   first: WeekNumber,
   last: WeekNumber,
+  deadline: Deadline,
 ) -> List<List<SalesReport>> {
   require first <= last
   claim result.size == last - first + 1
   claim every at, found in result {
-    found == reports_in(state.sales.entries(), product, market, first + at)
+    same_reports_stood(
+      found,
+      reports_in(state.sales.entries(), product, market, first + at),
+      deadline,
+    )
   }
 
   var weeks = List.filled(last - first + 1, List<SalesReport>())
-  rows = series.between(state.sales, product, market, first, last)
-  for done, ((_, _, week, _), report) in rows {
+  var reader = series.between(state.sales, product, market, first, last)
+  while reader.next() is some(((_, _, week, _), report)) {
     invariant every at, found in weeks {
-      found == reports_in(rows[..done], product, market, first + at)
+      same_reports_stood(
+        found,
+        reports_in(reader.rows[..reader.done], product, market, first + at),
+        deadline,
+      )
     }
 
-    weeks[week - first].push(report)
+    spec before = reader.rows[..reader.done - 1]
+    prove every other in first..last + 1 {
+      reports_in(reader.rows[..reader.done], product, market, other)
+        == reports_in(before, product, market, other) + if other == week { [report] } else { [] }
+    }
+
+    spec was = weeks[week - first]
+    spec all = reports_in(before, product, market, week)
+    latest.add_report(edit weeks[week - first], report, deadline)
+    proof latest.reports_keep_up(was, weeks[week - first], all, report, deadline)
   }
 
   prove every week in first..last + 1 {
-    reports_in(rows, product, market, week)
+    reports_in(reader.rows, product, market, week)
       == reports_in(state.sales.entries(), product, market, week)
   } by {
     other_weeks_add_nothing(state.sales.entries(), product, market, first, last, week)

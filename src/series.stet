@@ -9,18 +9,44 @@ pub spec fn is_between(key: SeriesKey, product: Str, market: Str, first: Int, la
   key.0 == product and key.1 == market and first <= key.2 <= last
 }
 
-// Returns the rows for the weeks or blocks from `first` to `last`, in the order of their keys.
+// Gives `rows` one at a time, since there may be more than a request can hold. It has given the
+// first `done` of them.
+pub type Reader<V: Copy + Owned + store.DiskRow> {
+  walk: store.Iter<SeriesKey, V, store.OnDisk>,
+  pub readonly rows: ProofOnly<List<(SeriesKey, V)>>,
+  pub readonly done: Int = 0,
+}
+  claim @walk.plan.is_exact and not @walk.plan.is_reversed and not @walk.plan.is_limited
+  claim is_in_order(@rows) and 0 <= @done <= @rows.size
+  claim every row in @rows { identical(@walk.plan.rows.get(row.0), some(row.1)) }
+  claim every key: SeriesKey {
+    if @walk.plan.rows.get(key) is not none { @rows.any(row => row.0 == key) }
+  }
+  claim every at, row in @rows { (@walk.rows_left().get(row.0) is none) == (at < @done) }
+
+pub fn Reader.next(edit self) -> (SeriesKey, V)? {
+  claim identical(@rows, old @rows) and identical(result, @rows.get(old @done))
+  claim @done == min(old @done + 1, @rows.size)
+
+  row = try @walk.next()
+  prove @done < @rows.size and @rows[@done].0 == row.key()
+  @done += 1
+  (row.key(), row.value())
+}
+
+// Reads the rows for the weeks or blocks from `first` to `last`, in the order of their keys.
 pub fn between<V: Copy + Owned + store.DiskRow>(
   table: store.Table<SeriesKey, V, store.OnDisk>,
   product: Str,
   market: Str,
   first: Int,
   last: Int,
-) -> List<(SeriesKey, V)> {
-  claim identical(
-    result,
-    table.entries().filter(row => is_between(row.0, product, market, first, last)),
-  )
+) -> Reader<V> {
+  claim result.done == 0
+    and identical(
+      result.rows,
+      table.entries().filter(row => is_between(row.0, product, market, first, last)),
+    )
 
   (start, end) = (prefix(product, market, first), prefix(product, market, last))
   prove every key: SeriesKey {
@@ -43,14 +69,13 @@ pub fn between<V: Copy + Owned + store.DiskRow>(
     )
   }
 
-  rows = walk.to_list()
-  spec wanted = table.entries().filter(row => is_between(row.0, product, market, first, last))
-  prove every row in rows { table.entries().has(row) }
-  prove every row in rows { wanted.has(row) }
-  prove every row in wanted { rows.has(row) }
   proof filter_keeps_order(table.entries(), row => is_between(row.0, product, market, first, last))
-  proof same_members_sorted(rows, wanted, (a, b) => a.0 < b.0)
-  rows
+  Reader {
+    walk,
+    rows: proof_only(
+      table.entries().filter(row => is_between(row.0, product, market, first, last))
+    ),
+  }
 }
 
 spec fn is_in_order<V: Exact>(rows: [(SeriesKey, V)]) -> Bool {

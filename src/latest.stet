@@ -1,0 +1,76 @@
+// Keeps just the versions of a week's forecasts and sales that a score can depend on, so that a
+// scoreboard's memory doesn't grow with how often they were sent.
+import ./deadline { Deadline }
+import ./sales_report { SalesReport }
+import ./standing { Forecast }
+
+// Whether the same forecasts stood at `cutoff` in both lists.
+pub spec fn same_forecasts_stood(kept: [Forecast], all: [Forecast], cutoff: Moment) -> Bool {
+  opaque
+  kept.last_where(it => it.received_at <= cutoff) == all.last_where(it => it.received_at <= cutoff)
+    and kept.last_where(it => it.received_at <= cutoff and it.is_adjustment)
+      == all.last_where(it => it.received_at <= cutoff and it.is_adjustment)
+    and every source: Text {
+      kept.last_where(it => it.received_at <= cutoff and it.source == source)
+        == all.last_where(it => it.received_at <= cutoff and it.source == source)
+    }
+}
+
+// Adds a week's next forecast, in place of its sender's last one on the same side of `cutoff`.
+pub fn add_forecast(edit kept: List<Forecast>, take next: Forecast, cutoff: Moment) {
+  claim same_forecasts_stood(kept, old kept + [old next], cutoff)
+
+  kept.retain(
+    it => it.source != next.source
+      or it.is_adjustment != next.is_adjustment
+      or (it.received_at <= cutoff) != (next.received_at <= cutoff)
+  )
+  kept.push(next)
+}
+
+pub proof fn forecasts_keep_up(
+  was: [Forecast],
+  kept: [Forecast],
+  all: [Forecast],
+  next: Forecast,
+  cutoff: Moment,
+) {
+  require same_forecasts_stood(was, all, cutoff), same_forecasts_stood(kept, was + [next], cutoff)
+  claim same_forecasts_stood(kept, all + [next], cutoff)
+}
+
+// Whether both lists have the same last report, now and each time that `deadline` came round.
+pub spec fn same_reports_stood(
+  kept: [SalesReport],
+  all: [SalesReport],
+  deadline: Deadline,
+) -> Bool {
+  opaque
+  kept.last() == all.last() and every week: Int {
+    kept.last_where(it => deadline.first_week_for(it.received_at) <= week)
+      == all.last_where(it => deadline.first_week_for(it.received_at) <= week)
+  }
+}
+
+// Adds a week's next report, in place of the last one unless `deadline` fell between them.
+pub fn add_report(edit kept: List<SalesReport>, next: SalesReport, deadline: Deadline) {
+  claim same_reports_stood(kept, old kept + [next], deadline)
+
+  if kept.last() is some(last)
+      and deadline.first_week_for(last.received_at) == deadline.first_week_for(next.received_at) {
+    _ = kept.pop()
+  }
+
+  kept.push(next)
+}
+
+pub proof fn reports_keep_up(
+  was: [SalesReport],
+  kept: [SalesReport],
+  all: [SalesReport],
+  next: SalesReport,
+  deadline: Deadline,
+) {
+  require same_reports_stood(was, all, deadline), same_reports_stood(kept, was + [next], deadline)
+  claim same_reports_stood(kept, all + [next], deadline)
+}
