@@ -16,3 +16,13 @@ test "an adjustment is worth the error that it takes away" {
     value_added_percent: -44.44,
   }
 }
+
+test "the worst adjustments of a nearly perfect model still have a value" {
+  // That's about five years of 800 products in five markets.
+  var adjustments = Adjustments()
+  adjustments.add("ann", 0, 0.01, 0.01)
+  for _ in 0..1_000_000 { adjustments.add("ann", 0, 0, 10_000_000) }
+
+  overall = adjustments.view().overall
+  expect overall.value_added == -10_000_000_000_000 and overall.value_added_percent is none
+}
