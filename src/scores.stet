@@ -28,6 +28,15 @@ pub data Score {
 pub Score is Json { writes_null = true }
 
 pub fn percent(part: Units, base: Units) -> Percent? {
+  claim never panics
+  claim if base == 0 { result is none }
+
+  // It's right to the nearest hundredth, for any ratio up to 10^14.
+  claim if base > 0 and part.units.abs() <= base.units * 100_000_000_000_000 {
+    result is some(found)
+      and 2 * (found.units * base.units - 10_000 * part.units).abs() <= base.units
+  }
+
   if base == 0 { return none }
   Percent.units(part.units.mul_div(10_000, base.units, :half_even) else panic("a percentage fits"))
 }
