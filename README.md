@@ -81,7 +81,7 @@ The reply has a row for each group or product:
   `by_planner`. It counts those that `helped`, `hurt` or made `no_difference`. `value_added` is the
   model's error minus the planner's, so it's negative if they did harm.
 
-A figure that would divide by zero is null.
+A figure that would divide by zero is null, and so is a percentage beyond about 9 × 10^16.
 
 ## What's proved, and what's tested
 

@@ -27,6 +27,7 @@ pub data Score {
 
 pub Score is Json { writes_null = true }
 
+// It's none if `base` is zero, or so near zero beside `part` that the answer doesn't fit.
 pub fn percent(part: Units, base: Units) -> Percent? {
   claim never panics
   claim if base == 0 { result is none }
@@ -37,8 +38,7 @@ pub fn percent(part: Units, base: Units) -> Percent? {
       and 2 * (found.units * base.units - 10_000 * part.units).abs() <= base.units
   }
 
-  if base == 0 { return none }
-  Percent.units(part.units.mul_div(10_000, base.units, :half_even) else panic("a percentage fits"))
+  Percent.units(try part.units.mul_div(10_000, base.units, :half_even))
 }
 
 pub fn scores(contenders: [Contender], tally: Tally, misses: WeeklyMisses) -> List<Score> {
