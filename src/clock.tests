@@ -30,3 +30,15 @@ test "a reset can't reopen a week whose sales are in" {
     expect date_given(add_account("stat", "model")) == "2027-02-22"
   })
 }
+
+test "a reset doesn't report success while a fast clock's sales still make forecasts late" {
+  with_catalog(() => {
+    move_clock(24h * 3_653)
+    expect sell(add_account("erp", "sales"), "desk", "2037-W07", 5).status() == 201
+    move_clock(-24h * 3_653)
+
+    reply = admin().post("/clock/reset", "")
+    expect date_given(add_account("stat", "model")) == "2037-02-16"
+    expect reply.status() == 202
+  })
+}
