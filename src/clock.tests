@@ -42,3 +42,23 @@ test "a reset doesn't report success while a fast clock's sales still make forec
     expect reply.status() == 202
   })
 }
+
+test "whatever was posted under a wrong clock, a reset says how the next batch will be dated" {
+  (days_fast, last_ended) = each((0, "2027-W08"), (7, "2027-W09"), (3_653, "2037-W07"))
+  (has_forecast, has_sales, days_slow) = (each(false, true), each(false, true), each(0, 100))
+  with_catalog(() => {
+    (stat, erp) = (add_account("stat", "model"), add_account("erp", "sales"))
+    move_clock(24h * days_fast)
+    if has_sales { expect sell(erp, "desk", last_ended, 5).status() == 201 }
+    if has_forecast { _ = date_given(stat) }
+    move_clock(-24h * (days_fast + days_slow))
+
+    reply = admin().post("/clock/reset", "")
+    dated = forecast(stat, "chair", "2027-W20", "1").text_at("received_at")
+    if dated.starts_with(if days_slow == 0 { "2027-03-01T09" } else { "2026-11-21T09" }) {
+      expect reply.status() == 204
+    } else {
+      expect reply.status() == 202 and reply.text_at("held_until") == dated
+    }
+  })
+}
