@@ -39,7 +39,7 @@ imported, and feed the baselines of the deadlines that follow.
 | `POST`, `DELETE /accounts/:name/key` | admin | Replaces or revokes its key |
 | `PUT /markets/:id`, `/products/:id` | admin | Adds or renames one. A product's `group` is its path in the hierarchy |
 | `PUT /deadlines/:id` | admin | Adds a deadline, which falls `lead_days` before each week's Monday, `at` a time in UTC (00:00) |
-| `POST /clock/reset` | admin | Goes by the machine's clock again, after one that ran fast has been put right |
+| `POST /clock/reset` | admin | Goes by the machine's clock again, after one that ran fast has been put right. That's a 204. A 202 means that there are sales for a week that hasn't ended by that clock, so batches are dated `held_until` until then |
 | `POST /forecasts` | model, planner | Saves a batch, with the sender's name and the server's time |
 | `POST /sales` | sales | Saves a batch about weeks that have ended. Posting a week again corrects it |
 | `GET /forecasts`, `/sales` | any key | Every version for a `product`, `market` and `week`. With `deadline`, says which of each sender's forecasts `stood`, or were `replaced` or `late` |

@@ -26,7 +26,7 @@ test "a reset can't reopen a week whose sales are in" {
   with_catalog(() => {
     _ = sell(add_account("erp", "sales"), "desk", "2027-W07", 5)
     move_clock(-24h * 100)
-    expect admin().post("/clock/reset", "").status() == 204
+    expect admin().post("/clock/reset", "").status() == 202
     expect date_given(add_account("stat", "model")) == "2027-02-22"
   })
 }
