@@ -3,7 +3,7 @@ import tasks
 import server/access_test { Customer }
 import server/request_search
 import server/scenarios { Reply, TestClient, as_user, move_clock }
-import ./scenes { add_account, admin, forecast, sell, with_catalog }
+import ./scenes { add_account, admin, forecast, holder_of, sell, with_catalog }
 
 with scenarios
 
@@ -58,10 +58,9 @@ fn set_up_team(name: Str) -> Customer {
   (model, planner) =
     (add_account("{name}-model", "model"), add_account("{name}-planner", "planner"))
   (erp, manager) = (add_account("{name}-erp", "sales"), add_account("{name}-manager", "manager"))
-  spare = add_account("{name}-spare", "planner")
-  _ = add_account("{name}-unused", "manager")
-  _ = admin().post("/accounts/{name}-unused/key", "")
-  _ = admin().delete("/accounts/{name}-unused/key")
+  replaced = add_account("{name}-spare", "planner")
+  revoked = holder_of(admin().post("/accounts/{name}-spare/key", ""))
+  _ = admin().delete("/accounts/{name}-spare/key")
   _ = admin().put("/deadlines/{name}", `{"lead_days":7}`)
 
   _ = forecast(model, "chair", "2027-W12", "10")
@@ -80,8 +79,9 @@ fn set_up_team(name: Str) -> Customer {
       (erp, "POST /forecasts"),
       (model, "POST /sales"),
       (planner, "POST /sales"),
+      (replaced, "/* except /healthz"),
+      (revoked, "/* except /healthz"),
     ],
-    leavers: [(spare, admin().new_request("DELETE", "/accounts/{name}-spare/key", ""))],
   }
 }
 
