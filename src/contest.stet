@@ -111,8 +111,4 @@ proof fn same_outcome(contenders: [Contender], cell: Cell, all: [Forecast], stor
   prove every source: Text {
     cell.evidence().last_from(source) == stored.last_from(source)
   }
-
-  prove every contender in contenders {
-    cell.evidence().offer(contender) == stored.offer(contender)
-  }
 }

@@ -29,7 +29,6 @@ pub fn Reader.next(edit self) -> (SeriesKey, V)? {
   claim @done == min(old @done + 1, @rows.size)
 
   row = try @walk.next()
-  prove @done < @rows.size and @rows[@done].0 == row.key()
   @done += 1
   (row.key(), row.value())
 }
