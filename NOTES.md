@@ -10,8 +10,16 @@
 - **What is `last_year` at a deadline of a year or more?** Nothing, from 358 days up, since the week
   that it repeats hadn't ended by then. Asking for it then leaves no week scored. It doesn't fall
   back on the year before.
+- **May a week that has sales ever be reopened?** No. So if sales for a future week get in while the
+  clock runs fast, every batch is dated at that week's end until then, even after a reset, and
+  forecasts whose deadlines fall sooner are late. Only a backup undoes that. Letting the admin undo
+  it would also let a slow clock pass off hindsight as a forecast.
+- **Can the machine's clock be trusted?** It is. If it's set back across a deadline, and no batch
+  has come since that deadline, a late forecast counts. Saving the time every minute would narrow
+  that, but then each spell of a fast clock would need a reset.
 - **What is persistent bias?** At least 8 scored weeks, three quarters of them missed on one side,
-  with those misses at least three times the size of the misses on the other side.
+  with those misses at least three times the size of the misses on the other side. So a forecast
+  of 0 for a product that sells every other week isn't flagged, though its `bias_percent` is -100.
 
 ## Rules that must always hold
 1. A forecast that arrives after a deadline never changes that deadline's score.

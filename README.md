@@ -48,7 +48,7 @@ imported, and feed the baselines of the deadlines that follow.
 | `GET /healthz` | anyone | Says whether it's ready |
 
 Weeks are ISO weeks in UTC. A batch has up to 10,000 lines, and is saved whole or not at all. Send an
-`Idempotency-Key` header to retry one safely.
+`Idempotency-Key` header to retry one safely within a day.
 
 ## The scoreboard
 
@@ -115,6 +115,8 @@ Proved about a scoreboard, from the stored rows up to its totals:
   it's in. A group's totals are the sum of the rows directly below it, wherever those are shown.
 - In each row, the planners add up to `overall`, and its `value_added` is the model's
   `absolute_error` less the adjusted plan's.
+- Working out a percentage never fails, and is right to the nearest hundredth for any ratio up to
+  10^14. Which totals go into it is only tested.
 
 src/rulebook.stet and src/figures.stet define what those proofs compare the code with.
 
@@ -123,16 +125,18 @@ that's set back, a batch is still dated no earlier than the one before it, until
 the clock. That's only tested, and doesn't catch a late forecast if no batch had arrived since its
 deadline.
 
-Checked on every call, which gets a 500 if one fails: that no figure overflows, that a product isn't
-put in a row twice, and that each forecast that's read is filed under its own weeks.
+Checked on every call, which gets a 500 if one fails: that no total overflows, that a product isn't
+put in a row twice, and that each forecast that a scoreboard reads is filed under its own weeks.
 
 Only tested:
 
 - Reading a request and writing its reply. That includes the names of weeks, splitting a group's
   path into levels, which deadline, weeks, contenders, product and depth were asked for, the name on
   each score, and the order of rows.
-- `mean_absolute_error`, the percentages, `weeks_over`, `weeks_under`, persistent bias, and which
-  way a half is rounded.
+- That a handler passes the whole request to the proved code, and sends back its answer.
+- `mean_absolute_error`, `weeks_over`, `weeks_under`, persistent bias, and which way a half is
+  rounded.
+- That a scoreboard's memory doesn't grow with how often forecasts or sales were sent. Its time does.
 - That a batch isn't dated later than it came, that a valid one is accepted, and the `status` in
   `GET /forecasts`.
 - Telling a planner from a model, who may call what, and surviving crashes and races.
@@ -142,3 +146,6 @@ every parameter, and deadlines of 1, 14, 87 and 400 days, three of which don't f
 
 On four cores, a year's scoreboard for 1,000 products in 5 markets, with 26 versions of each
 forecast, took 0.7 s. The server used 140 MB of memory and 175 MB of disk.
+
+A scoreboard may take two minutes and 256 MiB, and its memory grows with its rows and weeks. With a
+row for each of 12,000 products, three years fit and five get a 507. Ask for a group at a time then.
