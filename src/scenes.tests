@@ -3,6 +3,8 @@
 import json
 import server/scenarios { Reply, TestClient, as_user }
 import ./main
+import ./plain_board { week_name }
+import ./units { Units }
 
 const admin_token = "the-admin-token-for-tests"
 
@@ -64,4 +66,27 @@ pub fn sell(
     .put("out_of_stock", out_of_stock)
 
   client.post("/sales", `{"sales":[` + line.finish() + `]}`)
+}
+
+// A line of a larger batch. `week` is counted from the scene's first.
+pub data Amount { product: Text = "chair", market: Text = "SE", week: Int, units: Units }
+
+fn Amount.subject(self) -> Text {
+  "\"product\":\"{@product}\",\"market\":\"{@market}\",\"week\":\"{week_name(@week)}\""
+}
+
+pub fn forecast_all(client: TestClient, amounts: [Amount]) {
+  lines = amounts.map(it => "\{{it.subject()},\"units\":{it.units}}")
+  expect client.post("/forecasts", "\{\"forecasts\":[{lines.join(",")}]}").status() == 201
+}
+
+// Reports weeks that had stock, and returns the receipt.
+pub fn sell_all(client: TestClient, amounts: [Amount]) -> Reply {
+  lines = amounts.map(it => {
+    "\{{it.subject()},\"units\":{it.units.to_int(:half_even)},\"out_of_stock\":false}"
+  })
+
+  reply = client.post("/sales", "\{\"sales\":[{lines.join(",")}]}")
+  expect reply.status() == 201
+  reply
 }
