@@ -7,6 +7,11 @@ const min_weeks = 8
 pub type Direction = over | under
 pub data Lean { weeks_over: Int, weeks_under: Int, persistent: Direction? }
 
+// Whether a flag, if there is one, is on the side of a bias that isn't zero.
+pub spec fn points_with(flag: Direction?, bias: Int) -> Bool {
+  (flag != :over or bias > 0) and (flag != :under or bias < 0)
+}
+
 // For each week in which anything was scored, how far each contender's total was above sales.
 pub type WeeklyMisses { by_week: Map<Int, List<Units>> = Map() }
 
@@ -25,6 +30,20 @@ pub fn WeeklyMisses.lean_of(self, contender: Size) -> Lean {
 // Both the count and the size of the misses have to lean. A good forecast of a slow seller is a
 // little high in most weeks, and one bulk order can outweigh a year of them.
 fn lean(misses: [Units]) -> Lean {
+  spec bias = misses.sum(miss => miss.units)
+  spec is_beyond_scatter =
+    bias != 0 and bias * bias >= 8 * misses.sum(miss => miss.units * miss.units)
+
+  claim points_with(result.persistent, bias)
+
+  // Such a bias is flagged however few of the weeks missed, and no other is unless most of them
+  // did.
+  claim if is_beyond_scatter { result.persistent is not none }
+  claim if result.persistent is not none and not is_beyond_scatter {
+    misses.size >= 8
+      and 4 * misses.count(miss => miss.units.sign() == bias.sign()) >= 3 * misses.size
+  }
+
   weeks_over = misses.count(miss => miss > 0)
   weeks_under = misses.count(miss => miss < 0)
   units_over = misses.sum(miss => max(miss, 0))

@@ -19,6 +19,29 @@ test "a fair forecast of a slow seller isn't biased" {
     == Lean { weeks_over: 6, weeks_under: 2, persistent: none }
 }
 
+// Any miss of one product in one market.
+type Miss = Units where it != 0 and -10_000_000 <= it <= 10_000_000
+
+test "a miss that's repeated eight times is flagged, however seldom it comes" (
+  miss: Miss,
+  quiet_weeks: List<u8>,
+) {
+  direction: Direction = if miss > 0 { :over } else { :under }
+  var misses = List<Units>()
+  for times in 1..=12 {
+    misses.grow_by((quiet_weeks.get(times) else 0) % 20, 0)
+    misses.push(miss)
+    if times >= 8 { expect lean(misses).persistent == direction }
+  }
+}
+
+test "one bulk order is never flagged" (miss: Miss, weeks_before: u8, weeks_after: u8) {
+  var misses = List.filled(weeks_before, whole(0))
+  misses.push(miss)
+  misses.grow_by(weeks_after, 0)
+  expect lean(misses).persistent is none
+}
+
 test "a week leans by its total" {
   var misses = WeeklyMisses()
   misses.add(0, Comparison { sold: 10, forecasts: [13, 9], planner: none })

@@ -150,9 +150,12 @@ fn percent(part: Int, base: Int) -> Text { ratio(part * 10_000, base) }
 fn leans_up(weekly_misses: [Int]) -> Bool {
   over = weekly_misses.filter(miss => miss > 0)
   under = weekly_misses.filter(miss => miss < 0)
-  weekly_misses.size >= 8
+  is_mostly_over = weekly_misses.size >= 8
     and F64(over.size) >= 0.75 * F64(weekly_misses.size)
     and over.sum() >= -3 * under.sum()
+
+  bias = weekly_misses.sum()
+  is_mostly_over or (bias > 0 and bias.pow(2) >= 8 * weekly_misses.sum(miss => miss.pow(2)))
 }
 
 fn plain_score(weeks: [Played], names: [Text], at: Int) -> Text {
