@@ -17,9 +17,6 @@
 - **Can the machine's clock be trusted?** It is. If it's set back across a deadline, and no batch
   has come since that deadline, a late forecast counts. Saving the time every minute would narrow
   that, but then each spell of a fast clock would need a reset.
-- **What is persistent bias?** At least 8 scored weeks, three quarters of them missed on one side,
-  with those misses at least three times the size of the misses on the other side. So a forecast
-  of 0 for a product that sells every other week isn't flagged, though its `bias_percent` is -100.
 
 ## Rules that must always hold
 1. A forecast that arrives after a deadline never changes that deadline's score.
@@ -31,6 +28,9 @@
 7. A deadline never moves.
 8. A group's totals add up what's below it, and the planners' figures add up to the overall ones.
 9. The value of adjustments is the model's error less the adjusted plan's.
+10. Persistent bias always points the same way as `bias`, and is never shown when `bias` is zero.
+11. Only scored weeks count toward persistent bias, so a late forecast or a week without stock never
+    adds to it.
 
 ## Other rules
 - A forecast that arrives in the deadline's own millisecond is on time.

@@ -74,7 +74,7 @@ The reply has a row for each group or product:
   - `absolute_error` adds up the misses without their signs. `mean_absolute_error` divides that by
     the scored weeks, and `error_percent` by the sales (WAPE).
   - `bias` is forecast minus sales. `weeks_over` and `weeks_under` go by the row's total in each
-    week, and `persistent_bias` is `over`, `under` or null (NOTES.md has the threshold).
+    week, and `persistent_bias` is `over`, `under` or null, as described below.
   - `gain_over_baseline_percent` is how much less error it had than the row's best baseline.
   - `missing` is how many of the incomplete weeks it had no forecast for.
 - **`adjustments`** covers the scored weeks in which a planner's forecast stood, `overall` and
@@ -82,6 +82,19 @@ The reply has a row for each group or product:
   model's error minus the planner's, so it's negative if they did harm.
 
 A figure that would divide by zero is null, and so is a percentage beyond about 9 × 10^16.
+
+Persistent bias goes by a contender's miss in each scored week, which is its forecast less the sales,
+by the row's total. It's `over` for a positive `bias` and `under` for a negative one, if either of
+these holds:
+
+- **Most weeks miss the same way.** At least 8 weeks were scored, at least three quarters of them
+  missed on one side, and those misses add up to at least three times the misses on the other side.
+- **The bias is large beside the weekly misses.** It isn't zero, and its square is at least 8 times
+  the sum of their squares. So eight equal misses on one side are just enough, however many weeks
+  were right in between, and one bulk order never is. This is what catches a slow seller.
+
+Chance can still flag a fair forecast or hide a poor one, above all where there are few weeks or few
+sales.
 
 ## What's proved, and what's tested
 

@@ -27,8 +27,10 @@ pub fn WeeklyMisses.lean_of(self, contender: Size) -> Lean {
   lean(@by_week.map((_, misses) => misses[contender]))
 }
 
-// Both the count and the size of the misses have to lean. A good forecast of a slow seller is a
-// little high in most weeks, and one bulk order can outweigh a year of them.
+// There are two ways to be flagged. A bias may outweigh the scatter of the weekly misses, as a slow
+// seller's can though most weeks have none. Or both the count and the size of the misses may lean.
+// Neither is enough alone, since a good forecast of a slow seller is a little high in most weeks,
+// and one bulk order can outweigh a year of them.
 fn lean(misses: [Units]) -> Lean {
   spec bias = misses.sum(miss => miss.units)
   spec is_beyond_scatter =
@@ -48,8 +50,11 @@ fn lean(misses: [Units]) -> Lean {
   weeks_under = misses.count(miss => miss < 0)
   units_over = misses.sum(miss => max(miss, 0))
   units_under = misses.sum(miss => max(-miss, 0))
+  prove bias == units_over.units - units_under.units
 
-  persistent: Direction? = if misses.size < min_weeks {
+  persistent: Direction? = if outweighs_scatter(misses) {
+    if units_over > units_under { :over } else { :under }
+  } else if misses.size < min_weeks {
     none
   } else if weeks_over * 4 >= misses.size * 3 and units_over >= units_under * 3 {
     :over
@@ -60,4 +65,14 @@ fn lean(misses: [Units]) -> Lean {
   }
 
   Lean { weeks_over, weeks_under, persistent }
+}
+
+// It takes `min_weeks` equal misses on one side, or more if they're uneven or some cancel out.
+fn outweighs_scatter(misses: [Units]) -> Bool {
+  bias = i128(misses.sum(miss => miss.units))
+  squares = misses.sum(miss => i128(miss.units) * miss.units)
+
+  // `squares` fits whenever the row's absolute error does, but 8 times it may not. It's a whole
+  // number, so dividing the other side loses nothing.
+  bias != 0 and bias * bias / min_weeks >= squares
 }

@@ -42,6 +42,18 @@ test "one bulk order is never flagged" (miss: Miss, weeks_before: u8, weeks_afte
   expect lean(misses).persistent is none
 }
 
+test "misses are weighed exactly, up to the largest error that a row can hold" {
+  (sign, direction) = each((1, Direction.over), (-1, Direction.under))
+  largest = Units.units(sign * Int.max_value())
+  quiet = List.filled(8, whole(0))
+  expect lean(quiet + [largest]).persistent is none
+
+  var eighths = List.filled(8, Units.units(largest.units / 8))
+  expect lean(quiet + eighths).persistent == direction
+  eighths[0] += 0.01
+  expect lean(quiet + eighths).persistent is none
+}
+
 test "a week leans by its total" {
   var misses = WeeklyMisses()
   misses.add(0, Comparison { sold: 10, forecasts: [13, 9], planner: none })
