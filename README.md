@@ -128,6 +128,10 @@ Proved about a scoreboard, from the stored rows up to its totals:
   it's in. A group's totals are the sum of the rows directly below it, wherever those are shown.
 - In each row, the planners add up to `overall`, and its `value_added` is the model's
   `absolute_error` less the adjusted plan's.
+- In each row, `persistent_bias` is on the same side as `bias`, and is null if that's zero. A week
+  that isn't scored adds nothing to the weekly misses.
+- Given those misses, a bias that's large beside them is always flagged, by an exact comparison. No
+  other is, unless three quarters of at least 8 weeks missed on its side.
 - Working out a percentage never fails, and is right to the nearest hundredth for any ratio up to
   10^14. Which totals go into it is only tested.
 
@@ -147,8 +151,9 @@ Only tested:
   path into levels, which deadline, weeks, contenders, product and depth were asked for, the name on
   each score, and the order of rows.
 - That a handler passes the whole request to the proved code, and sends back its answer.
-- `mean_absolute_error`, `weeks_over`, `weeks_under`, persistent bias, and which way a half is
-  rounded.
+- `mean_absolute_error`, `weeks_over`, `weeks_under`, and which way a half is rounded.
+- That each miss is added to its own week, and when a bias is flagged because most weeks miss the
+  same way.
 - That a scoreboard's memory doesn't grow with how often forecasts or sales were sent. Its time does.
 - That a batch isn't dated later than it came, that a valid one is accepted, and the `status` in
   `GET /forecasts`.

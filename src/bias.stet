@@ -15,15 +15,30 @@ pub spec fn points_with(flag: Direction?, bias: Int) -> Bool {
 // For each week in which anything was scored, how far each contender's total was above sales.
 pub type WeeklyMisses { by_week: Map<Int, List<Units>> = Map() }
 
-pub fn WeeklyMisses.new() -> WeeklyMisses { WeeklyMisses {} }
+// What a contender's misses add up to, in hundredths.
+pub spec fn WeeklyMisses.bias(self, contender: Size) -> Int {
+  @by_week.values().sum(misses => misses.get(contender)?.units else 0)
+}
+
+pub fn WeeklyMisses.new() -> WeeklyMisses {
+  claim every contender: Size { result.bias(contender) == 0 }
+
+  WeeklyMisses {}
+}
 
 pub fn WeeklyMisses.add(edit self, week: Int, comparison: Comparison) {
+  claim every at, forecast in comparison.forecasts {
+    @bias(at) == (old self).bias(at) + forecast.units - 100 * comparison.sold
+  }
+
   edit misses =
     @by_week.get_or_insert_by(week, () => List.filled(comparison.forecasts.size, whole(0)))
   for at, forecast in comparison.forecasts { misses[at] += forecast - whole(comparison.sold) }
 }
 
 pub fn WeeklyMisses.lean_of(self, contender: Size) -> Lean {
+  claim points_with(result.persistent, @bias(contender))
+
   lean(@by_week.map((_, misses) => misses[contender]))
 }
 

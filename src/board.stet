@@ -3,7 +3,7 @@ part sums
 
 import json { Json }
 import ./adjustments { Adjustments, AdjustmentsView }
-import ./bias { WeeklyMisses }
+import ./bias { WeeklyMisses, points_with }
 import ./contest { Contest, adjusted_at, model_at }
 import ./figures { Figure, split_total_adds_up, total_at, value_added_is_error_saved }
 import ./hierarchy { Entry, Place, is_split_among, is_tree }
@@ -41,6 +41,11 @@ pub spec fn Row.amount(self, figure: Figure) -> Int {
   }
 }
 
+// Whether each persistent bias is on the side of the `bias` that's shown beside it.
+spec fn Row.flags_point_with_bias(self) -> Bool {
+  every score in @scores { points_with(score.persistent_bias, score.bias.units) }
+}
+
 pub fn rows(state: State, contest: Contest, entries: [Entry], markets: [Text]) -> List<Row> {
   proved require is_tree(entries)
 
@@ -64,6 +69,7 @@ pub fn rows(state: State, contest: Contest, entries: [Entry], markets: [Text]) -
   }
 
   claim every row in result { row.adjustments.planners_add_up() }
+  claim every row in result { row.flags_point_with_bias() }
 
   // The value of the adjustments is the model's error less the adjusted plan's.
   claim every row in result {

@@ -1,6 +1,6 @@
 // The figures that managers read, worked out from a tally.
 import json { Json }
-import ./bias { Direction, WeeklyMisses }
+import ./bias { Direction, WeeklyMisses, points_with }
 import ./judge { Contender }
 import ./tally { Tally }
 import ./units { Units, whole }
@@ -49,6 +49,7 @@ pub fn scores(contenders: [Contender], tally: Tally, misses: WeeklyMisses) -> Li
       and score.absolute_error == tally.totals[at].error
       and score.bias.units == score.forecast.units - 100 * tally.sold
       and score.missing == tally.totals[at].missing
+      and points_with(score.persistent_bias, misses.bias(at))
   }
 
   sold = whole(tally.sold)

@@ -86,6 +86,7 @@ fn Board.rows(self, contest: Contest) -> List<Row> {
   claim every row in result {
     row.scores.size == contest.contenders.size
       and row.adjustments.planners_add_up()
+      and row.flags_point_with_bias()
       and every figure: Figure { row.amount(figure) == @amount(row.place(), figure) }
   }
 
@@ -96,6 +97,7 @@ fn Board.rows(self, contest: Contest) -> List<Row> {
     invariant every row in found {
       row.scores.size == contest.contenders.size
         and row.adjustments.planners_add_up()
+        and row.flags_point_with_bias()
         and every figure: Figure { row.amount(figure) == @amount(row.place(), figure) }
     }
 
@@ -107,6 +109,9 @@ fn Board.rows(self, contest: Contest) -> List<Row> {
 
 // What's been added up for one place.
 type Sums { tally: Tally, misses: WeeklyMisses, adjustments: Adjustments }
+  claim every at, totals in @tally.totals {
+    @misses.bias(at) == totals.forecast.units - 100 * @tally.sold
+  }
 
 spec fn Sums.amount(self, figure: Figure) -> Int {
   match figure {
@@ -147,6 +152,9 @@ fn Sums.add_week(edit self, week: Int, outcome: Outcome) {
     @amount(figure) == (old self).amount(figure) + figure.of_week(outcome)
   }
 
+  // Only a scored week counts toward persistent bias.
+  claim if outcome is not :scored(_) { identical(@misses, old @misses) }
+
   @tally.add(outcome)
   :scored(comparison) = outcome else return
   @misses.add(week, comparison)
@@ -158,7 +166,7 @@ fn Sums.add_week(edit self, week: Int, outcome: Outcome) {
 
 fn Sums.row(self, place: Place, contest: Contest) -> Row {
   claim result.place() == place and result.adjustments.planners_add_up()
-  claim result.scores.size == contest.contenders.size
+  claim result.scores.size == contest.contenders.size and result.flags_point_with_bias()
   claim every figure: Figure { result.amount(figure) == @amount(figure) }
 
   Row {
