@@ -1,0 +1,73 @@
+// Which baselines a deadline can be scored against, when no data is missing.
+import json
+import time
+import server/scenarios { Reply, TestClient, checkpoint, main_host, move_clock }
+import ./board { Row }
+import ./plain_board { monday, week_name }
+import ./scenes { Amount, add_account, admin, forecast_all, sell_all, set_up, with_catalog }
+import ./tally { Counts }
+import ./units { whole }
+
+with scenarios
+
+// Posts one week's sales so that they arrive at `due`, to the millisecond.
+fn sell_at(erp: TestClient, week: Int, due: Moment) {
+  move_clock(due - Moment.from_ms(checkpoint().at))
+  receipt = sell_all(erp, [Amount { week, units: whole(week) }])
+  expect time.parse(receipt.text_at("received_at")) == due
+}
+
+// Forecasts the weeks from `first` to `last` at once. Then each week up to `last` sells its own
+// number of chairs, which is reported `delay` after it ends.
+fn play(first: Int, last: Int, delay: Duration = 0s) {
+  forecasts = List.filled_by(last - first + 1, at => Amount { week: first + at, units: 10 })
+  forecast_all(add_account("stat", "model"), forecasts)
+  erp = add_account("erp", "sales")
+  main_host().set_clock_speed(0)  // so that a request takes no time
+  for week in 0..=last { sell_at(erp, week, monday(week + 1) + delay) }
+}
+
+fn add_deadline(lead_days: Int, at: Str) -> Text {
+  id = "days-{lead_days}-{at.first_bytes(2)}"
+  set_up("/deadlines/{id}", json.object().put("lead_days", lead_days).put("at", at).finish())
+  id
+}
+
+fn ask(deadline: Str, first: Int, last: Int, baselines: Str) -> Reply {
+  span = "from={week_name(first)}&to={week_name(last)}"
+  admin().get("/scoreboard?deadline={deadline}&model=stat&product=chair&{span}{baselines}")
+}
+
+fn row_in(reply: Reply) -> Row { json.decode<Row>(reply.json_at("rows.0")) }
+
+fn expect_unavailable(reply: Reply) {
+  expect reply.status() == 400
+  expect (reply.text_at("error"), reply.text_at("field")) == ("baseline_unavailable", "baseline")
+  expect reply.text_at("message").contains("week a year before hasn't ended at this deadline")
+}
+
+test "at 357 days, last_year has the sales that came as their week ended, and no later ones" {
+  (delay, weeks, forecast) =
+    each((0s, Counts { scored: 52 }, 51 * 52 / 2), (1ms, Counts { incomplete: 52 }, 0))
+
+  with_catalog(() => {
+    play(52, 103, delay)
+    shown = row_in(ask(add_deadline(357, "00:00"), 52, 103, "&baseline=last_year"))
+    expect shown.weeks == weeks and shown.scores[2].forecast == whole(forecast)
+  })
+}
+
+test "from 358 days, last_year is refused, and the other baselines aren't" {
+  (lead_days, at) = each((358, "23:59:59.999"), (1_000, "00:00"))
+  with_catalog(() => {
+    play(52, 103)
+    deadline = add_deadline(lead_days, at)
+    for baselines in ["&baseline=last_year", "&baseline=average&baseline=last_year"] {
+      expect_unavailable(ask(deadline, 52, 103, baselines))
+    }
+
+    for baselines in ["", "&baseline=average", "&baseline=none"] {
+      expect ask(deadline, 52, 103, baselines).status() == 200
+    }
+  })
+}
