@@ -2,6 +2,7 @@
 import json
 import time
 import server/scenarios { Reply, TestClient, checkpoint, main_host, move_clock }
+import ./baseline { Baseline }
 import ./board { Row }
 import ./plain_board { monday, week_name }
 import ./scenes { Amount, add_account, admin, forecast_all, sell_all, set_up, with_catalog }
@@ -68,6 +69,27 @@ test "from 358 days, last_year is refused, and the other baselines aren't" {
 
     for baselines in ["", "&baseline=average", "&baseline=none"] {
       expect ask(deadline, 52, 103, baselines).status() == 200
+    }
+  })
+}
+
+test "with nothing missing, every deadline scores each baseline unless it couldn't exist" {
+  set_time_limit(120s)
+  (at, since_midnight) = each(("00:00", 0s), ("23:59:59.999", 24h - 1ms))
+  week = 150  // far enough ahead for the longest deadline
+  with_catalog(() => {
+    play(week, week)
+    for lead_days in 1..=1_000 {
+      deadline = add_deadline(lead_days, at)
+      cutoff = monday(week) - 24h * lead_days + since_midnight
+      for baseline in Baseline.all {
+        reply = ask(deadline, week, week, "&baseline={baseline.name}")
+        if baseline is :last_year and cutoff < monday(week - 52) + 168h {
+          expect_unavailable(reply)
+        } else {
+          expect row_in(reply).weeks == Counts { scored: 1 }
+        }
+      }
     }
   })
 }

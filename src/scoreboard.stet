@@ -44,15 +44,23 @@ fn show(_: SignedIn<Text>, request: Request, wanted: Wanted) -> Scoreboard {
   }
 
   database.read(request, state => {
-    contest = Contest {
-      contenders: contenders(state, wanted),
-      deadline: deadlines.find(state, wanted.deadline),
-      first: wanted.from.number,
-      last: wanted.to.number,
-    }
-
+    contest = contest_for(state, wanted)
     Scoreboard { rows: board.rows(state, contest, entries(state, wanted), markets(state, wanted)) }
   })
+}
+
+fn contest_for(state: State, wanted: Wanted) -> Contest {
+  // last_year only competes where the week that it repeats has ended by the deadline.
+  claim if succeeds and result.contenders.has(:baseline(:last_year)) {
+    every week: Week { week.end() - 24h * 7 * 52 <= result.deadline.cutoff(week) }
+  }
+
+  Contest {
+    contenders: contenders(state, wanted),
+    deadline: deadlines.find(state, wanted.deadline),
+    first: wanted.from.number,
+    last: wanted.to.number,
+  }
 }
 
 // The reader chooses them. If they came from who has posted, a late forecast could bring in a
