@@ -7,9 +7,6 @@
   demand, so the sales system flags the whole week.
 - **What does an adjustment adjust?** The model that the reader names. The plan is the last
   planner's forecast that stood at the deadline, or the model's where there's none.
-- **What is `last_year` at a deadline of a year or more?** Nothing, from 358 days up, since the week
-  that it repeats hadn't ended by then. Asking for it then leaves no week scored. It doesn't fall
-  back on the year before.
 - **May a week that has sales ever be reopened?** No. So if sales for a future week get in while the
   clock runs fast, every batch is dated at that week's end until then, even after a reset, and
   forecasts whose deadlines fall sooner are late. Only a backup undoes that. Letting the admin undo
@@ -24,7 +21,7 @@
 3. A week without stock is never scored, and is always counted.
 4. A week that really sold nothing stays in the score. A week that nobody reported isn't a zero.
 5. An issued forecast is never lost, changed, backdated or put under another's name.
-6. A baseline knows only the sales that had arrived by the deadline.
+6. A baseline knows only the sales that had arrived by the deadline, at every lead time.
 7. A deadline never moves.
 8. A group's totals add up what's below it, and the planners' figures add up to the overall ones.
 9. The value of adjustments is the model's error less the adjusted plan's.
@@ -36,6 +33,7 @@
 - A forecast that arrives in the deadline's own millisecond is on time.
 - A forecast can be replaced but not withdrawn. An adjustment stands even if the model posts again.
 - Of several planners on one week, only the last who was on time is credited in `adjustments`.
+- Where `last_year` is refused, so is the whole scoreboard. It never falls back on the year before.
 - A contender that's named twice competes once.
 - Scores use the latest sales report, so a correction can change a score. It can't change a baseline
   whose deadline has passed.

@@ -65,6 +65,10 @@ A baseline uses the weeks with stock whose sales had arrived by the deadline, go
 `last_week` repeats the latest of them, `average` is the mean of the latest 8 or as many as there
 are, and `last_year` repeats the week that's 52 weeks before the one forecast.
 
+That week hasn't ended at a deadline whose `lead_days` is 358 or more, whatever its time of day. A
+scoreboard that names `last_year` there gets a 400, with the `error` `baseline_unavailable`. Such a
+deadline can still be scored against the other baselines.
+
 The reply has a row for each group or product:
 
 - **`weeks`** counts each product's weeks in each market. They're `scored`, `out_of_stock`,
@@ -118,6 +122,8 @@ Proved about a scoreboard, from the stored rows up to its totals:
   counted, however many there are.
 - Each baseline is what's described above, to the nearest hundredth. Sales that are dated after the
   deadline change no baseline's forecast.
+- `last_year` only competes at a deadline by which the week that it repeats has ended. That every
+  other deadline and baseline gets its scoreboard is only tested, at each lead time.
 - A week is scored for every contender against the same sales, or for none. It's scored exactly when
   its last report says that it had stock and every contender forecast it, even if it sold nothing. A
   week without stock is counted, and adds nothing to any contender's totals.

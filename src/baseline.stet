@@ -7,6 +7,9 @@ pub type Baseline = last_week | average | last_year
 pub const weeks_in_year = 52
 const weeks_in_average = 8
 
+// The week that last_year repeats ends this many days before the one forecast begins.
+pub const max_lead_days_for_last_year = (weeks_in_year - 1) * 7
+
 // What a week's demand was known to be at `cutoff`. It's none if no report had arrived, or if stock
 // had run out, since sales then understate it.
 pub fn known_demand(reports: [SalesReport], cutoff: Moment) -> SoldUnits? {

@@ -122,9 +122,9 @@ test "a deadline of more than a year looks back a year from itself" {
     expect chairs("walnut", "2028-W22", "").forecasts() == [10, 10, 6, 4]
 
     // The week a year before hadn't even begun at the deadline.
-    hindsight = chairs("walnut", "2028-W22", "baseline=last_year")
-    expect hindsight.weeks == Counts { incomplete: 1 }
-    expect hindsight.scores.map(score => score.missing) == [0, 0, 1]
+    hindsight =
+      "/scoreboard?deadline=walnut&from=2028-W22&to=2028-W22&model=stat&baseline=last_year"
+    expect admin().get(hindsight).text_at("error") == "baseline_unavailable"
   })
 }
 

@@ -42,6 +42,8 @@ pub fn week_name(week: Int) -> Text {
 
 fn Question.names(self) -> List<Text> { [@model, "adjusted"] + @others }
 
+pub fn Question.is_refused(self) -> Bool { @others.has("last_year") and @lead.days >= 358 }
+
 // The JSON of each row that should answer `question`.
 pub fn Posts.rows(self, question: Question) -> List<Text> {
   if question.product is some(product) {

@@ -175,15 +175,19 @@ test "the scoreboard agrees with a plain one" with scenarios {
 
       for question in questions(lead) {
         board = admin().get(question.path())
+        if question.is_refused() {
+          expect board.status() == 400 and board.text_at("error") == "baseline_unavailable"
+          continue
+        }
+
         rows = posts.rows(question)
         expect board.int_at("rows.size") == rows.size
 
-        // A row with nothing scored would show little, but walnut is too early for last_year.
-        is_hopeless = lead == walnut and question.others.has("last_year")
+        // A row with nothing scored would show little.
         for row, expected in rows {
           expect board.json_at("rows.{row}") == expected
           if row == 0 or question.first < question.last {
-            expect (board.int_at("rows.{row}.weeks.scored") == 0) == is_hopeless
+            expect board.int_at("rows.{row}.weeks.scored") > 0
           }
         }
 

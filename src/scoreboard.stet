@@ -3,7 +3,7 @@ import error
 import json { Json }
 import server/http { Request, SignedIn }
 import server/verbs { Verbs }
-import ./baseline { Baseline }
+import ./baseline { Baseline, max_lead_days_for_last_year }
 import ./board { Row }
 import ./catalog
 import ./contest { Contest }
@@ -55,12 +55,18 @@ fn contest_for(state: State, wanted: Wanted) -> Contest {
     every week: Week { week.end() - 24h * 7 * 52 <= result.deadline.cutoff(week) }
   }
 
-  Contest {
-    contenders: contenders(state, wanted),
-    deadline: deadlines.find(state, wanted.deadline),
-    first: wanted.from.number,
-    last: wanted.to.number,
+  chosen = contenders(state, wanted)
+  deadline = deadlines.find(state, wanted.deadline)
+  if chosen.has(:baseline(:last_year)) and deadline.lead_days > max_lead_days_for_last_year {
+    refusal = error.bad_request(
+      "The week a year before hasn't ended at this deadline.",
+      code: "baseline_unavailable",
+    )
+
+    fail error.with_field(refusal, "baseline")
   }
+
+  Contest { contenders: chosen, deadline, first: wanted.from.number, last: wanted.to.number }
 }
 
 // The reader chooses them. If they came from who has posted, a late forecast could bring in a
