@@ -1,19 +1,7 @@
 # Notes
 
 ## Open questions about the spec
-- **What is an ordering deadline?** Taken to be a named lead time: so many days before each sales
-  week begins, at a time of day in UTC. A calendar of one-off order dates isn't supported.
-- **How much of a week must be without stock?** Any part of it. Sales are then only a lower limit on
-  demand, so the sales system flags the whole week.
-- **What does an adjustment adjust?** The model that the reader names. The plan is the last
-  planner's forecast that stood at the deadline, or the model's where there's none.
-- **May a week that has sales ever be reopened?** No. So if sales for a future week get in while the
-  clock runs fast, every batch is dated at that week's end until then, even after a reset, and
-  forecasts whose deadlines fall sooner are late. Only a backup undoes that. Letting the admin undo
-  it would also let a slow clock pass off hindsight as a forecast.
-- **Can the machine's clock be trusted?** It is. If it's set back across a deadline, and no batch
-  has come since that deadline, a late forecast counts. Saving the time every minute would narrow
-  that, but then each spell of a fast clock would need a reset.
+None.
 
 ## Rules that must always hold
 1. A forecast that arrives after a deadline never changes that deadline's score.
@@ -30,6 +18,11 @@
     adds to it.
 
 ## Other rules
+- A deadline is a lead time before each sales week, and never a one-off order date.
+- A stock-out in any part of a week excludes that week, so the sales system flags the whole of it.
+- An adjustment is measured against the model that the reader names.
+- A week that has sales is never reopened, even by the admin.
+- The machine's clock is trusted. README.md says what a wrong one can do.
 - A forecast that arrives in the deadline's own millisecond is on time.
 - A forecast can be replaced but not withdrawn. An adjustment stands even if the model posts again.
 - Of several planners on one week, only the last who was on time is credited in `adjustments`.

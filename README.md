@@ -146,7 +146,9 @@ src/rulebook.stet and src/figures.stet define what those proofs compare the code
 The proofs cover requests that get an answer. They trust the store and the machine's clock. If
 that's set back, a batch is still dated no earlier than the one before it, until the admin resets
 the clock. That's only tested, and doesn't catch a late forecast if no batch had arrived since its
-deadline.
+deadline. If the clock runs fast and sales get in for a week that hasn't really ended, every batch is
+dated no earlier than that week's end, even after a reset. Forecasts whose deadlines fall sooner are
+then late, and only restoring a backup undoes that.
 
 Checked on every call, which gets a 500 if one fails: that no total overflows, that a product isn't
 put in a row twice, and that each forecast that a scoreboard reads is filed under its own weeks.
