@@ -44,8 +44,8 @@ pub fn WeeklyMisses.lean_of(self, contender: Size) -> Lean {
 
 // There are two ways to be flagged. A bias may outweigh the scatter of the weekly misses, as a slow
 // seller's can though most weeks have none. Or both the count and the size of the misses may lean.
-// Neither is enough alone, since a good forecast of a slow seller is a little high in most weeks,
-// and one bulk order can outweigh a year of them.
+// That takes both, since a good forecast of a slow seller is a little high in most weeks, and one
+// bulk order can outweigh a year of them.
 fn lean(misses: [Units]) -> Lean {
   spec bias = misses.sum(miss => miss.units)
   spec is_beyond_scatter =
