@@ -16,9 +16,14 @@ None.
 10. Persistent bias always points the same way as `bias`, and is never shown when `bias` is zero.
 11. Only scored weeks count toward persistent bias, so a late forecast or a week without stock never
     adds to it.
+12. Nothing forecast after an order's cutoff changes any figure for that order, even for its last week.
+13. Every contender's total for an order covers exactly the same markets and weeks, and its error on a
+    row's orders never exceeds its weekly error there.
+14. Orders add up: products to their groups, the whole list to the top row, and planners to `overall`,
+    whose `value_added` is the model's error on orders less the adjusted plan's.
 
 ## Other rules
-- A deadline is a lead time before each sales week, and never a one-off order date.
+- A deadline is a lead time before each sales week or each order, and never a one-off date.
 - A stock-out in any part of a week excludes that week, so the sales system flags the whole of it.
 - An adjustment is measured against the model that the reader names.
 - A week that has sales is never reopened, even by the admin.
@@ -26,6 +31,15 @@ None.
 - A forecast that arrives in the deadline's own millisecond is on time.
 - A forecast can be replaced but not withdrawn. An adjustment stands even if the model posts again.
 - Of several planners on one week, only the last who was on time is credited in `adjustments`.
+- A planner's turn in an order goes by their forecasts in its scored weeks and the chosen markets. One
+  for a week without stock, say, or one that another planner replaced, doesn't move it.
+- A planner whose changes to an order cancel out still takes a step, which makes `no_difference`.
+- A `first_week` that's moved by whole orders is still a change. A null `order_weeks` or `first_week`
+  is the same as leaving it out, and the 400 for having only one names the other.
+- Of several faults in a request for scores, the first of these is reported: the number of weeks, the
+  contenders, an unknown deadline, `baseline_unavailable`, `partial_order` or `no_orders`, and then the
+  product, group and market. `GET /orders` ignores `depth`, like any parameter that it doesn't know.
+- An order that runs past 1970-W01 or 9999-W52 has a cutoff, but can't be scored.
 - Where `last_year` is refused, so is the whole scoreboard. It never falls back on the year before.
 - A contender that's named twice competes once.
 - Scores use the latest sales report, so a correction can change a score. It can't change a baseline
