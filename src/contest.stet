@@ -49,7 +49,7 @@ pub fn Contest.outcomes(self, state: State, product: Str, market: Str) -> List<O
 
   // Baselines look at the year before the deadline's own week, wherever the contest starts.
   lookback = @deadline.lead_days.ceil_div(7) + weeks_in_year
-  earliest = max(@first - lookback, 0)
+  earliest = max(@deadline.run_start(@first) - lookback, 0)
   reports = history.sales(state, product, market, earliest, @last, @deadline)
 
   var outcomes = List<Outcome>()
@@ -62,7 +62,8 @@ pub fn Contest.outcomes(self, state: State, product: Str, market: Str) -> List<O
     week = Week { number: @first + offset }
     cutoff = @deadline.cutoff(week)
     at = week.number - earliest
-    earlier_demand = reports[..at].last_items(lookback).map(it => known_demand(it, cutoff))
+    weeks_back = week.number - @deadline.run_start(week.number) + lookback
+    earlier_demand = reports[..at].last_items(weeks_back).map(it => known_demand(it, cutoff))
     cell = Cell { cutoff, forecasts, reports: reports[at], earlier_demand }
     spec stored = evidence(state, product, market, week, @deadline)
     prove cell.evidence().last_report == stored.last_report
@@ -100,7 +101,7 @@ proof fn same_demand(kept: [SalesReport], all: [SalesReport], deadline: Deadline
 }
 
 proof fn same_outcome(contenders: [Contender], cell: Cell, all: [Forecast], stored: Evidence) {
-  require contenders.size <= 1 << 48, stored.earlier_demand.size <= 200
+  require contenders.size <= 1 << 48, stored.earlier_demand.size <= 225
   require same_forecasts_stood(cell.forecasts, all, cell.cutoff)
   require stored
     == Evidence { ..cell.evidence(), on_time: all.filter(it => it.received_at <= cell.cutoff) }

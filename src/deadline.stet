@@ -1,31 +1,54 @@
-// An ordering deadline. It comes round once for each sales week, a fixed time ahead of it.
+// An ordering deadline. It comes round once for each order, a fixed time ahead of it. If it has no
+// orders, it comes round for each sales week.
 import time
-import ./week { Week }
+import ./week { Week, WeekNumber }
 
 pub type LeadDays = Int where 1 <= it <= 1_000
+pub type OrderWeeks = Int where 1 <= it <= 26
 
-// It falls `lead_days` before the week's Monday, at the time `at` in UTC.
-pub data Deadline { lead_days: LeadDays, at: time.TimeOfDay }
+// Orders are back-to-back runs of `weeks`. One of them begins at `first_week`.
+pub data Schedule { weeks: OrderWeeks, first_week: WeekNumber }
+
+// It falls `lead_days` before the Monday that begins an order or a week, at the time `at` in UTC.
+pub data Deadline { lead_days: LeadDays, at: time.TimeOfDay, orders: Schedule? = none }
+
+// How many weeks in a row share a cutoff.
+pub fn Deadline.run_length(self) -> OrderWeeks { @orders?.weeks else 1 }
+
+// The first of the weeks that share a cutoff with `week`. It may be outside the calendar.
+pub fn Deadline.run_start(self, week: Int) -> Int {
+  orders = @orders else return week
+  week - (week - orders.first_week).floor_mod(orders.weeks)
+}
+
+// How many days it falls before the last week that it's for.
+pub fn Deadline.longest_lead_days(self) -> Int { @lead_days + 7 * (@run_length() - 1) }
 
 // The last moment at which a forecast for `week` is on time.
 pub fn Deadline.cutoff(self, week: Week) -> Moment {
   // No forecast that counts can have seen any of its own week's sales.
   claim result < week.start()
 
-  // It falls exactly `lead_days` before the week's Monday, when a clock in UTC shows `at`.
+  // It falls exactly `lead_days` before the run's first Monday, when a clock in UTC shows `at`.
   claim result.micros()
     == week.start().micros()
-      - @lead_days * 86_400_000_000
+      - (7 * (week.number - @run_start(week.number)) + @lead_days) * 86_400_000_000
       + (((@at.hour * 60 + @at.minute) * 60 + @at.second) * 1_000 + @at.ms) * 1_000
 
-  week.start() - 24h * @lead_days + Duration.from_ms(@at.ms_since_midnight())
+  @ahead_of(week.start() - 24h * 7 * (week.number - @run_start(week.number)))
+}
+
+fn Deadline.ahead_of(self, monday: Moment) -> Moment {
+  monday - 24h * @lead_days + Duration.from_ms(@at.ms_since_midnight())
 }
 
 // The number of the first week that `arrival` is on time for, which may be outside the calendar.
 pub fn Deadline.first_week_for(self, arrival: Moment) -> Int {
   claim every week: Week { (arrival <= @cutoff(week)) == (result <= week.number) }
 
-  (arrival - @cutoff(Week { number: 0 })).micros().ceil_div((24h * 7).micros())
+  // It's on time for any run that begins in this week or later.
+  soonest = (arrival - @ahead_of(Week { number: 0 }.start())).micros().ceil_div((24h * 7).micros())
+  @run_start(soonest - 1) + @run_length()
 }
 
 test "a deadline falls its lead time before the week" {

@@ -5,9 +5,10 @@ import time
 import server/http { Request, Response, SignedIn }
 import server/verbs { Verbs }
 import ./access { Admin }
-import ./deadline { Deadline, LeadDays }
+import ./deadline { Deadline, LeadDays, OrderWeeks, Schedule }
 import ./id { Id }
 import ./state { database, State }
+import ./week { Week }
 
 pub fn add_routes(edit router: http.Router<Text>) {
   router.read("GET /deadlines", list)
@@ -24,12 +25,39 @@ pub fn find(state: State, id: Str) -> Deadline {
 
 const midnight = time.TimeOfDay { hour: 0, minute: 0, second: 0, ms: 0 }
 
-data DeadlineBody is Json { lead_days: LeadDays, at: time.TimeOfDay = midnight }
-data DeadlineView is Json { id: Text, lead_days: Int, at: time.TimeOfDay }
+data DeadlineBody is Json {
+  lead_days: LeadDays,
+  at: time.TimeOfDay = midnight,
+  order_weeks: OrderWeeks?,
+  first_week: Week?,
+}
+
+fn DeadlineBody.orders(self) -> Schedule? {
+  if @order_weeks is none and @first_week is none { return none }
+  Schedule {
+    weeks: error.check_field("order_weeks", @order_weeks, "is needed with first_week"),
+    first_week: error.check_field("first_week", @first_week, "is needed with order_weeks").number,
+  }
+}
+
+data DeadlineView is Json {
+  id: Text,
+  lead_days: Int,
+  at: time.TimeOfDay,
+  order_weeks: Int?,
+  first_week: Week?,
+}
+
 data DeadlineList is Json { deadlines: List<DeadlineView> }
 
 fn view(id: Str, deadline: Deadline) -> DeadlineView {
-  DeadlineView { id, lead_days: deadline.lead_days, at: deadline.at }
+  DeadlineView {
+    id,
+    lead_days: deadline.lead_days,
+    at: deadline.at,
+    order_weeks: deadline.orders?.weeks,
+    first_week: deadline.orders.map(orders => Week { number: orders.first_week }),
+  }
 }
 
 fn list(_: SignedIn<Text>, request: Request) -> DeadlineList {
@@ -39,7 +67,7 @@ fn list(_: SignedIn<Text>, request: Request) -> DeadlineList {
 }
 
 fn put(admin: Admin, request: Request, id: Id, body: DeadlineBody) -> Response {
-  deadline = Deadline { lead_days: body.lead_days, at: body.at }
+  deadline = Deadline { lead_days: body.lead_days, at: body.at, orders: body.orders() }
   database.write(request, admin.caller, (state, _) => {
     if state.deadlines.get(id) is some(existing) and existing != deadline {
       fail error.conflict(

@@ -62,6 +62,7 @@ fn set_up_team(name: Str) -> Customer {
   revoked = holder_of(admin().post("/accounts/{name}-spare/key", ""))
   _ = admin().delete("/accounts/{name}-spare/key")
   _ = admin().put("/deadlines/{name}", `{"lead_days":7}`)
+  _ = admin().put("/deadlines/timber", `{"lead_days":7,"order_weeks":4,"first_week":"2027-W12"}`)
 
   _ = forecast(model, "chair", "2027-W12", "10")
   _ = forecast(planner, "chair", "2027-W12", "12")

@@ -25,11 +25,11 @@ pub spec fn evidence(
   week: Week,
   deadline: Deadline,
 ) -> Evidence {
-  claim result.earlier_demand.size <= 200
+  claim result.earlier_demand.size <= 225
 
   cutoff = deadline.cutoff(week)
   forecasts = forecasts_in(state.forecasts.entries(), product, market, week.number)
-  deadline_week = (7 * week.number - deadline.lead_days).floor_div(7)
+  deadline_week = (7 * deadline.run_start(week.number) - deadline.lead_days).floor_div(7)
   Evidence {
     on_time: forecasts.filter(forecast => forecast.received_at <= cutoff),
     last_report: reports_in(state.sales.entries(), product, market, week.number).last(),

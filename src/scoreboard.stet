@@ -57,7 +57,8 @@ fn contest_for(state: State, wanted: Wanted) -> Contest {
 
   chosen = contenders(state, wanted)
   deadline = deadlines.find(state, wanted.deadline)
-  if chosen.has(:baseline(:last_year)) and deadline.lead_days > max_lead_days_for_last_year {
+  if chosen.has(:baseline(:last_year))
+      and deadline.longest_lead_days() > max_lead_days_for_last_year {
     refusal = error.bad_request(
       "The week a year before hasn't ended at this deadline.",
       code: "baseline_unavailable",
