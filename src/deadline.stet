@@ -21,6 +21,8 @@ pub fn Deadline.run_start(self, week: Int) -> Int {
   week - (week - orders.first_week).floor_mod(orders.weeks)
 }
 
+pub fn Deadline.begins_run(self, week: Int) -> Bool { @run_start(week) == week }
+
 // How many days it falls before the last week that it's for.
 pub fn Deadline.longest_lead_days(self) -> Int { @lead_days + 7 * (@run_length() - 1) }
 

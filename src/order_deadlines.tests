@@ -76,3 +76,34 @@ test "last_year is refused if it couldn't exist for an order's last week" {
     expect refusal(admin().get("{path}&deadline=too-long")) == ("baseline_unavailable", "baseline")
   })
 }
+
+fn expect_partial(span: Str, field: Str, order: Str) {
+  reply = admin().get("/scoreboard?deadline=timber&model=stat&{span}")
+  expect refusal(reply) == ("partial_order", field)
+  expect reply.text_at("message") == "{field}: That splits the order from {order}."
+}
+
+test "the weeks that are asked for can't split an order" {
+  with_catalog(() => {
+    _ = add_account("stat", "model")
+    add_deadline("timber", 87, 4)
+    expect_partial("from=2030-W02&to=2030-W07", "from", "2030-W01 to 2030-W04")
+    expect_partial("from=2030-W01&to=2030-W07", "to", "2030-W05 to 2030-W08")
+    expect_partial("from=2029-W52&to=2030-W04", "from", "2029-W49 to 2029-W52")
+    expect_partial("from=2030-W01&to=2032-W53", "to", "2032-W53 to 2033-W03")
+  })
+}
+
+test "an order may run past either end of the calendar" {
+  (first_week, week, day, field, order) = each(
+    ("1970-W02", "1970-W01", "1969-07-06", "from", "1969-W28 to 1970-W01"),
+    ("9999-W52", "9999-W52", "9999-12-26", "to", "9999-W52 to 10000-W25"),
+  )
+
+  with_catalog(() => {
+    _ = add_account("stat", "model")
+    add_deadline("timber", 1, 26, first_week)
+    expect cutoff_of(week) == "{day}T16:00:00.000Z"
+    expect_partial("from={week}&to={week}", field, order)
+  })
+}

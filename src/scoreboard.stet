@@ -7,13 +7,14 @@ import ./baseline { Baseline, max_lead_days_for_last_year }
 import ./board { Row }
 import ./catalog
 import ./contest { Contest }
+import ./deadline { Deadline }
 import ./deadlines
 import ./group { Group, is_within }
 import ./hierarchy { Entry, Place, is_tree, places_of }
 import ./id { Id }
 import ./judge { Contender }
 import ./state { database, AccountName, State }
-import ./week { Week }
+import ./week { Week, name_in_refusal }
 
 pub fn add_routes(edit router: http.Router<Text>) {
   router.with(http.Options { time_limit: 2m }, group => group.read("GET /scoreboard", show))
@@ -67,7 +68,19 @@ fn contest_for(state: State, wanted: Wanted) -> Contest {
     fail error.with_field(refusal, "baseline")
   }
 
-  Contest { contenders: chosen, deadline, first: wanted.from.number, last: wanted.to.number }
+  (first, last) = (wanted.from.number, wanted.to.number)
+  if not deadline.begins_run(first) { fail partial_order(deadline, first, "from") }
+  if not deadline.begins_run(last + 1) { fail partial_order(deadline, last, "to") }
+
+  Contest { contenders: chosen, deadline, first, last }
+}
+
+fn partial_order(deadline: Deadline, week: Int, field: Str) -> error.Error {
+  start = deadline.run_start(week)
+  (first, last) = (name_in_refusal(start), name_in_refusal(start + deadline.run_length() - 1))
+  refusal =
+    error.bad_request("That splits the order from {first} to {last}.", code: "partial_order")
+  error.with_field(refusal, field)
 }
 
 // The reader chooses them. If they came from who has posted, a late forecast could bring in a

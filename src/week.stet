@@ -1,4 +1,5 @@
 // An ISO 8601 week, written as 2027-W09. It runs from Monday to Monday at midnight UTC.
+import error
 import time
 
 // Weeks are numbered from 1970-W01, which is 0, to 9999-W52.
@@ -21,6 +22,13 @@ pub Week is Shown {
     (year, week) = time.date(@start()).iso_week()
     "{year}-W{week.zero_pad(2)}"
   }
+}
+
+// Names a week in a refusal. It may be outside the calendar, which repeats every 400 years.
+pub fn name_in_refusal(number: Int) -> error.Sentence {
+  weeks_in_cycle = 20_871
+  (year, week) = time.date(Week { number: number.floor_mod(weeks_in_cycle) }.start()).iso_week()
+  "{year + 400 * number.floor_div(weeks_in_cycle)}-W{week / 10}{week % 10}"
 }
 
 pub Week is FromText {
