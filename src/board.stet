@@ -8,6 +8,8 @@ import ./contest { Contest, adjusted_at, model_at }
 import ./figures { Figure, split_total_adds_up, total_at, value_added_is_error_saved }
 import ./hierarchy { Entry, Place, is_split_among, is_tree }
 import ./judge { Outcome }
+import ./order { Order, add_market, empty_orders }
+import ./order_sums { OrderSums, OrdersView }
 import ./scores { Score, scores }
 import ./state { State }
 import ./tally { Counts, Tally, one_if }
@@ -19,6 +21,7 @@ pub data Row {
   sold: Int,
   scores: List<Score>,
   adjustments: AdjustmentsView,
+  orders: OrdersView??,  // It's left out, and not null, at a deadline without orders.
 }
 
 pub Row is Json { writes_null = true }

@@ -26,6 +26,12 @@ pub data Contest {
     and contenders.get(adjusted_at) is some(:adjusted(adjusted))
     and adjusted == model
 
+// How many orders each product has in the contest's weeks.
+pub fn Contest.order_count(self) -> Size {
+  orders = @deadline.orders else return 0
+  (@last - @first + 1) / orders.weeks
+}
+
 // The outcome that the rulebook gives a week.
 pub spec fn Contest.due(self, state: State, product: Str, market: Str, week: Week) -> Outcome {
   evidence(state, product, market, week, @deadline).outcome(@contenders)

@@ -54,7 +54,7 @@ pub fn scores(contenders: [Contender], tally: Tally, misses: WeeklyMisses) -> Li
 
   sold = whole(tally.sold)
   weeks = tally.counts.scored
-  baseline_error = least_baseline_error(contenders, tally)
+  baseline_error = least_baseline_error(contenders, at => tally.totals[at].error)
 
   var found = List<Score>()
   for at, contender in contenders {
@@ -73,11 +73,7 @@ pub fn scores(contenders: [Contender], tally: Tally, misses: WeeklyMisses) -> Li
       weeks_over: lean.weeks_over,
       weeks_under: lean.weeks_under,
       persistent_bias: lean.persistent,
-      gain_over_baseline_percent: if baseline_error is some(least) {
-        percent(least - totals.error, least)
-      } else {
-        none
-      },
+      gain_over_baseline_percent: gain_percent(totals.error, baseline_error),
       missing: totals.missing,
     })
   }
@@ -85,16 +81,21 @@ pub fn scores(contenders: [Contender], tally: Tally, misses: WeeklyMisses) -> Li
   found
 }
 
-fn least_baseline_error(contenders: [Contender], tally: Tally) -> Units? {
+pub fn gain_percent(error: Units, baseline_error: Units?) -> Percent? {
+  least = try baseline_error
+  percent(least - error, least)
+}
+
+pub fn least_baseline_error(contenders: [Contender], error_of: fn(Size) -> Units) -> Units? {
   var errors = List<Units>()
   for at, contender in contenders {
-    if contender is :baseline(_) { errors.push(tally.totals[at].error) }
+    if contender is :baseline(_) { errors.push(error_of(at)) }
   }
 
   errors.min()
 }
 
-fn name_and_kind(contender: Contender) -> (Text, Kind) {
+pub fn name_and_kind(contender: Contender) -> (Text, Kind) {
   match contender {
     :account(name) => (name, :account)
     :adjusted(model) => (model, :adjusted)

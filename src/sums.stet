@@ -36,13 +36,18 @@ fn Board.add_product(edit self, state: State, contest: Contest, entry: Entry, ma
     _ = @by_place.get_or_insert_by(place, () => Sums(contest))
   }
 
+  var orders = empty_orders(contest)
   for market in markets {
     invariant every place: Place {
       @by_place.has(place) == ((old @by_place).has(place) or entry.places.has(place))
     }
 
-    @add_outcomes(entry, contest.outcomes(state, entry.product, market))
+    outcomes = contest.outcomes(state, entry.product, market)
+    @add_outcomes(entry, outcomes)
+    add_market(edit orders, contest, outcomes)
   }
+
+  @add_orders(entry, orders)
 }
 
 fn Board.add_outcomes(edit self, entry: Entry, outcomes: [Outcome]) {
@@ -77,6 +82,10 @@ fn Board.add_outcomes(edit self, entry: Entry, outcomes: [Outcome]) {
   }
 }
 
+fn Board.add_orders(edit self, entry: Entry, orders: [Order]) {
+  for place in entry.places { @by_place[place].add_orders(orders) }
+}
+
 fn Board.rows(self, contest: Contest) -> List<Row> {
   claim every place: Place {
     result.any(row => row.place() == place) == @by_place.has(place)
@@ -108,7 +117,7 @@ fn Board.rows(self, contest: Contest) -> List<Row> {
 }
 
 // What's been added up for one place.
-type Sums { tally: Tally, misses: WeeklyMisses, adjustments: Adjustments }
+type Sums { tally: Tally, misses: WeeklyMisses, adjustments: Adjustments, orders: OrderSums? }
   claim every at, totals in @tally.totals {
     @misses.bias(at) == totals.forecast.units - 100 * @tally.sold
   }
@@ -135,7 +144,12 @@ spec fn Sums.amount(self, figure: Figure) -> Int {
 fn Sums.new(contest: Contest) -> Sums {
   claim every figure: Figure { result.amount(figure) == 0 }
 
-  Sums { tally: Tally(contest.contenders.size), misses: WeeklyMisses(), adjustments: Adjustments() }
+  Sums {
+    tally: Tally(contest.contenders.size),
+    misses: WeeklyMisses(),
+    adjustments: Adjustments(),
+    orders: contest.deadline.orders.map(_ => OrderSums(contest.contenders.size)),
+  }
 }
 
 // `outcomes` has one for each of the contest's weeks.
@@ -164,6 +178,13 @@ fn Sums.add_week(edit self, week: Int, outcome: Outcome) {
   }
 }
 
+fn Sums.add_orders(edit self, orders: [Order]) {
+  for order in orders {
+    edit sums = @orders else panic("a deadline without orders has none to add")
+    sums.add(order)
+  }
+}
+
 fn Sums.row(self, place: Place, contest: Contest) -> Row {
   claim result.place() == place and result.adjustments.planners_add_up()
   claim result.scores.size == contest.contenders.size and result.flags_point_with_bias()
@@ -176,5 +197,6 @@ fn Sums.row(self, place: Place, contest: Contest) -> Row {
     sold: @tally.sold,
     scores: scores(contest.contenders, @tally, @misses),
     adjustments: @adjustments.view(),
+    orders: @orders.map(sums => some(sums.view(contest.contenders))),
   }
 }

@@ -1,0 +1,80 @@
+import server/scenarios { move_clock }
+import ./scenes { admin, forecast_all, sell }
+import ./timber { ask, first_cutoff, go_to, run_of, top_orders, top_row, with_timber }
+
+with scenarios
+
+fn OrdersView.counts(self) -> (Int, Int, Int) { (@scored, @open, @excluded) }
+
+// What sold, and the model's surplus and shortfall.
+fn OrdersView.totals(self) -> (Int, Units, Units) {
+  (@sold, @scores[0].surplus, @scores[0].shortfall)
+}
+
+test "misses cancel within an order, whose last week can't be forecast after its cutoff" {
+  with_timber(team => {
+    go_to(first_cutoff)
+    forecast_all(team.stat, run_of([10; 4]))
+    move_clock(1ms)
+    forecast_all(team.stat, run_of([20], from: 4))
+    team.report(run_of([0, 20, 0, 20]))
+
+    listed = admin().get("/forecasts?product=oslo&market=SE&week=2030-W04&deadline=timber")
+    expect listed.text_at("forecasts.0.received_at") == first_cutoff
+    expect [0, 1].map(at => listed.text_at("forecasts.{at}.status")) == ["stood", "late"]
+
+    orders = top_orders(ask("/scoreboard"))
+    expect (orders.scored, orders.sold, orders.scores[0].absolute_error) == (1, 40, 0)
+    expect top_row(ask("/scoreboard")).scores[0].absolute_error == 40
+
+    weekly = ask("/scoreboard", deadline: "weekly")
+    expect top_row(weekly).scores[0].absolute_error == 30 and not weekly.body.contains("orders")
+  })
+}
+
+test "misses cancel between markets, and not between products" {
+  with_timber(team => {
+    team.play_two_products()
+    both = top_orders(ask("/scoreboard"))
+    expect both.scored == 2 and both.totals() == (120, 4, 4)
+    expect both.scores[0].absolute_error == 8 and both.scores[0].error_percent == 6.67
+
+    sweden = top_orders(ask("/scoreboard", options: "&market=SE"))
+    expect sweden.totals() == (92, 0, 12) and sweden.scores[0].error_percent == 13.04
+  })
+}
+
+test "an order is open until its sales are in, and then only its scored weeks count" {
+  with_timber(team => {
+    forecast_all(team.stat, run_of([10; 12]))
+    team.report(run_of([12]) + run_of([0, 9, 10, 10, 10], from: 3) + run_of([5; 4], from: 13))
+    for week in ["W02", "W09", "W10", "W11", "W12"] {
+      _ = sell(team.erp, "oslo", "2030-{week}", 1, out_of_stock: true)
+    }
+
+    before = top_orders(ask("/scoreboard", "W20"))
+    expect before.counts() == (1, 1, 2) and before.totals() == (21, 9, 0)
+    expect top_row(ask("/scoreboard", "W20")).sold == 51
+
+    team.report(run_of([15], from: 8))
+    after = top_orders(ask("/scoreboard", "W20"))
+    expect after.counts() == (2, 0, 2) and after.totals() == (66, 9, 5)
+  })
+}
+
+test "baselines order from the sales that were known at the order's cutoff" {
+  with_timber(team => {
+    forecast_all(team.stat, run_of([10; 4]))
+    for (week, end, units) in [("W38", "09-24", 4), ("W39", "10-01", 8), ("W40", "10-08", 100)] {
+      go_to("2029-{end}T00:00:00Z")
+      expect sell(team.erp, "oslo", "2029-{week}", units).status() == 201
+    }
+
+    team.report(run_of([11; 4]))
+    board = admin().get("/scoreboard?deadline=timber&model=stat&from=2030-W01&to=2030-W04")
+    scores = top_orders(board).scores
+    expect scores.map(score => (score.name, score.shortfall))
+      == [("stat", 4), ("stat", 4), ("last_week", 12), ("average", 20)]
+    expect scores[0].gain_over_baseline_percent == 66.67
+  })
+}
