@@ -2,9 +2,9 @@
 import json { Json }
 import ./scores { Percent, percent }
 import ./tally { one_if }
-import ./units { ForecastUnits, SoldUnits, Units, whole }
+import ./units { Units, whole }
 
-// The scored weeks in which an adjustment stood.
+// The scored weeks in which an adjustment stood, or else the planners' steps in scored orders.
 pub data Effect {
   helped: Int = 0,
   hurt: Int = 0,
@@ -42,7 +42,7 @@ pub spec fn Effect.amount(self, measure: Measure) -> Int {
   }
 }
 
-fn Effect.add(edit self, sold: SoldUnits, model: ForecastUnits, adjusted: ForecastUnits) {
+fn Effect.add(edit self, sold: Int, model: Units, adjusted: Units) {
   claim every measure: Measure {
     @amount(measure) == (old self).amount(measure) + measure.of_week(sold, model, adjusted)
   }
@@ -79,14 +79,8 @@ pub fn Adjustments.new() -> Adjustments {
   Adjustments {}
 }
 
-pub fn Adjustments.add(
-  edit self,
-  planner: Str,
-  sold: SoldUnits,
-  model: ForecastUnits,
-  adjusted: ForecastUnits,
-) {
-  // The week counts overall and for its own planner, and for no other.
+pub fn Adjustments.add(edit self, planner: Str, sold: Int, model: Units, adjusted: Units) {
+  // It counts overall and for its own planner, and for no other.
   claim every whose: Text? {
     every measure: Measure {
       @amount(whose, measure)

@@ -56,8 +56,8 @@ test "misses are weighed exactly, up to the largest error that a row can hold" {
 
 test "a week leans by its total" {
   var misses = WeeklyMisses()
-  misses.add(0, Comparison { sold: 10, forecasts: [13, 9], planner: none })
-  misses.add(0, Comparison { sold: 10, forecasts: [9, 11], planner: none })
+  misses.add(0, Comparison { sold: 10, forecasts: [13, 9], adjusted_by: none })
+  misses.add(0, Comparison { sold: 10, forecasts: [9, 11], adjusted_by: none })
   expect misses.lean_of(0) == Lean { weeks_over: 1, weeks_under: 0, persistent: none }
   expect misses.lean_of(1) == Lean { weeks_over: 0, weeks_under: 0, persistent: none }
 }

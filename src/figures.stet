@@ -35,8 +35,8 @@ pub spec fn Figure.of_week(self, outcome: Outcome) -> Int {
       (week.forecasts[at].units - 100 * week.sold).abs()
     (:effect(whose, measure), :scored(week))
       if week.forecasts.size >= 2
-        and week.planner is not none
-        and (whose is none or whose == week.planner) =>
+        and week.adjusted_by is some(origin)
+        and (whose is none or whose == origin.planner) =>
           measure.of_week(week.sold, week.forecasts[0], week.forecasts[1])
     else => 0
   }
@@ -109,7 +109,7 @@ proof fn each_week_saves_error(state: State, contest: Contest, product: Str, mar
   prove every outcome in contest.all_due(state, product, market) {
     if outcome is :scored(week) {
       week.forecasts.size >= 2
-        and (week.planner is not none or week.forecasts[0] == week.forecasts[1])
+        and (week.adjusted_by is not none or week.forecasts[0] == week.forecasts[1])
     }
   }
 }

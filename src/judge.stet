@@ -30,10 +30,11 @@ pub spec fn Cell.evidence(self) -> Evidence {
 
 fn Cell.is_planned(self) -> Bool { @forecasts.any(forecast => forecast.received_at <= @cutoff) }
 
-fn Cell.planner(self) -> Text? {
-  claim result == @evidence().adjustment()?.source
+fn Cell.adjusted_by(self) -> Origin? {
+  claim result == @evidence().adjusted_by()
 
-  @forecasts[try standing_adjustment(@forecasts, @cutoff)].source
+  adjustment = @forecasts[try standing_adjustment(@forecasts, @cutoff)]
+  Origin { planner: adjustment.source, batch: adjustment.batch }
 }
 
 pub type Outcome =
@@ -43,8 +44,11 @@ pub type Outcome =
   | incomplete(forecasts: List<ForecastUnits?>)
   | scored(Comparison)
 
-// `forecasts` has one for each contender. `planner` made the adjustment that stood.
-pub data Comparison { sold: SoldUnits, forecasts: List<ForecastUnits>, planner: Text? }
+// Who sent the adjustment that stood, and in which batch.
+pub data Origin { planner: Text, batch: Int }
+
+// `forecasts` has one for each contender.
+pub data Comparison { sold: SoldUnits, forecasts: List<ForecastUnits>, adjusted_by: Origin? }
 
 fn Contender.forecast(self, cell: Cell) -> ForecastUnits? {
   claim result == cell.evidence().offer(self)
@@ -80,7 +84,7 @@ pub fn judge(contenders: [Contender], cell: Cell) -> Outcome {
       and every at, contender in contenders { contender.forecast(cell) == comparison.forecasts[at] }
   }
 
-  claim if result is :scored(comparison) { comparison.planner == cell.planner() }
+  claim if result is :scored(comparison) { comparison.adjusted_by == cell.adjusted_by() }
   claim if result is :incomplete(offered) {
     offered.size == contenders.size
       and every at, contender in contenders { contender.forecast(cell) == offered[at] }
@@ -99,7 +103,7 @@ pub fn judge(contenders: [Contender], cell: Cell) -> Outcome {
   var forecasts = List<ForecastUnits>()
   for forecast in offered { forecasts.push(forecast else return :incomplete(offered)) }
 
-  :scored(Comparison { sold: report.units, forecasts, planner: cell.planner() })
+  :scored(Comparison { sold: report.units, forecasts, adjusted_by: cell.adjusted_by() })
 }
 
 // A forecast that arrives after the deadline changes nothing about a week: not anyone's forecast,

@@ -16,7 +16,7 @@ fn outcome(forecasts: [Forecast], reports: [SalesReport]) -> Outcome {
 test "a real zero is scored, and a week without stock or without a report isn't" {
   forecasts = [sent("stat", 10)]
   expect outcome(forecasts, [sold(0)])
-    == :scored(Comparison { sold: 0, forecasts: [10, 10, 7], planner: none })
+    == :scored(Comparison { sold: 0, forecasts: [10, 10, 7], adjusted_by: none })
 
   expect outcome(forecasts, [sold(each(0, 4), out_of_stock: true)]) == :out_of_stock
   expect outcome([], [sold(0, out_of_stock: true)]) == :out_of_stock
@@ -32,8 +32,11 @@ test "the last report decides" {
 
 test "the last adjustment on time stands, even over a newer model forecast" {
   forecasts = [sent("ann", 12), sent("bo", 14), sent("stat", 10), sent("ann", 13, cutoff + 1ms)]
-  expect outcome(forecasts, [sold(13)])
-    == :scored(Comparison { sold: 13, forecasts: [10, 14, 7], planner: "bo" })
+  expect outcome(forecasts, [sold(13)]) == :scored(Comparison {
+    sold: 13,
+    forecasts: [10, 14, 7],
+    adjusted_by: Origin { planner: "bo", batch: 1 },
+  })
 }
 
 test "a week that one contender missed is scored for nobody" {

@@ -1,12 +1,24 @@
 // An order is one product's run of weeks, in all the chosen markets together.
-import ./contest { Contest }
+import ./adjustments { Adjustments }
+import ./contest { Contest, adjusted_at, model_at }
 import ./judge { Outcome }
 import ./tally { Tally }
 import ./units { Units, whole }
 
-pub type Order { pub readonly tally: Tally }
+// How far a planner's forecasts that stood moved an order's total, and when the last of them came.
+data Step { change: Units, last_batch: Int }
 
-fn Order.add(edit self, outcome: Outcome) { @tally.add(outcome) }
+pub type Order { pub readonly tally: Tally, steps: Map<Text, Step> = Map() }
+
+fn Order.add(edit self, outcome: Outcome) {
+  @tally.add(outcome)
+  :scored(week) = outcome else return
+  origin = week.adjusted_by else return
+
+  edit step = @steps.get_or_insert(origin.planner, Step { change: 0, last_batch: origin.batch })
+  step.change += week.forecasts[adjusted_at] - week.forecasts[model_at]
+  step.last_batch = max(step.last_batch, origin.batch)
+}
 
 pub type Status = open | scored | excluded | uncounted
 
@@ -20,6 +32,15 @@ pub fn Order.status(self) -> Status {
 // A contender's total forecast, less the total sold.
 pub fn Order.miss(self, contender: Size) -> Units {
   @tally.totals[contender].forecast - whole(@tally.sold)
+}
+
+// Each planner is judged against the total that the planners before them had left.
+pub fn Order.credit_planners(self, edit adjustments: Adjustments) {
+  var total = @tally.totals[model_at].forecast
+  for step in @steps.entry_list().sorted_by(step => step.value.last_batch) {
+    adjustments.add(step.key, @tally.sold, total, total + step.value.change)
+    total += step.value.change
+  }
 }
 
 // One product's orders, earliest first, before any market has been added to them.

@@ -1,5 +1,6 @@
 // Adds up the orders of one part of the hierarchy.
 import json { Json }
+import ./adjustments { Adjustments, AdjustmentsView, Value }
 import ./judge { Contender }
 import ./order { Order }
 import ./scores { Kind, Percent, gain_percent, least_baseline_error, name_and_kind, percent }
@@ -16,10 +17,11 @@ pub type OrderSums {
   excluded: Int = 0,
   sold: Int = 0,
   misses: List<Misses>,
+  adjustments: Adjustments,
 }
 
 pub fn OrderSums.new(contenders: Size) -> OrderSums {
-  OrderSums { misses: List.filled(contenders, Misses {}) }
+  OrderSums { misses: List.filled(contenders, Misses {}), adjustments: Adjustments() }
 }
 
 pub fn OrderSums.add(edit self, order: Order) {
@@ -36,6 +38,7 @@ fn OrderSums.add_scored(edit self, order: Order) {
 
   @scored += 1
   @sold += order.tally.sold
+  order.credit_planners(edit @adjustments)
   for at in 0..@misses.size {
     miss = order.miss(at)
     if miss > 0 { @misses[at].surplus += miss } else { @misses[at].shortfall -= miss }
@@ -54,7 +57,35 @@ pub data OrderScore {
 
 pub OrderScore is Json { writes_null = true }
 
-pub data OrdersView { scored: Int, open: Int, excluded: Int, sold: Int, scores: List<OrderScore> }
+// The planners' steps. The errors before and after them aren't shown, since an order with several
+// steps would count several times in those.
+pub data Credit { helped: Int, hurt: Int, no_difference: Int, value_added: Units }
+pub data Credits { overall: Credit, by_planner: Map<Text, Credit> }
+
+fn credit(value: Value) -> Credit {
+  Credit {
+    helped: value.helped,
+    hurt: value.hurt,
+    no_difference: value.no_difference,
+    value_added: value.value_added,
+  }
+}
+
+fn credits(view: AdjustmentsView) -> Credits {
+  var by_planner = Map<Text, Credit>()
+  for planner, value in view.by_planner { by_planner[planner] = credit(value) }
+
+  Credits { overall: credit(view.overall), by_planner }
+}
+
+pub data OrdersView {
+  scored: Int,
+  open: Int,
+  excluded: Int,
+  sold: Int,
+  scores: List<OrderScore>,
+  adjustments: Credits,
+}
 
 pub fn OrderSums.view(self, contenders: [Contender]) -> OrdersView {
   OrdersView {
@@ -63,6 +94,7 @@ pub fn OrderSums.view(self, contenders: [Contender]) -> OrdersView {
     excluded: @excluded,
     sold: @sold,
     scores: @scores(contenders),
+    adjustments: credits(@adjustments.view()),
   }
 }
 

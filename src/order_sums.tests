@@ -78,3 +78,57 @@ test "baselines order from the sales that were known at the order's cutoff" {
     expect scores[0].gain_over_baseline_percent == 66.67
   })
 }
+
+fn OrdersView.values(self) -> List<(Text, Units)> {
+  @adjustments.by_planner.map((planner, it) => (copy planner, it.value_added))
+}
+
+test "each planner is judged on the order as the one before left it" {
+  with_timber(team => {
+    forecast_all(team.stat, run_of([10; 4]))
+    forecast_all(team.bo, run_of([20]))
+    forecast_all(team.ann, run_of([16], from: 2))
+    team.report(run_of([10, 10, 20, 10]))
+
+    board = ask("/scoreboard")
+    expect top_row(board).adjustments.overall.value_added == -16
+    expect top_orders(board).adjustments == Credits {
+      overall: Credit { helped: 1, hurt: 1, no_difference: 0, value_added: 4 },
+      by_planner: Map.of_pairs([
+        ("ann", Credit { helped: 0, hurt: 1, no_difference: 0, value_added: -6 }),
+        ("bo", Credit { helped: 1, hurt: 0, no_difference: 0, value_added: 10 }),
+      ]),
+    }
+
+    forecast_all(team.bo, run_of([20]))
+    expect ask("/scoreboard").body == board.body
+  })
+}
+
+test "a planner's turn goes by their last forecast that stood in a scored week" {
+  // After Ann, Bo repeats W01, agrees with the model on W03, or adjusts a week without stock.
+  (week, units, ann, bo) = each((1, 20, 6, -2), (3, 10, 6, -2), (4, 30, -6, 10))
+  with_timber(team => {
+    forecast_all(team.stat, run_of([10; 4]))
+    forecast_all(team.bo, run_of([20]))
+    forecast_all(team.ann, run_of([16], from: 2))
+    forecast_all(team.bo, run_of([whole(units)], from: week))
+    team.report(run_of([10, 10, 20, 10]))
+    if week == 4 {
+      _ = sell(team.erp, "oslo", "2030-W04", 10, out_of_stock: true)
+    }
+
+    expect top_orders(ask("/scoreboard")).values() == [("ann", whole(ann)), ("bo", whole(bo))]
+  })
+}
+
+test "moving units within an order makes no difference, and an overruled planner takes no step" {
+  with_timber(team => {
+    forecast_all(team.bo, run_of([50]))
+    forecast_all(team.ann, run_of([12]) + run_of([8], from: 3, market: "DE"))
+    team.play_two_products()
+
+    orders = top_orders(ask("/scoreboard"))
+    expect orders.adjustments.overall.no_difference == 1 and orders.values() == [("ann", 0)]
+  })
+}

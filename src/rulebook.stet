@@ -3,7 +3,7 @@
 import ./baseline { demand_by }
 import ./deadline { Deadline }
 import ./history { forecasts_in, reports_in }
-import ./judge { Comparison, Contender, Outcome }
+import ./judge { Comparison, Contender, Origin, Outcome }
 import ./sales_report { SalesReport }
 import ./standing { Forecast }
 import ./state { State }
@@ -48,6 +48,11 @@ pub spec fn Evidence.adjustment(self) -> Forecast? {
   @on_time.last_where(forecast => forecast.is_adjustment)
 }
 
+pub spec fn Evidence.adjusted_by(self) -> Origin? {
+  forecast = try @adjustment()
+  Origin { planner: forecast.source, batch: forecast.batch }
+}
+
 // The forecast that a contender is scored on. `Baseline.forecast` has claims of its own.
 pub spec fn Evidence.offer(self, contender: Contender) -> ForecastUnits? {
   require @earlier_demand.size <= 1 << 48
@@ -71,6 +76,6 @@ pub spec fn Evidence.outcome(self, contenders: [Contender]) -> Outcome {
   :scored(Comparison {
     sold: report.units,
     forecasts: offers.map(offer => offer else 0),
-    planner: @adjustment()?.source,
+    adjusted_by: @adjusted_by(),
   })
 }

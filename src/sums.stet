@@ -172,9 +172,9 @@ fn Sums.add_week(edit self, week: Int, outcome: Outcome) {
   @tally.add(outcome)
   :scored(comparison) = outcome else return
   @misses.add(week, comparison)
-  if comparison.planner is some(planner) {
+  if comparison.adjusted_by is some(origin) {
     forecasts = comparison.forecasts
-    @adjustments.add(planner, comparison.sold, forecasts[model_at], forecasts[adjusted_at])
+    @adjustments.add(origin.planner, comparison.sold, forecasts[model_at], forecasts[adjusted_at])
   }
 }
 

@@ -2,7 +2,7 @@ import ./judge { Comparison }
 import ./units { ForecastUnits, SoldUnits }
 
 fn scored(sold: SoldUnits, forecasts: [ForecastUnits]) -> Outcome {
-  :scored(Comparison { sold, forecasts, planner: none })
+  :scored(Comparison { sold, forecasts, adjusted_by: none })
 }
 
 test "misses in opposite directions don't cancel out" {
