@@ -32,6 +32,14 @@ pub fn Contest.order_count(self) -> Size {
   (@last - @first + 1) / orders.weeks
 }
 
+// The same contest, over just the weeks of one of its orders.
+pub fn Contest.for_order(self, nth: Size) -> Contest {
+  require nth < @order_count()
+
+  first = @first + nth * @deadline.run_length()
+  Contest { ..self, first, last: first + @deadline.run_length() - 1 }
+}
+
 // The outcome that the rulebook gives a week.
 pub spec fn Contest.due(self, state: State, product: Str, market: Str, week: Week) -> Outcome {
   evidence(state, product, market, week, @deadline).outcome(@contenders)

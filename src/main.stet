@@ -13,6 +13,7 @@ import ./catalog
 import ./clock
 import ./deadlines
 import ./forecasts
+import ./orders
 import ./sales
 import ./scoreboard
 import ./state { database }
@@ -23,6 +24,7 @@ fn add_routes(edit router: http.Router<Text>) {
   clock.add_routes(edit router)
   deadlines.add_routes(edit router)
   forecasts.add_routes(edit router)
+  orders.add_routes(edit router)
   sales.add_routes(edit router)
   scoreboard.add_routes(edit router)
   router.health("/healthz", () => true)

@@ -70,6 +70,7 @@ fn set_up_team(name: Str) -> Customer {
   _ = manager.get(chair_forecasts)
   _ = manager.get("/sales?product=chair&market=SE&week=2027-W08")
   _ = manager.get("/scoreboard?deadline=oak&from=2027-W08&to=2027-W12&model={name}-model")
+  _ = manager.get("/orders?deadline=timber&from=2027-W08&to=2027-W15&model={name}-model")
 
   Customer {
     people: [planner, model, erp, manager],

@@ -2,6 +2,7 @@
 import ./adjustments { Adjustments }
 import ./contest { Contest, adjusted_at, model_at }
 import ./judge { Outcome }
+import ./state { State }
 import ./tally { Tally }
 import ./units { Units, whole }
 
@@ -34,6 +35,8 @@ pub fn Order.miss(self, contender: Size) -> Units {
   @tally.totals[contender].forecast - whole(@tally.sold)
 }
 
+pub fn Order.value_added(self) -> Units { @miss(model_at).abs() - @miss(adjusted_at).abs() }
+
 // Each planner is judged against the total that the planners before them had left.
 pub fn Order.credit_planners(self, edit adjustments: Adjustments) {
   var total = @tally.totals[model_at].forecast
@@ -54,4 +57,13 @@ pub fn add_market(edit orders: List<Order>, contest: Contest, outcomes: [Outcome
   for nth in 0..orders.size {
     for outcome in outcomes[nth * length..(nth + 1) * length] { orders[nth].add(outcome) }
   }
+}
+
+pub fn orders_of(state: State, contest: Contest, product: Str, markets: [Text]) -> List<Order> {
+  var orders = empty_orders(contest)
+  for market in markets {
+    add_market(edit orders, contest, contest.outcomes(state, product, market))
+  }
+
+  orders
 }

@@ -78,9 +78,11 @@ test "last_year is refused if it couldn't exist for an order's last week" {
 }
 
 fn expect_partial(span: Str, field: Str, order: Str) {
-  reply = admin().get("/scoreboard?deadline=timber&model=stat&{span}")
-  expect refusal(reply) == ("partial_order", field)
-  expect reply.text_at("message") == "{field}: That splits the order from {order}."
+  for route in ["/scoreboard", "/orders"] {
+    reply = admin().get("{route}?deadline=timber&model=stat&{span}")
+    expect refusal(reply) == ("partial_order", field)
+    expect reply.text_at("message") == "{field}: That splits the order from {order}."
+  }
 }
 
 test "the weeks that are asked for can't split an order" {

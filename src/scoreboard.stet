@@ -16,15 +16,18 @@ import ./judge { Contender }
 import ./state { database, AccountName, State }
 import ./week { Week, name_in_refusal }
 
+pub const limits = http.Options { time_limit: 2m }
+
 pub fn add_routes(edit router: http.Router<Text>) {
-  router.with(http.Options { time_limit: 2m }, group => group.read("GET /scoreboard", show))
+  router.with(limits, group => group.read("GET /scoreboard", show))
 }
 
 const max_weeks = 261  // five years
 type Rivals = List<AccountName> where it.size <= 10
 type Depth = Int where 0 <= it <= 9
 
-data Wanted is http.Query {
+// What to score. The list of orders takes the same.
+pub data Wanted is http.Query {
   deadline: Id,
   from: Week,
   to: Week,
@@ -34,26 +37,27 @@ data Wanted is http.Query {
   market: Id?,
   group: Group = "",
   product: Id?,
-  depth: Depth = 1,
 }
 
+data Layout is http.Query { depth: Depth = 1 }
 data Scoreboard is Json { rows: List<Row> }
 
-fn show(_: SignedIn<Text>, request: Request, wanted: Wanted) -> Scoreboard {
-  if not 0 <= wanted.to.number - wanted.from.number < max_weeks {
-    fail error.with_field(error.bad_request("must end a run of 1 to {max_weeks} weeks"), "to")
-  }
-
+fn show(_: SignedIn<Text>, request: Request, wanted: Wanted, layout: Layout) -> Scoreboard {
   database.read(request, state => {
     contest = contest_for(state, wanted)
-    Scoreboard { rows: board.rows(state, contest, entries(state, wanted), markets(state, wanted)) }
+    products = entries(state, wanted, layout.depth)
+    Scoreboard { rows: board.rows(state, contest, products, markets(state, wanted)) }
   })
 }
 
-fn contest_for(state: State, wanted: Wanted) -> Contest {
+pub fn contest_for(state: State, wanted: Wanted) -> Contest {
   // last_year only competes where the week that it repeats has ended by the deadline.
   claim if succeeds and result.contenders.has(:baseline(:last_year)) {
     every week: Week { week.end() - 24h * 7 * 52 <= result.deadline.cutoff(week) }
+  }
+
+  if not 0 <= wanted.to.number - wanted.from.number < max_weeks {
+    fail error.with_field(error.bad_request("must end a run of 1 to {max_weeks} weeks"), "to")
   }
 
   chosen = contenders(state, wanted)
@@ -121,7 +125,7 @@ fn baselines(names: [Text]) -> List<Baseline> {
   )
 }
 
-fn entries(state: State, wanted: Wanted) -> List<Entry> {
+pub fn entries(state: State, wanted: Wanted, depth: Size) -> List<Entry> {
   claim if succeeds {
     is_tree(result) and result.all_distinct(entry => entry.product)
   }
@@ -157,7 +161,7 @@ fn entries(state: State, wanted: Wanted) -> List<Entry> {
   }
 
   found = state.products.all().to_list().filter_map(((id, product)) => {
-    places = places_of(id, product.group, wanted.group, wanted.depth)
+    places = places_of(id, product.group, wanted.group, depth)
     if places.is_empty() { none } else { Entry { product: id, places } }
   })
 
@@ -171,7 +175,7 @@ fn entries(state: State, wanted: Wanted) -> List<Entry> {
   found
 }
 
-fn markets(state: State, wanted: Wanted) -> List<Text> {
+pub fn markets(state: State, wanted: Wanted) -> List<Text> {
   // It's the market that was asked for, or else each one once.
   claim if succeeds {
     result.all_distinct(id => id) and every id: Text {
