@@ -2,12 +2,13 @@
 // server's code. plain_model.tests compares the two.
 import json
 import time
+import ./plain_orders { row_orders }
 
 const baselines: List<Text> = ["last_week", "average", "last_year"]
 
 // Weeks are counted from the scene's first, and forecasts are in hundredths.
 pub data Spot { product: Text, market: Text, week: Int }
-pub data Issued { who: Text, is_planner: Bool, at: Moment, hundredths: Int }
+pub data Issued { who: Text, is_planner: Bool, batch: Int, at: Moment, hundredths: Int }
 pub data Reported { at: Moment, units: Int, out_of_stock: Bool }
 
 // All that the server was sent. `groups` has each product's.
@@ -18,7 +19,27 @@ pub data Posts {
   sales: Map<Spot, List<Reported>> = Map(),
 }
 
-pub data Lead { days: Int, hour: Int = 0, minute: Int = 0 }
+pub data Lead {
+  days: Int,
+  hour: Int = 0,
+  minute: Int = 0,
+  order_weeks: Int? = none,
+  first_week: Int = 0,
+}
+
+// The first and last weeks of the order that `week` is in. Without orders, it's by itself.
+pub fn Lead.order_around(self, week: Int) -> (Int, Int) {
+  length = @order_weeks else return (week, week)
+  var first = @first_week
+  while first > week { first -= length }
+  while first + length <= week { first += length }
+
+  (first, first + length - 1)
+}
+
+pub fn Lead.cutoff(self, week: Int) -> Moment {
+  monday(@order_around(week).0) - 24h * @days + 1h * @hour + 1m * @minute
+}
 
 // What a reader asks for. `others` are the rivals, and then the baselines.
 pub data Question {
@@ -40,14 +61,16 @@ pub fn week_name(week: Int) -> Text {
   "{year}-W{number.zero_pad(2)}"
 }
 
-fn Question.names(self) -> List<Text> { [@model, "adjusted"] + @others }
+pub fn Question.names(self) -> List<Text> { [@model, "adjusted"] + @others }
 
-pub fn Question.is_refused(self) -> Bool { @others.has("last_year") and @lead.days >= 358 }
+pub fn Question.is_refused(self) -> Bool {
+  @others.has("last_year") and @lead.days + 7 * ((@lead.order_weeks else 1) - 1) >= 358
+}
 
 // The JSON of each row that should answer `question`.
 pub fn Posts.rows(self, question: Question) -> List<Text> {
   if question.product is some(product) {
-    return [plain_row(@groups[product], product, @weeks_of(product, question), question.names())]
+    return [plain_row(@groups[product], product, @weeks_of(product, question), question)]
   }
 
   @rows_from(question.group, question.depth, question)
@@ -58,13 +81,13 @@ fn Posts.rows_from(self, group: Str, depth: Int, question: Question) -> List<Tex
   prefix = if group.is_empty() { "" } else { "{group}/" }
   members = @groups.keys().sorted().filter(id => "{@groups[id]}/".starts_with(prefix))
   weeks = members.flat_map(id => @weeks_of(id, question))
-  var rows: List<Text> = [plain_row(group, none, weeks, question.names())]
+  var rows: List<Text> = [plain_row(group, none, weeks, question)]
   if depth == 0 { return rows }
 
   var subgroups = List<Text>()
   for id in members {
     if @groups[id] == group {
-      rows.push(plain_row(group, id, @weeks_of(id, question), question.names()))
+      rows.push(plain_row(group, id, @weeks_of(id, question), question))
     } else {
       subgroups.push_unique("{prefix}{@groups[id][prefix.size..].cut('/').0}")
     }
@@ -74,9 +97,17 @@ fn Posts.rows_from(self, group: Str, depth: Int, question: Question) -> List<Tex
 }
 
 // One spot's week, with what each contender had offered by the deadline.
-data Played { week: Int, is_planned: Bool, report: Reported?, offers: List<Int?>, planner: Text? }
+pub data Played {
+  product: Text,
+  week: Int,
+  is_planned: Bool,
+  report: Reported?,
+  offers: List<Int?>,
+  planner: Text?,
+  planner_batch: Int?,
+}
 
-fn Posts.weeks_of(self, product: Str, question: Question) -> List<Played> {
+pub fn Posts.weeks_of(self, product: Str, question: Question) -> List<Played> {
   var weeks = List<Played>()
   for market in @markets {
     if question.market is some(wanted) and wanted != market { continue }
@@ -89,8 +120,7 @@ fn Posts.weeks_of(self, product: Str, question: Question) -> List<Played> {
 }
 
 fn Posts.played(self, spot: Spot, question: Question) -> Played {
-  lead = question.lead
-  deadline = monday(spot.week) - 24h * lead.days + 1h * lead.hour + 1m * lead.minute
+  deadline = question.lead.cutoff(spot.week)
   on_time = @forecasts.get(spot)?.filter(it => it.at <= deadline) else []
   adjustment = on_time.last_where(it => it.is_planner)
   demand = @demand_known(spot, deadline)
@@ -105,11 +135,13 @@ fn Posts.played(self, spot: Spot, question: Question) -> Played {
   })
 
   Played {
+    product: spot.product,
     week: spot.week,
     is_planned: not on_time.is_empty(),
     report: @sales.get(spot)?.last(),
     offers,
     planner: adjustment?.who,
+    planner_batch: adjustment?.batch,
   }
 }
 
@@ -128,13 +160,14 @@ fn Posts.demand_known(self, spot: Spot, deadline: Moment) -> Map<Int, Int> {
 }
 
 fn Played.had_stock(self) -> Bool { @report?.out_of_stock == false }
-fn Played.is_scored(self) -> Bool { @had_stock() and not @offers.has(none) }
-fn Played.sold(self) -> Int { 100 * (@report?.units else panic("it was scored")) }
-fn Played.offer(self, at: Int) -> Int { @offers[at] else panic("it was scored") }
+pub fn Played.is_awaited(self) -> Bool { @report is none and @is_planned }
+pub fn Played.is_scored(self) -> Bool { @had_stock() and not @offers.has(none) }
+pub fn Played.sold(self) -> Int { 100 * (@report?.units else panic("it was scored")) }
+pub fn Played.offer(self, at: Int) -> Int { @offers[at] else panic("it was scored") }
 fn Played.miss(self, at: Int) -> Int { @offer(at) - @sold() }
 
 // These write a row's JSON, so that a figure can't be left out of the comparison.
-fn object(members: [(Text, Text)]) -> Text {
+pub fn object(members: [(Text, Text)]) -> Text {
   "\{{members.map(((name, value)) => "\"{name}\":{value}").join(",")}}"
 }
 
@@ -147,7 +180,7 @@ fn ratio(hundredths: Int, divisor: Int) -> Text {
   decimal(hundredths.mul_div(1, divisor, :half_even) else return "null")
 }
 
-fn percent(part: Int, base: Int) -> Text { ratio(part * 10_000, base) }
+pub fn percent(part: Int, base: Int) -> Text { ratio(part * 10_000, base) }
 
 fn leans_up(weekly_misses: [Int]) -> Bool {
   over = weekly_misses.filter(miss => miss > 0)
@@ -158,6 +191,20 @@ fn leans_up(weekly_misses: [Int]) -> Bool {
 
   bias = weekly_misses.sum()
   is_mostly_over or (bias > 0 and bias.pow(2) >= 8 * weekly_misses.sum(miss => miss.pow(2)))
+}
+
+pub fn gain(names: [Text], errors: [Int], at: Int) -> Text {
+  best_baseline = baselines.filter_map(name => errors.get(try names.find(name))).min()
+  best_baseline.map(best => percent(best - errors[at], best)) else "null"
+}
+
+pub fn who(names: [Text], at: Int) -> List<(Text, Text)> {
+  (name, kind) = match names[at] {
+    "adjusted" => (names[0][..], "adjusted")
+    else => (names[at][..], if baselines.has(names[at]) { "baseline" } else { "account" })
+  }
+
+  [("name", json.quote(name)), ("kind", json.quote(kind))]
 }
 
 fn plain_score(weeks: [Played], names: [Text], at: Int) -> Text {
@@ -173,28 +220,21 @@ fn plain_score(weeks: [Played], names: [Text], at: Int) -> Text {
     "null"
   }
 
-  best_baseline = baselines.filter_map(name => errors.get(try names.find(name))).min()
-  gain = best_baseline.map(best => percent(best - errors[at], best)) else "null"
-  (name, kind) = match names[at] {
-    "adjusted" => (names[0][..], "adjusted")
-    else => (names[at][..], if baselines.has(names[at]) { "baseline" } else { "account" })
-  }
-
-  object([
-    ("name", json.quote(name)),
-    ("kind", json.quote(kind)),
-    ("forecast", decimal(scored.sum(it => it.offer(at)))),
-    ("absolute_error", decimal(errors[at])),
-    ("mean_absolute_error", ratio(errors[at], scored.size)),
-    ("error_percent", percent(errors[at], sold)),
-    ("bias", decimal(bias)),
-    ("bias_percent", percent(bias, sold)),
-    ("weeks_over", "{weekly.count(miss => miss > 0)}"),
-    ("weeks_under", "{weekly.count(miss => miss < 0)}"),
-    ("persistent_bias", persistent),
-    ("gain_over_baseline_percent", gain),
-    ("missing", "{weeks.count(it => it.had_stock() and it.offers[at] is none)}"),
-  ])
+  object(
+    who(names, at) + [
+      ("forecast", decimal(scored.sum(it => it.offer(at)))),
+      ("absolute_error", decimal(errors[at])),
+      ("mean_absolute_error", ratio(errors[at], scored.size)),
+      ("error_percent", percent(errors[at], sold)),
+      ("bias", decimal(bias)),
+      ("bias_percent", percent(bias, sold)),
+      ("weeks_over", "{weekly.count(miss => miss > 0)}"),
+      ("weeks_under", "{weekly.count(miss => miss < 0)}"),
+      ("persistent_bias", persistent),
+      ("gain_over_baseline_percent", gain(names, errors, at)),
+      ("missing", "{weeks.count(it => it.had_stock() and it.offers[at] is none)}"),
+    ]
+  )
 }
 
 fn plain_value(adjusted: [Played]) -> Text {
@@ -211,26 +251,31 @@ fn plain_value(adjusted: [Played]) -> Text {
   ])
 }
 
-fn plain_row(group: Str, product: Str?, weeks: [Played], names: [Text]) -> Text {
-  scored = weeks.filter(it => it.is_scored())
-  counts = object([
-    ("scored", "{scored.size}"),
+pub fn plain_counts(weeks: [Played]) -> Text {
+  object([
+    ("scored", "{weeks.count(it => it.is_scored())}"),
     ("out_of_stock", "{weeks.count(it => it.report?.out_of_stock == true)}"),
-    ("awaiting_sales", "{weeks.count(it => it.report is none and it.is_planned)}"),
+    ("awaiting_sales", "{weeks.count(it => it.is_awaited())}"),
     ("incomplete", "{weeks.count(it => it.had_stock() and it.offers.has(none))}"),
   ])
+}
 
+fn plain_row(group: Str, product: Str?, weeks: [Played], question: Question) -> Text {
+  (scored, names) = (weeks.filter(it => it.is_scored()), question.names())
   by_planner = Set.of(scored.filter_map(it => it.planner)).keys().sorted().map(planner => {
     (copy planner, plain_value(scored.filter(it => it.planner == planner)))
   })
 
   overall = plain_value(scored.filter(it => it.planner is not none))
-  object([
+  var members: List<(Text, Text)> = [
     ("group", json.quote(group)),
     ("product", product.map(id => json.quote(id)) else "null"),
-    ("weeks", counts),
+    ("weeks", plain_counts(weeks)),
     ("sold", "{scored.sum(it => it.sold()) / 100}"),
     ("scores", "[{List.filled_by(names.size, at => plain_score(weeks, names, at)).join(",")}]"),
     ("adjustments", object([("overall", overall), ("by_planner", object(by_planner))])),
-  ])
+  ]
+
+  if question.lead.order_weeks is not none { members.push(("orders", row_orders(weeks, question))) }
+  object(members)
 }

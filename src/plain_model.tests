@@ -5,7 +5,8 @@ import random
 import time
 import server/scenarios { Reply, TestClient, kill, move_clock, start }
 import ./plain_board { Issued, Lead, Posts, Question, Reported, Spot, decimal, week_name }
-import ./scenes { add_account, admin, set_up, with_catalog }
+import ./plain_orders { listed_orders }
+import ./scenes { Amount, add_account, admin, sell_all, set_up, with_catalog }
 
 const weeks_played = 100
 
@@ -18,6 +19,16 @@ const glue = Lead { days: 1, hour: 23, minute: 59 }
 const horizons: List<Int> = [-1, 0, 1, 2, 3, 4, 5, 12, 13, 14, 57, 58, 59]
 
 fn Lead.id(self) -> Text { "days-{@days}" }
+
+fn Lead.put(self) {
+  at = "{@hour.zero_pad(2)}:{@minute.zero_pad(2)}"
+  var body = json.object().put("lead_days", @days).put("at", at)
+  if @order_weeks is some(weeks) {
+    body = body.put("order_weeks", weeks).put("first_week", week_name(@first_week))
+  }
+
+  set_up("/deadlines/{@id()}", body.finish())
+}
 
 fn Spot.line(self) -> Text {
   "\"product\":\"{@product}\",\"market\":\"{@market}\",\"week\":\"{week_name(@week)}\""
@@ -63,9 +74,17 @@ fn Posts.forecast(edit self, edit rng: random.Rng, sender: Sender, client: TestC
   }
 
   if sent.is_empty() { return }
-  at = arrival(client.post("/forecasts", "\{\"forecasts\":[{lines.join(",")}]}"))
+  receipt = client.post("/forecasts", "\{\"forecasts\":[{lines.join(",")}]}")
+  (batch, at) = (receipt.int_at("batch"), arrival(receipt))
   for (spot, hundredths) in sent {
-    issued = Issued { who: sender.name, is_planner: sender.role == "planner", at, hundredths }
+    issued = Issued {
+      who: sender.name,
+      is_planner: sender.role == "planner",
+      batch,
+      at,
+      hundredths,
+    }
+
     @forecasts.get_or_insert(spot, []).push(issued)
   }
 }
@@ -123,8 +142,8 @@ fn play(seed: Int) -> Posts {
   posts
 }
 
-fn Question.path(self) -> Text {
-  var path = "/scoreboard?deadline={@lead.id()}&model={@model}"
+fn Question.path(self, route: Str = "/scoreboard") -> Text {
+  var path = "{route}?deadline={@lead.id()}&model={@model}"
   path += "&from={week_name(@first)}&to={week_name(@last)}"
   if @others != ["last_week", "average"] {
     for name in @others {
@@ -167,12 +186,7 @@ test "the scoreboard agrees with a plain one" with scenarios {
 
     var shown = ""
     for lead in [oak, teak, walnut, glue] {
-      at = "{lead.hour.zero_pad(2)}:{lead.minute.zero_pad(2)}"
-      set_up(
-        "/deadlines/{lead.id()}",
-        json.object().put("lead_days", lead.days).put("at", at).finish(),
-      )
-
+      lead.put()
       for question in questions(lead) {
         board = admin().get(question.path())
         if question.is_refused() {
@@ -197,6 +211,61 @@ test "the scoreboard agrees with a plain one" with scenarios {
 
     for verdict in [`"over"`, `"under"`, "null"] {
       expect shown.contains("\"persistent_bias\":{verdict}")
+    }
+  })
+}
+
+// One week that's never reported keeps a long order open, so this reports all but the lamp's.
+fn Posts.catch_up(edit self) {
+  overdue = @spots(List.filled_by(weeks_played, week => week))
+    .filter(spot => spot.product != "lamp" and not @sales.has(spot))
+  lines =
+    overdue.map(it => Amount { product: it.product, market: it.market, week: it.week, units: 3 })
+  at = arrival(sell_all(add_account("audit", "sales"), lines))
+  for spot in overdue {
+    @sales[spot] = [Reported { at, units: 3, out_of_stock: false }]
+  }
+}
+
+fn expect_listed(posts: Posts, question: Question) {
+  for sort in ["error", "value_added"] {
+    all = listed_orders(posts, question, sort)
+    for (offset, limit) in [(0, 1_000), (all.size / 3, 7)] {
+      orders = all[offset..].first_items(limit).join(",")
+      reply = admin().get("{question.path("/orders")}&sort={sort}&offset={offset}&limit={limit}")
+      expect reply.body == "\{\"total\":{all.size},\"orders\":[{orders}]}"
+    }
+  }
+}
+
+test "orders agree with plain ones, on the scoreboard and in the list" with scenarios {
+  set_time_limit(5m)
+  seed = each(0..2)
+  with_catalog(() => {
+    var posts = play(seed)
+    posts.catch_up()
+    for lead in [
+      Lead { ..oak, order_weeks: 26, first_week: -40 },
+      Lead { ..teak, order_weeks: 4, first_week: 149 },
+      Lead { ..walnut, order_weeks: 1, first_week: 7 },
+      Lead { ..glue, order_weeks: 3, first_week: 50 },
+    ] {
+      lead.put()
+      for weekly in questions(lead) {
+        (first, last) = (lead.order_around(weekly.first).0, lead.order_around(weekly.last).1)
+        question = Question { ..weekly, first, last }
+        board = admin().get(question.path())
+        if question.is_refused() {
+          expect board.status() == 400 and board.text_at("error") == "baseline_unavailable"
+          continue
+        }
+
+        rows = posts.rows(question)
+        expect board.int_at("rows.size") == rows.size and board.int_at("rows.0.orders.scored") > 0
+        for row, expected in rows { expect board.json_at("rows.{row}") == expected }
+
+        expect_listed(posts, question)
+      }
     }
   })
 }
