@@ -26,6 +26,10 @@ pub data Contest {
     and contenders.get(adjusted_at) is some(:adjusted(adjusted))
     and adjusted == model
 
+pub spec fn Contest.has_whole_orders(self) -> Bool {
+  @deadline.run_start(@first) == @first and @deadline.run_start(@last + 1) == @last + 1
+}
+
 // How many orders each product has in the contest's weeks.
 pub fn Contest.order_count(self) -> Size {
   orders = @deadline.orders else return 0

@@ -17,6 +17,9 @@ pub fn Deadline.run_length(self) -> OrderWeeks { @orders?.weeks else 1 }
 
 // The first of the weeks that share a cutoff with `week`. It may be outside the calendar.
 pub fn Deadline.run_start(self, week: Int) -> Int {
+  claim result <= week < result + @run_length()
+  claim if @orders is some(schedule) { (result - schedule.first_week) % schedule.weeks == 0 }
+
   orders = @orders else return week
   week - (week - orders.first_week).floor_mod(orders.weeks)
 }

@@ -56,6 +56,9 @@ pub fn contest_for(state: State, wanted: Wanted) -> Contest {
     every week: Week { week.end() - 24h * 7 * 52 <= result.deadline.cutoff(week) }
   }
 
+  // No order is scored on only some of its weeks.
+  claim if succeeds { result.has_whole_orders() }
+
   if not 0 <= wanted.to.number - wanted.from.number < max_weeks {
     fail error.with_field(error.bad_request("must end a run of 1 to {max_weeks} weeks"), "to")
   }
