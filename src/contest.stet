@@ -44,6 +44,12 @@ pub fn Contest.for_order(self, nth: Size) -> Contest {
   Contest { ..self, first, last: first + @deadline.run_length() - 1 }
 }
 
+// Whether the adjusted plan only differs from the model's where there's a planner to credit.
+pub spec fn is_credited(outcome: Outcome) -> Bool {
+  :scored(week) = outcome else return true
+  week.adjusted_by is not none or week.forecasts.get(model_at) == week.forecasts.get(adjusted_at)
+}
+
 // The outcome that the rulebook gives a week.
 pub spec fn Contest.due(self, state: State, product: Str, market: Str, week: Week) -> Outcome {
   evidence(state, product, market, week, @deadline).outcome(@contenders)
@@ -56,6 +62,24 @@ pub spec fn Contest.all_due(self, state: State, product: Str, market: Str) -> [O
   })
 }
 
+// Those of one market's outcomes that are in an order.
+pub spec fn Contest.in_order(self, outcomes: [Outcome], nth: Int) -> [Outcome] {
+  opaque
+  (start, end) = (nth * @deadline.run_length(), (nth + 1) * @deadline.run_length())
+  if 0 <= start <= end <= outcomes.size { outcomes[start..end] } else { [] }
+}
+
+// The outcomes that the rulebook gives an order's weeks, in all of `markets`.
+pub spec fn Contest.order_due(
+  self,
+  state: State,
+  product: Str,
+  markets: [Text],
+  nth: Int,
+) -> [Outcome] {
+  markets.flat_map(market => @in_order(@all_due(state, product, market), nth))
+}
+
 // Returns an outcome for each of the contest's weeks.
 pub fn Contest.outcomes(self, state: State, product: Str, market: Str) -> List<Outcome> {
   claim result.size == @last - @first + 1
@@ -64,6 +88,7 @@ pub fn Contest.outcomes(self, state: State, product: Str, market: Str) -> List<O
   }
 
   claim result == @all_due(state, product, market)
+  claim every outcome in result { is_credited(outcome) }
 
   // Baselines look at the year before the deadline's own week, wherever the contest starts.
   lookback = @deadline.lead_days.ceil_div(7) + weeks_in_year

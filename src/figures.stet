@@ -5,7 +5,7 @@ import ./contest { Contest, adjusted_at, model_at }
 import ./hierarchy { Entry, Place }
 import ./judge { Outcome }
 import ./state { State }
-import ./tally { one_if }
+import ./tally { Tally, one_if }
 
 // A number is a contender's position.
 pub type Figure =
@@ -38,6 +38,27 @@ pub spec fn Figure.of_week(self, outcome: Outcome) -> Int {
         and week.adjusted_by is some(origin)
         and (whose is none or whose == origin.planner) =>
           measure.of_week(week.sold, week.forecasts[0], week.forecasts[1])
+    else => 0
+  }
+}
+
+pub spec fn Figure.is_tallied(self) -> Bool { self is not :effect(_, _) }
+
+pub spec fn Figure.in_tally(self, tally: Tally) -> Int {
+  match self {
+    :scored => tally.counts.scored
+    :out_of_stock => tally.counts.out_of_stock
+    :awaiting_sales => tally.counts.awaiting_sales
+    :incomplete => tally.counts.incomplete
+    :sold => 100 * tally.sold
+    :forecast(at) => tally.totals.get(at)?.forecast.units else 0
+    :absolute_error(at) => tally.totals.get(at)?.error.units else 0
+    :bias(at) => if at < tally.totals.size {
+      tally.totals[at].forecast.units - 100 * tally.sold
+    } else {
+      0
+    }
+    :missing(at) => tally.totals.get(at)?.missing else 0
     else => 0
   }
 }

@@ -124,20 +124,8 @@ type Sums { tally: Tally, misses: WeeklyMisses, adjustments: Adjustments, orders
 
 spec fn Sums.amount(self, figure: Figure) -> Int {
   match figure {
-    :scored => @tally.counts.scored
-    :out_of_stock => @tally.counts.out_of_stock
-    :awaiting_sales => @tally.counts.awaiting_sales
-    :incomplete => @tally.counts.incomplete
-    :sold => 100 * @tally.sold
-    :forecast(at) => @tally.totals.get(at)?.forecast.units else 0
-    :absolute_error(at) => @tally.totals.get(at)?.error.units else 0
-    :bias(at) => if at < @tally.totals.size {
-      @tally.totals[at].forecast.units - 100 * @tally.sold
-    } else {
-      0
-    }
-    :missing(at) => @tally.totals.get(at)?.missing else 0
     :effect(planner, measure) => @adjustments.amount(planner, measure)
+    else => figure.in_tally(@tally)
   }
 }
 
