@@ -8,7 +8,10 @@ import ./contest { Contest, adjusted_at, model_at }
 import ./figures { Figure, split_total_adds_up, total_at, value_added_is_error_saved }
 import ./hierarchy { Entry, Place, is_split_among, is_tree }
 import ./judge { Outcome }
-import ./order { Order, add_market, empty_orders }
+import ./order { Order, add_market, are_due, empty_orders }
+import ./order_figures {
+  OrderFigure, due_orders_add_up, order_error_is_within_weekly, order_value_is_error_saved,
+}
 import ./order_sums { OrderSums, OrdersView }
 import ./scores { Score, scores }
 import ./state { State }
@@ -41,7 +44,13 @@ pub spec fn Row.amount(self, figure: Figure) -> Int {
     :bias(at) => @scores.get(at)?.bias.units else 0
     :missing(at) => @scores.get(at)?.missing else 0
     :effect(planner, measure) => @adjustments.amount(planner, measure)
+    :orders(total) => if @orders is some(some(shown)) { shown.amount(total) } else { 0 }
   }
+}
+
+spec fn Row.planners_add_up(self) -> Bool {
+  @adjustments.planners_add_up()
+    and if @orders is some(some(shown)) { shown.adjustments.planners_add_up() } else { true }
 }
 
 // Whether each persistent bias is on the side of the `bias` that's shown beside it.
@@ -71,13 +80,27 @@ pub fn rows(state: State, contest: Contest, entries: [Entry], markets: [Text]) -
     every figure: Figure { row.adds_up(result, figure) }
   }
 
-  claim every row in result { row.adjustments.planners_add_up() }
+  claim every row in result { row.planners_add_up() }
   claim every row in result { row.flags_point_with_bias() }
 
   // The value of the adjustments is the model's error less the adjusted plan's.
   claim every row in result {
     row.adjustments.overall.value_added
       == row.scores[model_at].absolute_error - row.scores[adjusted_at].absolute_error
+  }
+
+  // The same goes for orders.
+  claim every row in result {
+    row.amount(:orders(:value_added))
+      == row.amount(:orders(:absolute_error(model_at)))
+        - row.amount(:orders(:absolute_error(adjusted_at)))
+  }
+
+  // No contender has more error on a row's orders than on its weeks.
+  claim every row in result {
+    every at: Size {
+      row.amount(:orders(:absolute_error(at))) <= row.amount(:absolute_error(at))
+    }
   }
 
   var board = Board {}
@@ -105,6 +128,22 @@ pub fn rows(state: State, contest: Contest, entries: [Entry], markets: [Text]) -
   }
 
   found = board.rows(contest)
+  prove every row in found {
+    row.amount(:orders(:value_added))
+      == row.amount(:orders(:absolute_error(model_at)))
+        - row.amount(:orders(:absolute_error(adjusted_at)))
+  } by {
+    order_value_is_error_saved(row.place(), state, contest, entries, markets)
+  }
+
+  prove every row in found {
+    every at: Size {
+      row.amount(:orders(:absolute_error(at))) <= row.amount(:absolute_error(at))
+    }
+  } by {
+    order_error_is_within_weekly(row.place(), at, state, contest, entries, markets)
+  }
+
   prove every row in found {
     every figure: Figure { row.adds_up(found, figure) }
   } by {

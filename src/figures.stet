@@ -4,6 +4,7 @@ import ./adjustments { Measure }
 import ./contest { Contest, adjusted_at, model_at }
 import ./hierarchy { Entry, Place }
 import ./judge { Outcome }
+import ./order_figures { OrderFigure }
 import ./state { State }
 import ./tally { Tally, one_if }
 
@@ -19,6 +20,7 @@ pub type Figure =
   | bias(Size)
   | missing(Size)
   | effect(planner: Text?, measure: Measure)  // overall, if there's no planner
+  | orders(OrderFigure)
 
 pub spec fn Figure.of_week(self, outcome: Outcome) -> Int {
   match (self, outcome) {
@@ -42,7 +44,7 @@ pub spec fn Figure.of_week(self, outcome: Outcome) -> Int {
   }
 }
 
-pub spec fn Figure.is_tallied(self) -> Bool { self is not :effect(_, _) }
+pub spec fn Figure.is_tallied(self) -> Bool { self is not :effect(_, _) | :orders(_) }
 
 pub spec fn Figure.in_tally(self, tally: Tally) -> Int {
   match self {
@@ -71,6 +73,7 @@ pub spec fn Figure.of_product(
   product: Str,
   markets: [Text],
 ) -> Int {
+  if self is :orders(figure) { return figure.of_product(state, contest, product, markets) }
   markets.sum(market => contest.all_due(state, product, market).sum(outcome => @of_week(outcome)))
 }
 

@@ -3,6 +3,7 @@ import json { Json }
 import ./adjustments { Adjustments, AdjustmentsView, Value }
 import ./judge { Contender }
 import ./order { Order }
+import ./order_figures { OrderFigure }
 import ./scores { Kind, Percent, gain_percent, least_baseline_error, name_and_kind, percent }
 import ./units { Units, whole }
 
@@ -20,11 +21,34 @@ pub type OrderSums {
   adjustments: Adjustments,
 }
 
+pub spec fn OrderSums.amount(self, figure: OrderFigure) -> Int {
+  match figure {
+    :scored => @scored
+    :open => @open
+    :excluded => @excluded
+    :sold => 100 * @sold
+    :surplus(at) => @misses.get(at)?.surplus.units else 0
+    :shortfall(at) => @misses.get(at)?.shortfall.units else 0
+    :absolute_error(at) => if @misses.get(at) is some(it) {
+      it.surplus.units + it.shortfall.units
+    } else {
+      0
+    }
+    :value_added => @adjustments.amount(none, :value_added)
+  }
+}
+
 pub fn OrderSums.new(contenders: Size) -> OrderSums {
+  claim every figure: OrderFigure { result.amount(figure) == 0 }
+
   OrderSums { misses: List.filled(contenders, Misses {}), adjustments: Adjustments() }
 }
 
 pub fn OrderSums.add(edit self, order: Order) {
+  claim every figure: OrderFigure {
+    @amount(figure) == (old self).amount(figure) + figure.of_order(order)
+  }
+
   match order.status() {
     :uncounted => {}
     :open => @open += 1
@@ -35,6 +59,10 @@ pub fn OrderSums.add(edit self, order: Order) {
 
 fn OrderSums.add_scored(edit self, order: Order) {
   require order.tally.totals.size == @misses.size
+  proved require order.status() is :scored
+  claim every figure: OrderFigure {
+    @amount(figure) == (old self).amount(figure) + figure.of_order(order)
+  }
 
   @scored += 1
   @sold += order.tally.sold
@@ -62,6 +90,14 @@ pub OrderScore is Json { writes_null = true }
 pub data Credit { helped: Int, hurt: Int, no_difference: Int, value_added: Units }
 pub data Credits { overall: Credit, by_planner: Map<Text, Credit> }
 
+pub spec fn Credits.planners_add_up(self) -> Bool {
+  each_planner = @by_planner.values()
+  @overall.helped == each_planner.sum(it => it.helped)
+    and @overall.hurt == each_planner.sum(it => it.hurt)
+    and @overall.no_difference == each_planner.sum(it => it.no_difference)
+    and @overall.value_added.units == each_planner.sum(it => it.value_added.units)
+}
+
 fn credit(value: Value) -> Credit {
   Credit {
     helped: value.helped,
@@ -72,9 +108,25 @@ fn credit(value: Value) -> Credit {
 }
 
 fn credits(view: AdjustmentsView) -> Credits {
-  var by_planner = Map<Text, Credit>()
-  for planner, value in view.by_planner { by_planner[planner] = credit(value) }
+  proved require view.planners_add_up()
+  claim result.planners_add_up() and result.overall.value_added == view.overall.value_added
 
+  planners = view.by_planner.entry_list()
+  var by_planner = Map<Text, Credit>()
+  for done, entry in planners {
+    invariant by_planner.keys() == planners[..done].map(it => it.key)
+    invariant by_planner.values() == planners[..done].map(it => credit(it.value))
+
+    by_planner[entry.key] = credit(entry.value)
+  }
+
+  prove by_planner.values() == view.by_planner.values().map(it => credit(it))
+  prove view.overall.amount(:helped) == view.by_planner.values().sum(it => it.amount(:helped))
+  prove view.overall.amount(:hurt) == view.by_planner.values().sum(it => it.amount(:hurt))
+  prove view.overall.amount(:no_difference)
+    == view.by_planner.values().sum(it => it.amount(:no_difference))
+  prove view.overall.amount(:value_added)
+    == view.by_planner.values().sum(it => it.amount(:value_added))
   Credits { overall: credit(view.overall), by_planner }
 }
 
@@ -87,7 +139,23 @@ pub data OrdersView {
   adjustments: Credits,
 }
 
+pub spec fn OrdersView.amount(self, figure: OrderFigure) -> Int {
+  match figure {
+    :scored => @scored
+    :open => @open
+    :excluded => @excluded
+    :sold => 100 * @sold
+    :surplus(at) => @scores.get(at)?.surplus.units else 0
+    :shortfall(at) => @scores.get(at)?.shortfall.units else 0
+    :absolute_error(at) => @scores.get(at)?.absolute_error.units else 0
+    :value_added => @adjustments.overall.value_added.units
+  }
+}
+
 pub fn OrderSums.view(self, contenders: [Contender]) -> OrdersView {
+  claim result.adjustments.planners_add_up()
+  claim every figure: OrderFigure { result.amount(figure) == @amount(figure) }
+
   OrdersView {
     scored: @scored,
     open: @open,
@@ -99,6 +167,13 @@ pub fn OrderSums.view(self, contenders: [Contender]) -> OrdersView {
 }
 
 fn OrderSums.scores(self, contenders: [Contender]) -> List<OrderScore> {
+  claim result.size == @misses.size
+  claim every at, score in result {
+    score.surplus == @misses[at].surplus
+      and score.shortfall == @misses[at].shortfall
+      and score.absolute_error.units == score.surplus.units + score.shortfall.units
+  }
+
   baseline_error = least_baseline_error(contenders, at => @misses[at].error())
   var found = List<OrderScore>()
   for at, misses in @misses {

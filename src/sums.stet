@@ -37,7 +37,20 @@ fn Board.add_product(edit self, state: State, contest: Contest, entry: Entry, ma
   }
 
   var orders = empty_orders(contest)
-  for market in markets {
+  for done, market in markets {
+    invariant are_due(orders, state, contest, entry.product, markets[..done])
+    invariant every place: Place {
+      every figure: Figure {
+        @amount(place, figure)
+          == (old self).amount(place, figure)
+            + if entry.places.has(place) and figure is not :orders(_) {
+              figure.of_product(state, contest, entry.product, markets[..done])
+            } else {
+              0
+            }
+      }
+    }
+
     invariant every place: Place {
       @by_place.has(place) == ((old @by_place).has(place) or entry.places.has(place))
     }
@@ -45,6 +58,12 @@ fn Board.add_product(edit self, state: State, contest: Contest, entry: Entry, ma
     outcomes = contest.outcomes(state, entry.product, market)
     @add_outcomes(entry, outcomes)
     add_market(edit orders, contest, outcomes)
+  }
+
+  prove every figure: OrderFigure {
+    added_by(orders, :orders(figure)) == figure.of_product(state, contest, entry.product, markets)
+  } by {
+    due_orders_add_up(figure, orders, state, contest, entry.product, markets)
   }
 
   @add_orders(entry, orders)
@@ -82,8 +101,33 @@ fn Board.add_outcomes(edit self, entry: Entry, outcomes: [Outcome]) {
   }
 }
 
+spec fn added_by(orders: [Order], figure: Figure) -> Int {
+  :orders(total) = figure else return 0
+  orders.sum(order => total.of_order(order))
+}
+
 fn Board.add_orders(edit self, entry: Entry, orders: [Order]) {
-  for place in entry.places { @by_place[place].add_orders(orders) }
+  claim every place: Place { @by_place.has(place) == (old @by_place).has(place) }
+  claim every place: Place {
+    every figure: Figure {
+      @amount(place, figure)
+        == (old self).amount(place, figure)
+          + if entry.places.has(place) { added_by(orders, figure) } else { 0 }
+    }
+  }
+
+  for done, place in entry.places {
+    invariant every other: Place { @by_place.has(other) == (old @by_place).has(other) }
+    invariant every other: Place {
+      every figure: Figure {
+        @amount(other, figure)
+          == (old self).amount(other, figure)
+            + if entry.places[..done].has(other) { added_by(orders, figure) } else { 0 }
+      }
+    }
+
+    @by_place[place].add_orders(orders)
+  }
 }
 
 fn Board.rows(self, contest: Contest) -> List<Row> {
@@ -94,7 +138,7 @@ fn Board.rows(self, contest: Contest) -> List<Row> {
   claim result.all_distinct(row => row.place())
   claim every row in result {
     row.scores.size == contest.contenders.size
-      and row.adjustments.planners_add_up()
+      and row.planners_add_up()
       and row.flags_point_with_bias()
       and every figure: Figure { row.amount(figure) == @amount(row.place(), figure) }
   }
@@ -105,7 +149,7 @@ fn Board.rows(self, contest: Contest) -> List<Row> {
     invariant found.size == done and every at, row in found { row.place() == places[at] }
     invariant every row in found {
       row.scores.size == contest.contenders.size
-        and row.adjustments.planners_add_up()
+        and row.planners_add_up()
         and row.flags_point_with_bias()
         and every figure: Figure { row.amount(figure) == @amount(row.place(), figure) }
     }
@@ -125,6 +169,7 @@ type Sums { tally: Tally, misses: WeeklyMisses, adjustments: Adjustments, orders
 spec fn Sums.amount(self, figure: Figure) -> Int {
   match figure {
     :effect(planner, measure) => @adjustments.amount(planner, measure)
+    :orders(total) => @orders?.amount(total) else 0
     else => figure.in_tally(@tally)
   }
 }
@@ -167,14 +212,22 @@ fn Sums.add_week(edit self, week: Int, outcome: Outcome) {
 }
 
 fn Sums.add_orders(edit self, orders: [Order]) {
-  for order in orders {
+  claim every figure: Figure {
+    @amount(figure) == (old self).amount(figure) + added_by(orders, figure)
+  }
+
+  for done, order in orders {
+    invariant every figure: Figure {
+      @amount(figure) == (old self).amount(figure) + added_by(orders[..done], figure)
+    }
+
     edit sums = @orders else panic("a deadline without orders has none to add")
     sums.add(order)
   }
 }
 
 fn Sums.row(self, place: Place, contest: Contest) -> Row {
-  claim result.place() == place and result.adjustments.planners_add_up()
+  claim result.place() == place and result.planners_add_up()
   claim result.scores.size == contest.contenders.size and result.flags_point_with_bias()
   claim every figure: Figure { result.amount(figure) == @amount(figure) }
 
