@@ -32,6 +32,11 @@ pub spec fn Contest.has_whole_orders(self) -> Bool {
 
 // How many orders each product has in the contest's weeks.
 pub fn Contest.order_count(self) -> Size {
+  // No week is left over.
+  claim if @deadline.orders is some(schedule) and @has_whole_orders() {
+    result * schedule.weeks == @last - @first + 1
+  }
+
   orders = @deadline.orders else return 0
   (@last - @first + 1) / orders.weeks
 }

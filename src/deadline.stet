@@ -17,8 +17,12 @@ pub fn Deadline.run_length(self) -> OrderWeeks { @orders?.weeks else 1 }
 
 // The first of the weeks that share a cutoff with `week`. It may be outside the calendar.
 pub fn Deadline.run_start(self, week: Int) -> Int {
-  claim result <= week < result + @run_length()
-  claim if @orders is some(schedule) { (result - schedule.first_week) % schedule.weeks == 0 }
+  claim if @orders is some(schedule) {
+    result <= week < result + schedule.weeks
+      and (result - schedule.first_week) % schedule.weeks == 0
+  } else {
+    result == week
+  }
 
   orders = @orders else return week
   week - (week - orders.first_week).floor_mod(orders.weeks)
@@ -41,6 +45,21 @@ pub fn Deadline.cutoff(self, week: Week) -> Moment {
       + (((@at.hour * 60 + @at.minute) * 60 + @at.second) * 1_000 + @at.ms) * 1_000
 
   @ahead_of(week.start() - 24h * 7 * (week.number - @run_start(week.number)))
+}
+
+pub proof fn run_shares_its_cutoff(
+  deadline: Deadline,
+  start: WeekNumber,
+  nth: Size,
+  first: Week,
+  week: Week,
+) {
+  require deadline.begins_run(start), first.number == start + nth * deadline.run_length()
+  require first.number <= week.number < first.number + deadline.run_length()
+  claim deadline.cutoff(week) == deadline.cutoff(first)
+
+  prove deadline.run_start(first.number) == first.number by { cases deadline.run_length() }
+  prove deadline.run_start(week.number) == first.number by { cases deadline.run_length() }
 }
 
 fn Deadline.ahead_of(self, monday: Moment) -> Moment {

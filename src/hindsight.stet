@@ -2,7 +2,7 @@
 // and `Contest.outcomes` is proved to give what `Contest.due` says of any store.
 import ./baseline { Baseline }
 import ./contest { Contest }
-import ./deadline { Deadline }
+import ./deadline { Deadline, run_shares_its_cutoff }
 import ./history { forecasts_in, reports_in }
 import ./rulebook { evidence }
 import ./sales_report { SalesReport }
@@ -34,6 +34,42 @@ pub proof fn late_forecasts_change_nothing(
 
   // This step isn't needed, but the argument is the same for both.
   forecasts_on_time(b.forecasts.entries(), product, market, week.number, cutoff)
+}
+
+// The same goes for an order that begins at `first`, by that week's cutoff alone. Each of its weeks
+// has the same outcome in both stores, right up to its last.
+pub proof fn late_forecasts_change_no_order(
+  contest: Contest,
+  a: State,
+  b: State,
+  product: Str,
+  markets: [Text],
+  nth: Size,
+  first: Week,
+) {
+  spec length = contest.deadline.run_length()
+  spec cutoff = contest.deadline.cutoff(first)
+
+  require contest.has_whole_orders(), nth < contest.order_count()
+  require first.number == contest.first + nth * length
+  require identical(a.sales.entries(), b.sales.entries())
+  require agree_on(a.forecasts, b.forecasts, issue => issue.received_at <= cutoff)
+
+  claim contest.order_due(a, product, markets, nth) == contest.order_due(b, product, markets, nth)
+
+  prove first.number + length <= contest.last + 1
+  prove every market in markets {
+    contest.in_order(contest.all_due(a, product, market), nth)
+      == contest.in_order(contest.all_due(b, product, market), nth)
+  } by {
+    prove every at in nth * length..(nth + 1) * length {
+      contest.all_due(a, product, market)[at] == contest.all_due(b, product, market)[at]
+    } by {
+      week = Week { number: contest.first + at }
+      run_shares_its_cutoff(contest.deadline, contest.first, nth, first, week)
+      late_forecasts_change_nothing(contest, a, b, product, market, week)
+    }
+  }
 }
 
 // If two stores had the same sales reports by a week's deadline, then each baseline forecasts the
