@@ -1,5 +1,6 @@
+import tasks
 import server/scenarios { move_clock }
-import ./scenes { admin, forecast_all, sell }
+import ./scenes { admin, forecast, forecast_all, sell, set_up }
 import ./timber { ask, first_cutoff, go_to, run_of, top_orders, top_row, with_timber }
 
 with scenarios
@@ -130,5 +131,35 @@ test "moving units within an order makes no difference, and an overruled planner
 
     orders = top_orders(ask("/scoreboard"))
     expect orders.adjustments.overall.no_difference == 1 and orders.values() == [("ann", 0)]
+  })
+}
+
+test "when planners fill the same gap at once, the earlier batch helps and the later one hurts" {
+  set_time_limit(5m)
+  with_timber(team => {
+    forecast_all(team.stat, run_of([10; 4]))
+    planners = [team.ann, team.bo]
+    batches = simulate(only: [], () => tasks.map_index(2, at => {
+      forecast(planners[at], "oslo", "2030-W0{at + 1}", "20").int_at("batch")
+    }))
+
+    team.report(run_of([10, 10, 20, 10]))
+    ann: Units = if batches[0] < batches[1] { 10 } else { -10 }
+    expect top_orders(ask("/scoreboard")).values() == [("ann", ann), ("bo", -ann)]
+  })
+}
+
+test "the longest order at the longest deadline scores the largest amounts" {
+  with_timber(team => {
+    set_up("/deadlines/ebony", `{"lead_days":1000,"order_weeks":26,"first_week":"2030-W01"}`)
+    most = run_of([10_000_000; 26]) + run_of([10_000_000; 26], market: "DE")
+    nothing = run_of([0; 26]) + run_of([0; 26], market: "DE")
+    forecast_all(team.stat, nothing)
+    forecast_all(team.ann, most)
+    team.report(most)
+
+    orders = top_orders(ask("/scoreboard", "W26", deadline: "ebony"))
+    expect orders.totals() == (520_000_000, 0, 520_000_000)
+    expect orders.values() == [("ann", 520_000_000)]
   })
 }

@@ -1,6 +1,6 @@
 import server/scenarios { Reply }
 import ./scenes { admin, forecast_all, set_up }
-import ./timber { Team, ask, run_of, with_timber }
+import ./timber { Team, ask, run_of, top_orders, with_timber }
 
 with scenarios
 
@@ -46,6 +46,21 @@ test "orders can be paged, and sorted by the value added" {
     ] {
       shown = read(ask("/orders", "W08", options))
       expect shown.total == 3 and shown.names().join(", ") == names
+    }
+  })
+}
+
+test "the pages of the list add up to the scoreboard's top row" {
+  options = each("", "&market=SE", "&group=seating", "&product=bergen")
+  with_timber(team => {
+    play_three_orders(team)
+    top = top_orders(ask("/scoreboard", "W08", options))
+    all = [0, 2].flat_map(at => read(ask("/orders", "W08", "{options}&limit=2&offset={at}")).orders)
+    expect all.size == top.scored and all.sum(it => it.sold) == top.sold
+    expect all.sum(it => it.value_added) == top.adjustments.overall.value_added
+    for at, score in top.scores {
+      expect all.sum(it => max(it.scores[at].miss, 0)) == score.surplus
+      expect all.sum(it => max(-it.scores[at].miss, 0)) == score.shortfall
     }
   })
 }

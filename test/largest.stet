@@ -1,4 +1,4 @@
-// Sends the built server its largest batches, kills it, and reads its largest scoreboard.
+// Sends the built server its largest batches, kills it, and reads its largest scoreboards.
 //
 // With the real clock, a week that has sales is past its deadline. So this checks the counts, and
 // leaves the scores to the scenes in src/.
@@ -90,6 +90,18 @@ fn main() {
   ] {
     if counts.at(name).int() != expected { panic("{name} isn't {expected}") }
   }
+
+  schedule = json.object().put("lead_days", 84).put("order_weeks", 1).put("first_week", from)
+  put(admin, "/deadlines/timber", schedule.finish())
+  timber = admin.get("/scoreboard?deadline=timber&model=stat&from={from}&to={to}&depth=9").json()
+  for name in ["open", "excluded"] {
+    if timber.at("rows").item(0).at("orders").at(name).int() != 10_000 {
+      panic("an order isn't {name}")
+    }
+  }
+
+  worst = admin.get("/orders?deadline=timber&model=stat&from={from}&to={to}&limit=1000").json()
+  if worst.at("total").int() != 0 { panic("an order that wasn't scored is listed") }
 
   if exec.stop(server, :term, 10s) is not :exited(0) { panic("the server didn't stop cleanly") }
 }
