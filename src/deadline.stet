@@ -59,7 +59,6 @@ pub proof fn run_shares_its_cutoff(
   claim deadline.cutoff(week) == deadline.cutoff(first)
 
   prove deadline.run_start(first.number) == first.number by { cases deadline.run_length() }
-  prove deadline.run_start(week.number) == first.number by { cases deadline.run_length() }
 }
 
 fn Deadline.ahead_of(self, monday: Moment) -> Moment {

@@ -57,7 +57,6 @@ pub proof fn late_forecasts_change_no_order(
 
   claim contest.order_due(a, product, markets, nth) == contest.order_due(b, product, markets, nth)
 
-  prove first.number + length <= contest.last + 1
   prove every market in markets {
     contest.in_order(contest.all_due(a, product, market), nth)
       == contest.in_order(contest.all_due(b, product, market), nth)

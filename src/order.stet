@@ -36,11 +36,7 @@ fn Order.add_all(edit self, outcomes: [Outcome]) {
   proved require every outcome in outcomes { is_credited(outcome) }
   claim @extends(old self, outcomes)
 
-  for done, outcome in outcomes {
-    invariant @extends(old self, outcomes[..done])
-
-    @add(outcome)
-  }
+  for outcome in outcomes { @add(outcome) }
 }
 
 fn Order.add(edit self, outcome: Outcome) {
@@ -104,6 +100,8 @@ pub fn Order.credit_planners(self, edit adjustments: Adjustments) {
       - @exact_error(adjusted_at)
 
   steps = @steps.entry_list().sorted_by(step => step.value.last_batch)
+
+  // This step isn't needed, but it's why the total ends at the adjusted plan's.
   proof permutation_sum(steps, @steps.entry_list(), step => step.value.change.units)
 
   var total = @tally.totals[model_at].forecast
@@ -137,13 +135,6 @@ pub fn add_market(edit orders: List<Order>, contest: Contest, outcomes: [Outcome
 
   length = contest.deadline.run_length()
   for nth in 0..orders.size {
-    invariant orders.size == (old orders).size
-    invariant every at in 0..nth {
-      orders[at].extends((old orders)[at], contest.in_order(outcomes, at))
-    }
-
-    invariant every at in nth..orders.size { identical(orders[at], (old orders)[at]) }
-
     weeks = outcomes[nth * length..(nth + 1) * length]
     prove weeks == contest.in_order(outcomes, nth)
     orders[nth].add_all(weeks)

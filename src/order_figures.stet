@@ -140,17 +140,9 @@ proof fn product_error_is_within_weekly(
   prove every nth in 0..contest.order_count() {
     OrderFigure.absolute_error(at).of_weeks(contest.order_due(state, product, markets, nth))
       <= total_of(:absolute_error(at), contest.order_due(state, product, markets, nth))
-  } by {
-    misses_may_cancel(at, contest.order_due(state, product, markets, nth))
   }
 
   no_market_counts_twice(at, state, contest, product, markets)
-}
-
-proof fn misses_may_cancel(at: Size, weeks: [Outcome]) {
-  claim OrderFigure.absolute_error(at).of_weeks(weeks) <= total_of(:absolute_error(at), weeks)
-
-  prove total_of(:bias(at), weeks).abs() <= total_of(:absolute_error(at), weeks)
 }
 
 proof fn no_market_counts_twice(

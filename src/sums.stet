@@ -216,11 +216,7 @@ fn Sums.add_orders(edit self, orders: [Order]) {
     @amount(figure) == (old self).amount(figure) + added_by(orders, figure)
   }
 
-  for done, order in orders {
-    invariant every figure: Figure {
-      @amount(figure) == (old self).amount(figure) + added_by(orders[..done], figure)
-    }
-
+  for order in orders {
     edit sums = @orders else panic("a deadline without orders has none to add")
     sums.add(order)
   }
