@@ -3,6 +3,7 @@
 An HTTP service that keeps every issued furniture forecast and scores it against later sales. It
 picks the forecast that stood at each ordering deadline, compares it with simple baselines, and shows
 error, persistent bias and the value of planners' adjustments at each level of the product hierarchy.
+It judges single weeks, and whole orders of several weeks.
 
 ## Running it
 
@@ -38,12 +39,12 @@ imported, and feed the baselines of the deadlines that follow.
 | `POST /accounts` | admin | Adds a `model`, `planner`, `sales` or `manager` account |
 | `POST`, `DELETE /accounts/:name/key` | admin | Replaces or revokes its key |
 | `PUT /markets/:id`, `/products/:id` | admin | Adds or renames one. A product's `group` is its path in the hierarchy |
-| `PUT /deadlines/:id` | admin | Adds a deadline, which falls `lead_days` before each week's Monday, `at` a time in UTC (00:00) |
+| `PUT /deadlines/:id` | admin | Adds a deadline, which falls `lead_days` before each week's Monday, `at` a time in UTC (00:00). With `order_weeks` and `first_week`, it has orders |
 | `POST /clock/reset` | admin | Goes by the machine's clock again, after one that ran fast has been put right. That's a 204. A 202 means that there are sales for a week that hasn't ended by that clock, so batches are dated `held_until` until then |
 | `POST /forecasts` | model, planner | Saves a batch, with the sender's name and the server's time |
 | `POST /sales` | sales | Saves a batch about weeks that have ended. Posting a week again corrects it |
 | `GET /forecasts`, `/sales` | any key | Every version for a `product`, `market` and `week`. With `deadline`, says which of each sender's forecasts `stood`, or were `replaced` or `late` |
-| `GET /scoreboard` | any key | See below |
+| `GET /scoreboard`, `/orders` | any key | See below |
 | `GET /accounts`, `/markets`, `/products`, `/deadlines` | any key | Lists them. For more products, pass a page's `next` as `from` |
 | `GET /healthz` | anyone | Says whether it's ready |
 
@@ -67,7 +68,8 @@ are, and `last_year` repeats the week that's 52 weeks before the one forecast.
 
 That week hasn't ended at a deadline whose `lead_days` is 358 or more, whatever its time of day. A
 scoreboard that names `last_year` there gets a 400, with the `error` `baseline_unavailable`. Such a
-deadline can still be scored against the other baselines.
+deadline can still be scored against the other baselines. With orders, that starts once `lead_days` +
+7 × (`order_weeks` − 1) reaches 358.
 
 The reply has a row for each group or product:
 
@@ -100,6 +102,42 @@ these holds:
 Chance can still flag a fair forecast or hide a poor one, above all where there are few weeks or few
 sales.
 
+## Orders
+
+    api $ADMIN_TOKEN /deadlines/timber -X PUT --json '{"lead_days":87,"order_weeks":4,"first_week":"2029-W20"}'
+    api $STAT '/scoreboard?deadline=timber&model=stat&from=2029-W20&to=2029-W27'
+    api $STAT '/orders?deadline=timber&model=stat&from=2029-W20&to=2029-W27'
+
+That deadline's orders are back-to-back runs of `order_weeks` (1 to 26). One begins at `first_week`,
+and they go on before and after it. Every week in an order has the cutoff of its first week, for
+forecasts, adjustments and baselines. `from` has to begin an order and `to` has to end one, or the
+request gets a 400 `partial_order`. Like the rest of a deadline, its orders can't be changed.
+
+An order is one product's run of weeks, in all the chosen markets together. A contender's miss is its
+total forecast for the order's scored weeks, less what they sold. At such a deadline, each row of the
+scoreboard also has `orders`:
+
+- **`open`** counts the orders that have a week awaiting sales. Of the rest, **`scored`** counts those
+  with a scored week, and **`excluded`** those with only weeks that were out of stock or incomplete.
+  Only scored orders go into the figures below, and into `sold`.
+- **`scores`** has each contender's `surplus` and `shortfall`, which add up its misses on each side,
+  and `absolute_error`, which is both. So misses cancel within an order, and never between orders.
+  `error_percent` and `gain_over_baseline_percent` follow as they do weekly.
+- **`adjustments`** starts from the model's total for each order, and puts in the forecasts that stood,
+  a planner at a time. They go by the batch of each planner's last such forecast, earliest first.
+  Each step `helped`, `hurt` or made `no_difference`, and its `value_added` is how much it shrank the
+  miss. So if two planners fill the same gap, the second does harm.
+
+`GET /orders` lists the scored orders, with their `total` before paging. Each has its `product`,
+`from`, `to`, `cutoff`, `weeks`, `sold` and `value_added`, and each contender's `forecast` and `miss`
+in `scores`. A deadline without orders gets a 400 `no_orders`. It takes the scoreboard's parameters
+but `depth`, and these:
+
+| Parameter | Meaning |
+|-|-|
+| `sort` | `error`, the default, puts the adjusted plan's largest miss first, and `value_added` the lowest value. Ties go by earlier order, then product id in ASCII order |
+| `limit`, `offset` | How many to show, from 1 to 1,000, and how many to skip. The defaults are 50 and 0 |
+
 ## What's proved, and what's tested
 
 Proved about what's stored, for every route:
@@ -115,7 +153,8 @@ Proved about a batch, once its JSON has been read:
 
 Proved about a scoreboard, from the stored rows up to its totals:
 
-- A deadline falls exactly `lead_days` before the week's Monday, at its time of day.
+- A deadline falls exactly `lead_days` before the week's Monday, or its order's first Monday, at its
+  time of day.
 - A model or a rival is scored on its last forecast that was on time. The adjusted plan is the last
   planner's forecast that was on time, or else the model's.
 - Forecasts that are dated after a week's deadline change nothing about how that week is scored or
@@ -123,7 +162,8 @@ Proved about a scoreboard, from the stored rows up to its totals:
 - Each baseline is what's described above, to the nearest hundredth. Sales that are dated after the
   deadline change no baseline's forecast.
 - `last_year` only competes at a deadline by which the week that it repeats has ended. That every
-  other deadline and baseline gets its scoreboard is only tested, at each lead time.
+  other deadline and baseline gets its scoreboard is only tested, at each lead time without
+  orders, and at the limit for orders of 1, 4 and 26 weeks.
 - A week is scored for every contender against the same sales, or for none. It's scored exactly when
   its last report says that it had stock and every contender forecast it, even if it sold nothing. A
   week without stock is counted, and adds nothing to any contender's totals.
@@ -141,7 +181,21 @@ Proved about a scoreboard, from the stored rows up to its totals:
 - Working out a percentage never fails, and is right to the nearest hundredth for any ratio up to
   10^14. Which totals go into it is only tested.
 
-src/rulebook.stet and src/figures.stet define what those proofs compare the code with.
+Proved about a scoreboard's orders:
+
+- The weeks that are scored never split an order.
+- Forecasts that are dated after an order's cutoff change nothing about any of its weeks: not how it's
+  counted, anyone's forecast, or which planner and batch adjusted it.
+- An order's sales and every contender's total come from exactly the same markets and weeks.
+- A row's three counts, `sold`, `surplus`, `shortfall`, `absolute_error` and overall `value_added` are
+  what's described above. For a group, they're the sum of the rows directly below it.
+- No contender has more error on a row's orders than on its weeks.
+- In each row, the planners add up to `overall`, and its `value_added` is the model's error on orders
+  less the adjusted plan's. The order of the steps, how they're counted and each planner's share are
+  only tested.
+
+src/rulebook.stet, src/figures.stet and src/order_figures.stet define what those proofs compare the
+code with.
 
 The proofs cover requests that get an answer. They trust the store and the machine's clock. If
 that's set back, a batch is still dated no earlier than the one before it, until the admin resets
@@ -162,16 +216,24 @@ Only tested:
 - `mean_absolute_error`, `weeks_over`, `weeks_under`, and which way a half is rounded.
 - That each miss is added to its own week, and when a bias is flagged because most weeks miss the
   same way.
+- `GET /orders`. It adds up an order by the same proved code, but choosing, sorting, paging and showing
+  them are only tested, and so is that the list adds up to the top row.
+- That a row has no `orders` at a deadline without them.
 - That a scoreboard's memory doesn't grow with how often forecasts or sales were sent. Its time does.
 - That a batch isn't dated later than it came, that a valid one is accepted, and the `status` in
   `GET /forecasts`.
 - Telling a planner from a model, who may call what, and surviving crashes and races.
 
 Whole replies are also compared with a plain scoreboard, over two years of random posts. That uses
-every parameter, and deadlines of 1, 14, 87 and 400 days, three of which don't fall at midnight.
+every parameter, and deadlines of 1, 14, 87 and 400 days, three of which don't fall at midnight. It
+tries them without orders, and with orders of 3, 26, 4 and 1 weeks.
 
 On four cores, a year's scoreboard for 1,000 products in 5 markets, with 26 versions of each
 forecast, took 0.7 s. The server used 140 MB of memory and 175 MB of disk.
 
 A scoreboard may take two minutes and 256 MiB, and its memory grows with its rows and weeks. With a
 row for each of 12,000 products, three years fit and five get a 507. Ask for a group at a time then.
+
+Every page of `GET /orders` scores all the weeks that were asked for, so it takes about as long as
+their scoreboard. Its memory grows with `offset`. Of 3 million orders, a page near the end took 2.3 s,
+and the server used 175 MB.
