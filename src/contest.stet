@@ -142,20 +142,10 @@ proof fn same_demand(kept: [SalesReport], all: [SalesReport], deadline: Deadline
   claim demand_by(kept.filter(it => it.received_at <= cutoff))
     == demand_by(all.filter(it => it.received_at <= cutoff))
 
-  last_on_time(kept, deadline, week)
-  last_on_time(all, deadline, week)
-}
-
-proof fn last_on_time(reports: [SalesReport], deadline: Deadline, week: Week) {
-  spec cutoff = deadline.cutoff(week)
-
-  claim reports.filter(it => it.received_at <= cutoff).last()
-    == reports.last_where(it => deadline.first_week_for(it.received_at) <= week.number)
-
-  // This step spares the prover a long search.
-  prove every it in reports {
-    (it.received_at <= cutoff) == (deadline.first_week_for(it.received_at) <= week.number)
-  }
+  prove kept.filter(it => it.received_at <= cutoff).last()
+    == kept.last_where(it => deadline.first_week_for(it.received_at) <= week.number)
+  prove all.filter(it => it.received_at <= cutoff).last()
+    == all.last_where(it => deadline.first_week_for(it.received_at) <= week.number)
 }
 
 proof fn same_outcome(contenders: [Contender], cell: Cell, all: [Forecast], stored: Evidence) {
