@@ -1,14 +1,22 @@
 # Notes
 
 ## Open questions about the spec
-None.
+- Should a batch that's withdrawn after a deadline leave that deadline's score? The ticket on
+  withdrawals says that scores pass over a withdrawn batch, and its cases all withdraw in time. But
+  SPEC.md scores the forecast that stood at the deadline, and a sender who could withdraw later could
+  wait for the sales, and then take back their misses or pick the best of several versions. So rules 1
+  and 12 come first. A late withdrawal is accepted and shows its `withdrawn_at`, but at a deadline that
+  had passed, the forecast keeps its score and its `status`. So a wrong file that's noticed too late
+  stays in those scores.
 
 ## Rules that must always hold
-1. A forecast that arrives after a deadline never changes that deadline's score.
+1. A forecast that arrives after a deadline never changes that deadline's score, and nor does a
+   withdrawal.
 2. Competing forecasts are scored on exactly the same products, markets and weeks.
 3. A week without stock is never scored, and is always counted.
 4. A week that really sold nothing stays in the score. A week that nobody reported isn't a zero.
-5. An issued forecast is never lost, changed, backdated or put under another's name.
+5. An issued forecast is never lost, changed, backdated or put under another's name. One that's
+   withdrawn can still be read, exactly as it was sent.
 6. A baseline knows only the sales that had arrived by the deadline, at every lead time.
 7. A deadline never moves.
 8. A group's totals add up what's below it, and the planners' figures add up to the overall ones.
@@ -16,11 +24,14 @@ None.
 10. Persistent bias always points the same way as `bias`, and is never shown when `bias` is zero.
 11. Only scored weeks count toward persistent bias, so a late forecast or a week without stock never
     adds to it.
-12. Nothing forecast after an order's cutoff changes any figure for that order, even for its last week.
+12. Nothing forecast or withdrawn after an order's cutoff changes any figure for that order, even for
+    its last week.
 13. Every contender's total for an order covers exactly the same markets and weeks, and its error on a
     row's orders never exceeds its weekly error there.
 14. Orders add up: products to their groups, the whole list to the top row, and planners to `overall`,
     whose `value_added` is the model's error on orders less the adjusted plan's.
+15. Only its sender can withdraw a batch, and it's withdrawn whole or not at all.
+16. A withdrawal is never undone or backdated.
 
 ## Other rules
 - A deadline is a lead time before each sales week or each order, and never a one-off date.
@@ -28,9 +39,10 @@ None.
 - An adjustment is measured against the model that the reader names.
 - A week that has sales is never reopened, even by the admin.
 - The machine's clock is trusted. README.md says what a wrong one can do.
-- A forecast that arrives in the deadline's own millisecond is on time.
-- A forecast can be replaced but not withdrawn. An adjustment stands even if the model posts again.
-- Of several planners on one week, only the last who was on time is credited in `adjustments`.
+- A forecast or a withdrawal that arrives in the deadline's own millisecond is on time.
+- An adjustment stands even if the model posts again, or withdraws its own forecast.
+- A withdrawal takes no batch number. Anything in its path that isn't a number is an `unknown_batch`.
+- Of several planners on one week, only the last whose forecast stood is credited in `adjustments`.
 - A planner's turn in an order goes by their forecasts in its scored weeks and the chosen markets. One
   for a week without stock, say, or one that another planner replaced, doesn't move it.
 - A planner whose changes to an order cancel out still takes a step, which makes `no_difference`.
@@ -44,7 +56,7 @@ None.
 - A contender that's named twice competes once.
 - Scores use the latest sales report, so a correction can change a score. It can't change a baseline
   whose deadline has passed.
-- A week with no sales report and no forecast on time isn't counted at all.
+- A week with no sales report and no forecast that stood isn't counted at all.
 - Scores follow today's hierarchy, so a product that's moved takes its history with it.
 - A new deadline applies to past weeks too, by when each forecast arrived.
 - Units are 0 to 10,000,000 a week. Sales are whole and before returns. A forecast may have two
