@@ -43,8 +43,11 @@ fn save(edit state: State, lines: [Line], sender: Str, now: Moment) -> Receipt {
       and issue.points == points_in(lines, (line.product, line.market, block))
   }
 
+  claim state.senders.row(result.batch) == sender
+
   is_adjustment = state.is_planner(sender)
   (number, received_at) = state.stamp_batch(now)
+  state.senders.insert(number, sender)
   blocks = points_by_block(lines)
   for (product, market, block), points in blocks {
     issue = Issue { source: sender, is_adjustment, received_at, points }

@@ -53,6 +53,9 @@ pub type State {
   // By product, market, block and batch, so a week's forecasts are in the order that they came.
   pub forecasts: store.Table<(Text, Text, Int, Int), Issue, store.OnDisk> = store.Table(),
 
+  // Who sent each batch of forecasts. Those from before batches could be withdrawn aren't here.
+  pub senders: store.Table<Int, Text, store.OnDisk> = store.Table(),
+
   // By product, market, week and batch.
   pub sales: store.Table<(Text, Text, Int, Int), SalesReport, store.OnDisk> = store.Table(),
 
@@ -105,6 +108,7 @@ pub State is saved_state.Stored {
       products,
       deadlines,
       forecasts,
+      senders,
       sales,
       last_batch,
       last_stamp: _,
@@ -152,6 +156,14 @@ pub State is saved_state.Stored {
 
     kept_is_filed = tx.keeps_rule("a forecast is saved under its own block", is_filed)
     proved require kept_is_filed
+
+    // A batch's sender is saved in the change that gives out its number, as its forecasts are.
+    senders_are_true = senders.all_changes(before.senders, (batch, was, sender) => {
+      was is none and sender == tx.user_id and before.last_batch < batch <= last_batch
+    })
+
+    kept_senders_are_true = tx.keeps_rule("a batch keeps its true sender", senders_are_true)
+    proved require kept_senders_are_true
 
     // The highest batch is taken as the last to arrive.
     kept_batches_rise =

@@ -9,6 +9,7 @@ const issue = Issue { source: "stat", is_adjustment: false, received_at: today, 
 
 fn add_forecast(edit state: State, take added: Issue) {
   (batch, _) = state.stamp_batch(today)
+  state.senders.insert(batch, added.source)
   state.forecasts.insert(("chair", "SE", 0, batch), added)
 }
 
@@ -87,6 +88,18 @@ test "a forecast is saved under its own block" {
   (week, is_in_block) = each((12, true), (13, false))
   added = Issue { ..issue, points: [Point { week: 0, units: 5 }, Point { week, units: 5 }] }
   expect is_allowed("stat", state => add_forecast(edit state, added)) == is_in_block
+}
+
+test "a batch keeps its true sender" {
+  sender = each("ann", "stat")
+  expect (sender == "ann") == is_allowed("ann", state => {
+    (batch, _) = state.stamp_batch(today)
+    state.senders.insert(batch, sender)
+  })
+
+  // Batch 1 is stat's, 2 is the sales system's, and 3 hasn't been given out.
+  expect not is_allowed("ann", state => state.senders.put(each(1, 2, 3), "ann"))
+  expect not is_allowed("stat", state => state.senders.remove(1))
 }
 
 test "batch numbers never go back" {
