@@ -17,6 +17,7 @@ import ./orders
 import ./sales
 import ./scoreboard
 import ./state { database }
+import ./withdrawals
 
 fn add_routes(edit router: http.Router<Text>) {
   accounts.add_routes(edit router)
@@ -27,6 +28,7 @@ fn add_routes(edit router: http.Router<Text>) {
   orders.add_routes(edit router)
   sales.add_routes(edit router)
   scoreboard.add_routes(edit router)
+  withdrawals.add_routes(edit router)
   router.health("/healthz", () => true)
 }
 

@@ -3,7 +3,7 @@ import tasks
 import server/access_test { Customer }
 import server/request_search
 import server/scenarios { Reply, TestClient, as_user, move_clock }
-import ./scenes { add_account, admin, forecast, holder_of, sell, with_catalog }
+import ./scenes { add_account, admin, forecast, holder_of, sell, take_back, with_catalog }
 
 with scenarios
 
@@ -66,6 +66,7 @@ fn set_up_team(name: Str) -> Customer {
 
   _ = forecast(model, "chair", "2027-W12", "10")
   _ = forecast(planner, "chair", "2027-W12", "12")
+  _ = take_back(planner, forecast(planner, "chair", "2027-W12", "120").int_at("batch"))
   _ = sell(erp, "chair", "2027-W08", 9)
   _ = manager.get(chair_forecasts)
   _ = manager.get("/sales?product=chair&market=SE&week=2027-W08")
@@ -78,7 +79,7 @@ fn set_up_team(name: Str) -> Customer {
     staff_only: ["POST DELETE /accounts/*", "PUT /*", "/clock/reset"],
     refused: [
       (manager, "POST PUT DELETE /*"),
-      (erp, "POST /forecasts"),
+      (erp, "POST /forecasts /batches/*"),
       (model, "POST /sales"),
       (planner, "POST /sales"),
       (replaced, "/* except /healthz"),

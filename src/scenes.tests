@@ -50,6 +50,10 @@ pub fn forecast(client: TestClient, product: Str, week: Str, units: Str) -> Repl
   client.post("/forecasts", `{"forecasts":[{` + line + `}]}`)
 }
 
+pub fn take_back(client: TestClient, batch: Int) -> Reply {
+  client.post("/batches/{batch}/withdraw", "")
+}
+
 // Posts one week's sales for the market SE.
 pub fn sell(
   client: TestClient,

@@ -44,6 +44,10 @@ pub data Point { week: WeekNumber, units: ForecastUnits }
 // Blocks are part of the saved keys, so their length can't change.
 pub fn block_of(week: WeekNumber) -> Int { week / 13 }
 
+// When each withdrawn batch was withdrawn. It's in memory, since a scoreboard looks up the batch of
+// every forecast that it reads.
+pub type Withdrawals = store.Table<Int, Moment>
+
 pub type State {
   pub accounts: store.Table<Text, Account, store.InMemory, AccountIndexes> = store.Table(),
   pub markets: store.Table<Text, Market> = store.Table(),
@@ -55,6 +59,8 @@ pub type State {
 
   // Who sent each batch of forecasts. Those from before batches could be withdrawn aren't here.
   pub senders: store.Table<Int, Text, store.OnDisk> = store.Table(),
+
+  pub withdrawals: Withdrawals = store.Table(),
 
   // By product, market, week and batch.
   pub sales: store.Table<(Text, Text, Int, Int), SalesReport, store.OnDisk> = store.Table(),
@@ -72,12 +78,18 @@ pub fn State.new() -> State { State {} }
 
 pub fn State.is_planner(self, name: Str) -> Bool { @accounts.get(name)?.role == :planner }
 
-// Returns a new batch's number and its time of arrival. Even if the machine's clock has been set
-// back, that's not before the last batch's, or in a week whose sales are in.
+// Returns the time of arrival for a batch or a withdrawal. Even if the machine's clock has been set
+// back, that's not before the last one's, or in a week whose sales are in.
+pub fn State.stamp(edit self, now: Moment) -> Moment {
+  @last_stamp = max(now, max(@last_stamp, @sold_through))
+  @last_stamp
+}
+
+// Returns a new batch's number and its time of arrival.
 pub fn State.stamp_batch(edit self, now: Moment) -> (Int, Moment) {
   @last_batch += 1
-  @last_stamp = max(now, max(@last_stamp, @sold_through))
-  (@last_batch, @last_stamp)
+  received_at = @stamp(now)
+  (@last_batch, received_at)
 }
 
 // Goes by the machine's clock again, though the last batch was dated later.
@@ -85,12 +97,14 @@ pub fn State.reset_stamps(edit self, now: Moment) { @last_stamp = now }
 
 pub fn State.mark_sold(edit self, week: Week) { @sold_through = max(@sold_through, week.end()) }
 
-// Whether a new row is in a new batch, and is dated no earlier than anything known to have
-// happened.
+// Whether a new row is dated no earlier than anything known to have happened.
+fn is_dated(before: State, after: State, now: Moment, arrival: Moment) -> Bool {
+  max(now, before.last_stamp) <= arrival <= after.last_stamp and before.sold_through <= arrival
+}
+
+// Whether it's also in a new batch.
 fn is_stamped(before: State, after: State, now: Moment, batch: Int, received_at: Moment) -> Bool {
-  before.last_batch < batch <= after.last_batch
-    and max(now, before.last_stamp) <= received_at <= after.last_stamp
-    and before.sold_through <= received_at
+  before.last_batch < batch <= after.last_batch and is_dated(before, after, now, received_at)
 }
 
 pub State is saved_state.Stored {
@@ -109,6 +123,7 @@ pub State is saved_state.Stored {
       deadlines,
       forecasts,
       senders,
+      withdrawals,
       sales,
       last_batch,
       last_stamp: _,
@@ -165,6 +180,21 @@ pub State is saved_state.Stored {
     kept_senders_are_true = tx.keeps_rule("a batch keeps its true sender", senders_are_true)
     proved require kept_senders_are_true
 
+    by_sender = withdrawals.all_changes(before.withdrawals, (batch, _, _) => {
+      before.senders.get(batch) == tx.user_id
+    })
+
+    kept_by_sender = tx.keeps_rule("only its sender can withdraw a batch", by_sender)
+    proved require kept_by_sender
+
+    withdrawals_stay = withdrawals.all_changes(before.withdrawals, (_, was, added) => {
+      was is none and added is some(withdrawn_at) and is_dated(before, after, tx.now, withdrawn_at)
+    })
+
+    kept_withdrawals_stay =
+      tx.keeps_rule("a withdrawal is never changed, undone or backdated", withdrawals_stay)
+    proved require kept_withdrawals_stay
+
     // The highest batch is taken as the last to arrive.
     kept_batches_rise =
       tx.keeps_rule("batch numbers never go back", before.last_batch <= last_batch)
@@ -189,7 +219,8 @@ pub State is saved_state.Stored {
     kept_weeks_had_ended = tx.keeps_rule("a week has no sales until it ends", weeks_had_ended)
     proved require kept_weeks_had_ended
 
-    // With the rule on forecasts, this makes a week's standing forecasts final once it has sales.
+    // With the rules on forecasts and withdrawals, this makes a week's standing forecasts final
+    // once it has sales.
     weeks_stay_closed = before.sold_through <= sold_through
       and sales.all_changes(before.sales, ((_, _, week, _), _, _) => {
         WeekNumber.of(week) is some(number) and Week { number }.end() <= sold_through

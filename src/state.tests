@@ -28,6 +28,8 @@ fn example_state() -> State {
   state.deadlines.put("oak", oak)
   add_forecast(edit state, issue)
   add_sales(edit state, report)
+  add_forecast(edit state, issue)
+  state.withdrawals.insert(3, today)
   for (name, role) in [("stat", Role.model), ("ann", :planner), ("erp", :sales)] {
     state.accounts.put(name, Account { role, key_hash: none })
   }
@@ -97,9 +99,24 @@ test "a batch keeps its true sender" {
     state.senders.insert(batch, sender)
   })
 
-  // Batch 1 is stat's, 2 is the sales system's, and 3 hasn't been given out.
-  expect not is_allowed("ann", state => state.senders.put(each(1, 2, 3), "ann"))
+  // Batch 1 is stat's, 2 is the sales system's, and 4 hasn't been given out.
+  expect not is_allowed("ann", state => state.senders.put(each(1, 2, 4), "ann"))
   expect not is_allowed("stat", state => state.senders.remove(1))
+}
+
+test "only its sender can withdraw a batch" {
+  (user_id, batch) = (each("stat", "ann", "erp", "ADMIN_TOKEN", ""), each(1, 2, 4))
+  expect is_allowed(user_id, state => state.withdrawals.insert(batch, today))
+    == (user_id == "stat" and batch == 1)
+}
+
+test "a withdrawal is never changed, undone or backdated" {
+  expect not is_allowed("stat", state => state.withdrawals.insert(1, today - 1ms))
+  expect not is_allowed("stat", state => state.withdrawals.remove(3))
+  expect not is_allowed("stat", state => {
+    later = state.stamp(today + 1h)
+    state.withdrawals.put(3, later)
+  })
 }
 
 test "batch numbers never go back" {
