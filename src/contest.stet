@@ -4,7 +4,7 @@ import ./deadline { Deadline }
 import ./history { forecasts_in, reports_in }
 import ./judge { Cell, Contender, Outcome, judge }
 import ./latest { same_forecasts_stood, same_reports_stood }
-import ./rulebook { Evidence, evidence }
+import ./rulebook { Evidence, counts_at, evidence }
 import ./sales_report { SalesReport }
 import ./standing { Forecast }
 import ./state { State }
@@ -125,7 +125,8 @@ pub fn Contest.outcomes(self, state: State, product: Str, market: Str) -> List<O
       )
     }
 
-    spec all = forecasts_in(state.forecasts.entries(), product, market, week.number)
+    spec all =
+      forecasts_in(state.forecasts.entries(), state.withdrawals, product, market, week.number)
     proof same_outcome(@contenders, cell, all, stored)
     outcomes.push(judge(@contenders, cell))
   }
@@ -152,10 +153,10 @@ proof fn same_outcome(contenders: [Contender], cell: Cell, all: [Forecast], stor
   require contenders.size <= 1 << 48, stored.earlier_demand.size <= 225
   require same_forecasts_stood(cell.forecasts, all, cell.cutoff)
   require stored
-    == Evidence { ..cell.evidence(), on_time: all.filter(it => it.received_at <= cell.cutoff) }
+    == Evidence { ..cell.evidence(), in_force: all.filter(it => counts_at(it, cell.cutoff)) }
   claim cell.evidence().outcome(contenders) == stored.outcome(contenders)
 
-  prove cell.evidence().on_time.is_empty() == stored.on_time.is_empty()
+  prove cell.evidence().in_force.is_empty() == stored.in_force.is_empty()
   prove cell.evidence().adjustment() == stored.adjustment()
   prove every source: Text {
     cell.evidence().last_from(source) == stored.last_from(source)

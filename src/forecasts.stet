@@ -97,6 +97,7 @@ data ForecastView {
   source: Text,
   received_at: Moment,
   units: ForecastUnits,
+  withdrawn_at: Moment?,
   status: Status?,
 }
 
@@ -115,6 +116,7 @@ fn list(_: SignedIn<Text>, request: Request, wanted: Wanted) -> ForecastList {
         source: forecast.source,
         received_at: forecast.received_at,
         units: forecast.units,
+        withdrawn_at: forecast.withdrawn_at,
         status: cutoff.map(moment => standing.status(versions, at, moment)),
       })
     }

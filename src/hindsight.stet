@@ -7,7 +7,7 @@ import ./history { forecasts_in, reports_in }
 import ./rulebook { evidence }
 import ./sales_report { SalesReport }
 import ./series { SeriesKey, agree_on, same_rows }
-import ./state { Issue, State }
+import ./state { Issue, State, Withdrawals }
 import ./week { Week }
 
 // If two stores differ only in forecasts that are dated after a week's deadline, however many and
@@ -30,10 +30,10 @@ pub proof fn late_forecasts_change_nothing(
   same_rows(a.forecasts, b.forecasts, issue => issue.received_at <= cutoff)
 
   // In each store, the forecasts that were on time come from just those rows.
-  forecasts_on_time(a.forecasts.entries(), product, market, week.number, cutoff)
+  forecasts_on_time(a.forecasts.entries(), a.withdrawals, product, market, week.number, cutoff)
 
   // This step isn't needed, but the argument is the same for both.
-  forecasts_on_time(b.forecasts.entries(), product, market, week.number, cutoff)
+  forecasts_on_time(b.forecasts.entries(), b.withdrawals, product, market, week.number, cutoff)
 }
 
 // The same goes for an order that begins at `first`, by that week's cutoff alone. Each of its weeks
@@ -103,21 +103,29 @@ pub proof fn baselines_have_no_hindsight(
 
 proof fn forecasts_on_time(
   rows: [(SeriesKey, Issue)],
+  withdrawals: Withdrawals,
   product: Str,
   market: Str,
   week: Int,
   cutoff: Moment,
 ) {
-  claim forecasts_in(rows, product, market, week).filter(forecast => forecast.received_at <= cutoff)
-    == forecasts_in(rows.filter(row => row.1.received_at <= cutoff), product, market, week)
+  claim forecasts_in(rows, withdrawals, product, market, week)
+      .filter(forecast => forecast.received_at <= cutoff)
+    == forecasts_in(
+      rows.filter(row => row.1.received_at <= cutoff),
+      withdrawals,
+      product,
+      market,
+      week,
+    )
 
   if rows.last() is some(newest) {
     older = rows[..rows.size - 1]
-    added = forecasts_in([newest], product, market, week)
-    forecasts_on_time(older, product, market, week, cutoff)
+    added = forecasts_in([newest], withdrawals, product, market, week)
+    forecasts_on_time(older, withdrawals, product, market, week, cutoff)
     prove rows == older + [newest]
-    prove forecasts_in(rows, product, market, week)
-      == forecasts_in(older, product, market, week) + added
+    prove forecasts_in(rows, withdrawals, product, market, week)
+      == forecasts_in(older, withdrawals, product, market, week) + added
     prove every forecast in added { forecast.received_at == newest.1.received_at }
     prove added.filter(forecast => forecast.received_at <= cutoff)
       == if newest.1.received_at <= cutoff { added } else { [] }

@@ -4,23 +4,34 @@ import ./latest { same_forecasts_stood, same_reports_stood }
 import ./sales_report { SalesReport }
 import ./series { SeriesKey, is_between }
 import ./standing { Forecast }
-import ./state { block_of, Issue, Point, State }
+import ./state { block_of, Issue, Point, State, Withdrawals }
 import ./week { Week, WeekNumber }
 
 // Every forecast for one week that's in `rows`, in their order. A block has 13 weeks.
 pub spec fn forecasts_in(
   rows: [(SeriesKey, Issue)],
+  withdrawals: Withdrawals,
   product: Str,
   market: Str,
   week: Int,
 ) -> [Forecast] {
   rows
     .filter(((key, _)) => key.0 == product and key.1 == market and key.2 == week / 13)
-    .flat_map(((key, issue)) => forecasts_among(issue.points, issue, key.3, week))
+    .flat_map(
+      ((key, issue)) => forecasts_among(issue.points, issue, key.3, withdrawals.row(key.3), week)
+    )
 }
 
-spec fn forecasts_among(points: [Point], issue: Issue, batch: Int, week: Int) -> [Forecast] {
-  claim every forecast in result { forecast.received_at == issue.received_at }
+spec fn forecasts_among(
+  points: [Point],
+  issue: Issue,
+  batch: Int,
+  withdrawn_at: Moment?,
+  week: Int,
+) -> [Forecast] {
+  claim every forecast in result {
+    forecast.received_at == issue.received_at and forecast.withdrawn_at == withdrawn_at
+  }
 
   points.filter(point => point.week == week).map(point => Forecast {
     batch: Int.of(batch) else 0,  // A stored one always fits, but a proof's numbers have no limit.
@@ -28,6 +39,7 @@ spec fn forecasts_among(points: [Point], issue: Issue, batch: Int, week: Int) ->
     is_adjustment: issue.is_adjustment,
     received_at: issue.received_at,
     units: point.units,
+    withdrawn_at,
   })
 }
 
@@ -43,7 +55,7 @@ pub spec fn reports_in(
     .map(row => row.1)
 }
 
-fn forecast_at(key: SeriesKey, issue: Issue, point: Point) -> Forecast {
+fn forecast_at(key: SeriesKey, issue: Issue, withdrawn_at: Moment?, point: Point) -> Forecast {
   (_, _, block, batch) = key
   if block_of(point.week) != block { panic("a forecast is saved under its own block") }
   Forecast {
@@ -52,27 +64,39 @@ fn forecast_at(key: SeriesKey, issue: Issue, point: Point) -> Forecast {
     is_adjustment: issue.is_adjustment,
     received_at: issue.received_at,
     units: point.units,
+    withdrawn_at,
   }
 }
 
 // Returns every forecast for one week, in the order that they arrived.
 pub fn all_forecasts(state: State, product: Str, market: Str, week: WeekNumber) -> List<Forecast> {
-  claim result == forecasts_in(state.forecasts.entries(), product, market, week)
+  claim result == forecasts_in(state.forecasts.entries(), state.withdrawals, product, market, week)
 
   var found = List<Forecast>()
   var reader = series.between(state.forecasts, product, market, block_of(week), block_of(week))
   while reader.next() is some((key, issue)) {
-    invariant found == forecasts_in(reader.rows[..reader.done], product, market, week)
+    invariant found
+      == forecasts_in(reader.rows[..reader.done], state.withdrawals, product, market, week)
 
+    withdrawn_at = state.withdrawals.get(key.3)
     spec before = found
     for seen, point in issue.points {
-      invariant found == before + forecasts_among(issue.points[..seen], issue, key.3, week)
+      invariant found
+        == before + forecasts_among(issue.points[..seen], issue, key.3, withdrawn_at, week)
 
-      if point.week == week { found.push(forecast_at(key, issue, point)) }
+      if point.week == week { found.push(forecast_at(key, issue, withdrawn_at, point)) }
     }
   }
 
-  proof other_blocks_add_nothing(state.forecasts.entries(), product, market, week, week, week)
+  proof other_blocks_add_nothing(
+    state.forecasts.entries(),
+    state.withdrawals,
+    product,
+    market,
+    week,
+    week,
+    week,
+  )
   found
 }
 
@@ -91,7 +115,7 @@ pub fn forecasts(
   claim every at, found in result {
     same_forecasts_stood(
       found,
-      forecasts_in(state.forecasts.entries(), product, market, first + at),
+      forecasts_in(state.forecasts.entries(), state.withdrawals, product, market, first + at),
       deadline.cutoff(Week { number: first + at }),
     )
   }
@@ -104,29 +128,30 @@ pub fn forecasts(
     invariant every at, found in weeks {
       same_forecasts_stood(
         found,
-        forecasts_in(reader.rows[..reader.done], product, market, first + at),
+        forecasts_in(reader.rows[..reader.done], state.withdrawals, product, market, first + at),
         cutoffs[at],
       )
     }
 
+    withdrawn_at = state.withdrawals.get(key.3)
     spec before = reader.rows[..reader.done - 1]
     for seen, point in issue.points {
       invariant weeks.size == last - first + 1
       invariant every at, found in weeks {
-        added = forecasts_among(issue.points[..seen], issue, key.3, first + at)
+        added = forecasts_among(issue.points[..seen], issue, key.3, withdrawn_at, first + at)
         same_forecasts_stood(
           found,
-          forecasts_in(before, product, market, first + at) + added,
+          forecasts_in(before, state.withdrawals, product, market, first + at) + added,
           cutoffs[at],
         )
       }
 
       invariant every earlier in issue.points[..seen] { block_of(earlier.week) == key.2 }
 
-      forecast = forecast_at(key, issue, point)
+      forecast = forecast_at(key, issue, withdrawn_at, point)
       prove every week in first..last + 1 {
-        forecasts_among(issue.points[..seen + 1], issue, key.3, week)
-          == forecasts_among(issue.points[..seen], issue, key.3, week)
+        forecasts_among(issue.points[..seen + 1], issue, key.3, withdrawn_at, week)
+          == forecasts_among(issue.points[..seen], issue, key.3, withdrawn_at, week)
             + if week == point.week { [forecast] } else { [] }
       }
 
@@ -134,18 +159,26 @@ pub fn forecasts(
       offset = point.week - first
       spec was = weeks[offset]
       spec next = forecast
-      spec all = forecasts_in(before, product, market, point.week)
-        + forecasts_among(issue.points[..seen], issue, key.3, point.week)
+      spec all = forecasts_in(before, state.withdrawals, product, market, point.week)
+        + forecasts_among(issue.points[..seen], issue, key.3, withdrawn_at, point.week)
       latest.add_forecast(edit weeks[offset], forecast, cutoffs[offset])
       proof latest.forecasts_keep_up(was, weeks[offset], all, next, cutoffs[offset])
     }
   }
 
   prove every week in first..last + 1 {
-    forecasts_in(reader.rows, product, market, week)
-      == forecasts_in(state.forecasts.entries(), product, market, week)
+    forecasts_in(reader.rows, state.withdrawals, product, market, week)
+      == forecasts_in(state.forecasts.entries(), state.withdrawals, product, market, week)
   } by {
-    other_blocks_add_nothing(state.forecasts.entries(), product, market, first, last, week)
+    other_blocks_add_nothing(
+      state.forecasts.entries(),
+      state.withdrawals,
+      product,
+      market,
+      first,
+      last,
+      week,
+    )
   }
 
   weeks
@@ -205,6 +238,7 @@ pub fn sales(
 
 proof fn other_blocks_add_nothing(
   rows: [(SeriesKey, Issue)],
+  withdrawals: Withdrawals,
   product: Str,
   market: Str,
   first: Int,
@@ -214,10 +248,11 @@ proof fn other_blocks_add_nothing(
   require first <= week <= last
   claim forecasts_in(
     rows.filter(row => is_between(row.0, product, market, first / 13, last / 13)),
+    withdrawals,
     product,
     market,
     week,
-  ) == forecasts_in(rows, product, market, week)
+  ) == forecasts_in(rows, withdrawals, product, market, week)
 }
 
 proof fn other_weeks_add_nothing(

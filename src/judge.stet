@@ -22,13 +22,13 @@ pub data Cell {
 
 pub spec fn Cell.evidence(self) -> Evidence {
   Evidence {
-    on_time: @forecasts.filter(forecast => forecast.received_at <= @cutoff),
+    in_force: @forecasts.filter(forecast => forecast.is_in_force(@cutoff)),
     last_report: @reports.last(),
     earlier_demand: @earlier_demand,
   }
 }
 
-fn Cell.is_planned(self) -> Bool { @forecasts.any(forecast => forecast.received_at <= @cutoff) }
+fn Cell.is_planned(self) -> Bool { @forecasts.any(forecast => forecast.is_in_force(@cutoff)) }
 
 fn Cell.adjusted_by(self) -> Origin? {
   claim result == @evidence().adjusted_by()
@@ -38,7 +38,7 @@ fn Cell.adjusted_by(self) -> Origin? {
 }
 
 pub type Outcome =
-  | unplanned  // no sales report, and no forecast on time
+  | unplanned  // no sales report, and no forecast in force
   | awaiting_sales
   | out_of_stock
   | incomplete(forecasts: List<ForecastUnits?>)

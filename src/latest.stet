@@ -7,23 +7,24 @@ import ./standing { Forecast }
 // Whether the same forecasts stood at `cutoff` in both lists.
 pub spec fn same_forecasts_stood(kept: [Forecast], all: [Forecast], cutoff: Moment) -> Bool {
   opaque
-  kept.last_where(it => it.received_at <= cutoff) == all.last_where(it => it.received_at <= cutoff)
-    and kept.last_where(it => it.received_at <= cutoff and it.is_adjustment)
-      == all.last_where(it => it.received_at <= cutoff and it.is_adjustment)
+  kept.last_where(it => it.is_in_force(cutoff)) == all.last_where(it => it.is_in_force(cutoff))
+    and kept.last_where(it => it.is_in_force(cutoff) and it.is_adjustment)
+      == all.last_where(it => it.is_in_force(cutoff) and it.is_adjustment)
     and every source: Text {
-      kept.last_where(it => it.received_at <= cutoff and it.source == source)
-        == all.last_where(it => it.received_at <= cutoff and it.source == source)
+      kept.last_where(it => it.is_in_force(cutoff) and it.source == source)
+        == all.last_where(it => it.is_in_force(cutoff) and it.source == source)
     }
 }
 
-// Adds a week's next forecast, in place of its sender's last one on the same side of `cutoff`.
+// Adds a week's next forecast, in place of its sender's last one if both or neither were in force
+// at `cutoff`.
 pub fn add_forecast(edit kept: List<Forecast>, take next: Forecast, cutoff: Moment) {
   claim same_forecasts_stood(kept, old kept + [old next], cutoff)
 
   kept.retain(
     it => it.source != next.source
       or it.is_adjustment != next.is_adjustment
-      or (it.received_at <= cutoff) != (next.received_at <= cutoff)
+      or it.is_in_force(cutoff) != next.is_in_force(cutoff)
   )
   kept.push(next)
 }

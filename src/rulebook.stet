@@ -12,9 +12,16 @@ import ./week { Week }
 
 // All that a week's outcome may depend on.
 pub spec data Evidence {
-  on_time: [Forecast],  // in the order that they arrived
+  in_force: [Forecast],  // sent and not withdrawn by the cutoff, in the order that they arrived
   last_report: SalesReport?,
   earlier_demand: [SoldUnits?],
+}
+
+pub spec fn counts_at(forecast: Forecast, cutoff: Moment) -> Bool {
+  match forecast.withdrawn_at {
+    none => forecast.received_at <= cutoff
+    some(withdrawn_at) => forecast.received_at <= cutoff < withdrawn_at
+  }
 }
 
 // What the store holds about a week, as it's seen from `deadline`.
@@ -28,10 +35,11 @@ pub spec fn evidence(
   claim result.earlier_demand.size <= 225
 
   cutoff = deadline.cutoff(week)
-  forecasts = forecasts_in(state.forecasts.entries(), product, market, week.number)
+  forecasts =
+    forecasts_in(state.forecasts.entries(), state.withdrawals, product, market, week.number)
   deadline_week = (7 * deadline.run_start(week.number) - deadline.lead_days).floor_div(7)
   Evidence {
-    on_time: forecasts.filter(forecast => forecast.received_at <= cutoff),
+    in_force: forecasts.filter(forecast => counts_at(forecast, cutoff)),
     last_report: reports_in(state.sales.entries(), product, market, week.number).last(),
     earlier_demand: range_list(max(deadline_week - 52, 0), week.number).map(earlier => {
       reports = reports_in(state.sales.entries(), product, market, earlier)
@@ -41,11 +49,11 @@ pub spec fn evidence(
 }
 
 pub spec fn Evidence.last_from(self, source: Str) -> Forecast? {
-  @on_time.last_where(forecast => forecast.source == source)
+  @in_force.last_where(forecast => forecast.source == source)
 }
 
 pub spec fn Evidence.adjustment(self) -> Forecast? {
-  @on_time.last_where(forecast => forecast.is_adjustment)
+  @in_force.last_where(forecast => forecast.is_adjustment)
 }
 
 pub spec fn Evidence.adjusted_by(self) -> Origin? {
@@ -67,7 +75,7 @@ pub spec fn Evidence.offer(self, contender: Contender) -> ForecastUnits? {
 pub spec fn Evidence.outcome(self, contenders: [Contender]) -> Outcome {
   require @earlier_demand.size <= 1 << 48, contenders.size <= 1 << 48
 
-  report = @last_report else return if @on_time.is_empty() { :unplanned } else { :awaiting_sales }
+  report = @last_report else return if @in_force.is_empty() { :unplanned } else { :awaiting_sales }
   if report.out_of_stock { return :out_of_stock }
 
   offers = contenders.map(contender => @offer(contender))

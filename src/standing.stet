@@ -8,47 +8,53 @@ pub data Forecast {
   is_adjustment: Bool,
   received_at: Moment,
   units: ForecastUnits,
+  withdrawn_at: Moment? = none,
 }
 
-// The position of the last forecast from `source` that had arrived by `cutoff`.
+// Whether it had arrived by `cutoff`, and hadn't been withdrawn by then. If a later withdrawal
+// counted, a sender could wait for the sales and take back their misses.
+pub fn Forecast.is_in_force(self, cutoff: Moment) -> Bool {
+  @received_at <= cutoff and not (@withdrawn_at is some(moment) and moment <= cutoff)
+}
+
+// The position of the last forecast from `source` that was in force at `cutoff`.
 pub fn standing(forecasts: [Forecast], source: Str, cutoff: Moment) -> Size? {
   claim if result is some(at) {
-    at < forecasts.size and forecasts[at].source == source and forecasts[at].received_at <= cutoff
+    at < forecasts.size and forecasts[at].source == source and forecasts[at].is_in_force(cutoff)
   }
 
-  // Nothing that the source sent on time is passed over for an older forecast, or for none.
+  // Nothing that the source had in force is passed over for an older forecast, or for none.
   claim every at, forecast in forecasts {
-    if forecast.source == source and forecast.received_at <= cutoff {
+    if forecast.source == source and forecast.is_in_force(cutoff) {
       result is some(chosen) and at <= chosen
     }
   }
 
-  forecasts.find_last_where(
-    forecast => forecast.received_at <= cutoff and forecast.source == source
-  )
+  forecasts.find_last_where(forecast => forecast.is_in_force(cutoff) and forecast.source == source)
 }
 
-// The position of the last forecast from any planner that had arrived by `cutoff`.
+// The position of the last forecast from any planner that was in force at `cutoff`.
 pub fn standing_adjustment(forecasts: [Forecast], cutoff: Moment) -> Size? {
   claim if result is some(at) {
-    at < forecasts.size and forecasts[at].is_adjustment and forecasts[at].received_at <= cutoff
+    at < forecasts.size and forecasts[at].is_adjustment and forecasts[at].is_in_force(cutoff)
   }
 
   claim every at, forecast in forecasts {
-    if forecast.is_adjustment and forecast.received_at <= cutoff {
+    if forecast.is_adjustment and forecast.is_in_force(cutoff) {
       result is some(chosen) and at <= chosen
     }
   }
 
-  forecasts.find_last_where(forecast => forecast.received_at <= cutoff and forecast.is_adjustment)
+  forecasts.find_last_where(forecast => forecast.is_in_force(cutoff) and forecast.is_adjustment)
 }
 
 // What became of a forecast at a deadline.
-pub type Status = stood | replaced | late
+pub type Status = stood | replaced | late | withdrawn
 
 pub fn status(forecasts: [Forecast], at: Size, cutoff: Moment) -> Status {
   require at < forecasts.size
 
   if forecasts[at].received_at > cutoff { return :late }
+  if not forecasts[at].is_in_force(cutoff) { return :withdrawn }
   if standing(forecasts, forecasts[at].source, cutoff) == at { :stood } else { :replaced }
 }

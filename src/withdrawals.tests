@@ -1,7 +1,10 @@
 import server/scenarios { Reply, TestClient, anonymous, kill, move_clock, start }
-import ./scenes { add_account, admin, forecast, sell, take_back }
+import ./board { Row }
+import ./scenes { add_account, admin, forecast, forecast_all, sell, take_back }
 import ./state { Issue }
-import ./timber { go_to, with_timber }
+import ./tally { Counts }
+import ./timber { Team, ask, first_cutoff, go_to, run_of, top_orders, top_row, with_timber }
+import ./units { Units, whole }
 
 with scenarios
 
@@ -76,7 +79,7 @@ test "a withdrawal outlasts a restart, and a retry of the post doesn't undo it" 
     again = take_back(team.ann, receipt.int_at("batch"))
     expect again.status() == 200 and again.body == first.body
     expect forecast(keyed, "oslo", "2030-W01", "30").body == receipt.body
-    expect listed().int_at("forecasts.size") == 1
+    expect statuses() == ["withdrawn"]
   })
 }
 
@@ -94,5 +97,159 @@ test "a withdrawal is dated as a batch is, even if the clock is set back, and ta
     move_clock(-48h)
     receipt = forecast(team.bo, "oslo", "2030-W01", "5")
     expect receipt.text_at("received_at") == withdrawn_at and receipt.int_at("batch") == second + 1
+  })
+}
+
+// The top row for the week that `send` forecasts, once it has sold 12.
+fn scored(team: Team, to: Str = "W01") -> Row {
+  team.report(run_of([12]))
+  top_row(ask("/scoreboard", to, deadline: "weekly"))
+}
+
+// The model's and the adjusted plan's.
+fn errors(row: Row) -> List<Units> { row.scores.map(score => score.absolute_error) }
+
+test "the previous forecast stands again, and the withdrawn one is listed as it was sent" {
+  with_timber(team => {
+    go_to(sent_at)
+    _ = send(team.stat, 10)
+    wrong = send(team.stat, 1_000)
+    as_sent = listed(options: "").json_at("forecasts.1")
+    move_clock(1h)
+    withdrawn_at = take_back(team.stat, wrong).json_at("withdrawn_at")
+
+    expect errors(scored(team)) == [2, 2] and statuses() == ["stood", "withdrawn"]
+    expect not listed().json_at("forecasts.0").contains("withdrawn_at")
+    expect listed().json_at("forecasts.1.withdrawn_at") == withdrawn_at
+    expect listed().text_at("forecasts.1.received_at") == sent_at
+    expect listed(options: "").json_at("forecasts.1")
+      == as_sent.replace("}", ",\"withdrawn_at\":{withdrawn_at}}")
+  })
+}
+
+test "a planner who withdraws hands the week back to the model" {
+  with_timber(team => {
+    go_to(sent_at)
+    _ = send(team.stat, 10)
+    _ = take_back(team.ann, send(team.ann, 30))
+    _ = send(team.stat, 11)
+
+    row = scored(team)
+    expect errors(row) == [1, 1] and row.adjustments.by_planner.is_empty()
+  })
+}
+
+test "the adjusted plan falls back on the planner before, until the same line is sent again" {
+  is_sent_again = each(false, true)
+  with_timber(team => {
+    go_to(sent_at)
+    _ = send(team.stat, 10)
+    _ = send(team.bo, 13)
+    _ = take_back(team.ann, send(team.ann, 30))
+    if is_sent_again { _ = send(team.ann, 30) }
+
+    row = scored(team)
+    credits =
+      row.adjustments.by_planner.map((name, it) => (copy name, it.helped, it.hurt, it.value_added))
+    if is_sent_again {
+      expect errors(row) == [2, 18] and credits == [("ann", 0, 1, -16)]
+    } else {
+      expect errors(row) == [2, 1] and credits == [("bo", 1, 0, 1)]
+    }
+  })
+}
+
+test "a withdrawn batch leaves its sender with no forecast for any of its weeks" {
+  with_timber(team => {
+    go_to(sent_at)
+    forecast_all(team.stat, run_of([10, 10]))
+    _ = take_back(team.stat, listed().int_at("forecasts.0.batch"))
+
+    row = scored(team, to: "W02")
+    expect row.weeks == Counts { incomplete: 1 } and row.scores[0].missing == 1
+  })
+}
+
+test "the last forecast that remains is the one that stood" {
+  with_timber(team => {
+    go_to(sent_at)
+    batches = [10, 20, 30].map(units => send(team.stat, units))
+    _ = take_back(team.stat, batches[1])
+    expect statuses() == ["replaced", "withdrawn", "stood"]
+
+    _ = take_back(team.stat, batches[2])
+    expect statuses() == ["stood", "withdrawn", "withdrawn"] and errors(scored(team)) == [2, 2]
+  })
+}
+
+test "a withdrawn batch doesn't move a planner's turn in an order" {
+  (is_withdrawn, ann, bo) = each((true, -6, 10), (false, 6, -2))
+  with_timber(team => {
+    go_to(sent_at)
+    forecast_all(team.stat, run_of([10; 4]))
+    _ = send(team.bo, 20)
+    forecast_all(team.ann, run_of([16], from: 2))
+    repeat = send(team.bo, 20)
+    if is_withdrawn { _ = take_back(team.bo, repeat) }
+    team.report(run_of([10, 10, 20, 10]))
+
+    credits = top_orders(ask("/scoreboard")).adjustments.by_planner
+    expect credits.map((name, it) => (copy name, it.value_added))
+      == [("ann", whole(ann)), ("bo", whole(bo))]
+  })
+}
+
+test "a late forecast is still late once it's withdrawn" {
+  with_timber(team => {
+    go_to("2029-12-01T00:00:00Z")
+    _ = take_back(team.ann, send(team.ann, 30))
+    expect statuses() == ["late"] and listed().contains("withdrawn_at")
+  })
+}
+
+test "nobody can improve a score by withdrawing once the sales are in" {
+  with_timber(team => {
+    go_to(sent_at)
+    guesses = [12, 20, 30].map(units => send(team.stat, units))
+    adjustment = send(team.ann, 50)
+    expect errors(scored(team)) == [18, 38]
+    (board, orders) = (ask("/scoreboard").body, ask("/orders").body)
+
+    // Not even with the clock set back to before the deadline.
+    if each(false, true) {
+      go_to(sent_at)
+      expect admin().post("/clock/reset", "").status() == 202
+    }
+
+    for (client, batch) in [
+      (team.stat, guesses[1]),
+      (team.stat, guesses[2]),
+      (team.ann, adjustment),
+    ] {
+      expect take_back(client, batch).status() == 200
+    }
+
+    expect ask("/scoreboard").body == board and ask("/orders").body == orders
+    expect statuses() == ["replaced", "replaced", "stood", "stood"]
+    expect listed().json_at("forecasts.3").contains("withdrawn_at")
+  })
+}
+
+test "a withdrawal counts up to each deadline's own millisecond, and an order's is its first week's" {
+  (delay, ordered) = each((0ms, 40), (1ms, 100))
+  with_timber(team => {
+    go_to(sent_at)
+    forecast_all(team.stat, run_of([10; 4]))
+    forecast_all(team.stat, run_of([25; 4]))
+    go_to(first_cutoff)
+    move_clock(delay)
+    _ = take_back(team.stat, listed().int_at("forecasts.1.batch"))
+    team.report(run_of([10; 4]))
+
+    expect ask("/orders").text_at("orders.0.scores.0.forecast") == "{ordered}.00"
+
+    // Week by week, it's only too late for the first.
+    weekly = top_row(ask("/scoreboard", deadline: "weekly"))
+    expect weekly.scores[0].forecast == if delay == 0ms { 40 } else { 55 }
   })
 }
