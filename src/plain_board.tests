@@ -17,6 +17,7 @@ pub data Posts {
   groups: Map<Text, Text>,
   forecasts: Map<Spot, List<Issued>> = Map(),
   sales: Map<Spot, List<Reported>> = Map(),
+  withdrawn: Map<Int, Moment> = Map(),  // by batch
 }
 
 pub data Lead {
@@ -121,28 +122,63 @@ pub fn Posts.weeks_of(self, product: Str, question: Question) -> List<Played> {
 
 fn Posts.played(self, spot: Spot, question: Question) -> Played {
   deadline = question.lead.cutoff(spot.week)
-  on_time = @forecasts.get(spot)?.filter(it => it.at <= deadline) else []
-  adjustment = on_time.last_where(it => it.is_planner)
+  var remaining = @forecasts.get(spot)?.filter(it => it.at <= deadline) else []
+  remaining.retain(it => not @was_withdrawn(it.batch, deadline))
+  adjustment = remaining.last_where(it => it.is_planner)
   demand = @demand_known(spot, deadline)
   recent = demand.values()
   offers = question.names().map(name => match name {
     "adjusted" =>
-      adjustment?.hundredths else on_time.last_where(it => it.who == question.model)?.hundredths
+      adjustment?.hundredths else remaining.last_where(it => it.who == question.model)?.hundredths
     "last_week" => recent.first()
     "average" => recent.first_items(8).sum().mul_div(1, min(recent.size, 8), :half_even)
     "last_year" => demand.get(spot.week - 52)
-    else => on_time.last_where(it => it.who == name)?.hundredths
+    else => remaining.last_where(it => it.who == name)?.hundredths
   })
 
   Played {
     product: spot.product,
     week: spot.week,
-    is_planned: not on_time.is_empty(),
+    is_planned: not remaining.is_empty(),
     report: @sales.get(spot)?.last(),
     offers,
     planner: adjustment?.who,
     planner_batch: adjustment?.batch,
   }
+}
+
+fn Posts.was_withdrawn(self, batch: Int, deadline: Moment) -> Bool {
+  (@withdrawn.get(batch) else return false) <= deadline
+}
+
+// The JSON of the forecasts that GET /forecasts should list.
+pub fn Posts.listed_forecasts(self, spot: Spot, lead: Lead) -> Text {
+  (all, deadline) = (@forecasts.get(spot) else [], lead.cutoff(spot.week))
+  remaining = all.filter(it => it.at <= deadline and not @was_withdrawn(it.batch, deadline))
+  listed = all.map(issued => {
+    status = if issued.at > deadline {
+      "late"
+    } else if @was_withdrawn(issued.batch, deadline) {
+      "withdrawn"
+    } else if remaining.any(it => it.who == issued.who and it.batch > issued.batch) {
+      "replaced"
+    } else {
+      "stood"
+    }
+
+    var members: List<(Text, Text)> = [
+      ("batch", "{issued.batch}"),
+      ("source", json.quote(issued.who)),
+      ("received_at", json.encode(issued.at)),
+      ("units", decimal(issued.hundredths)),
+    ]
+
+    if @withdrawn.get(issued.batch) is some(at) { members.push(("withdrawn_at", json.encode(at))) }
+    members.push(("status", json.quote(status)))
+    object(members)
+  })
+
+  "[{listed.join(",")}]"
 }
 
 // By week, from the latest back, for the 52 weeks that had ended by the deadline.

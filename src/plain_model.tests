@@ -6,7 +6,7 @@ import time
 import server/scenarios { Reply, TestClient, kill, move_clock, start }
 import ./plain_board { Issued, Lead, Posts, Question, Reported, Spot, decimal, week_name }
 import ./plain_orders { listed_orders }
-import ./scenes { Amount, add_account, admin, sell_all, set_up, with_catalog }
+import ./scenes { Amount, add_account, admin, sell_all, set_up, take_back, with_catalog }
 
 const weeks_played = 100
 
@@ -50,8 +50,8 @@ fn Posts.put_product(edit self, id: Str, group: Str) {
   @groups[id] = group
 }
 
-fn arrival(reply: Reply) -> Moment {
-  time.parse(reply.text_at("received_at")) else panic("that's a time")
+fn arrival(reply: Reply, field: Str = "received_at") -> Moment {
+  time.parse(reply.text_at(field)) else panic("that's a time")
 }
 
 // They forecast `percent` of the spots, at `least` to `most` quarters of a unit. Sales are 0 to 5.
@@ -89,6 +89,15 @@ fn Posts.forecast(edit self, edit rng: random.Rng, sender: Sender, client: TestC
   }
 }
 
+// Withdraws one of the sender's batches that forecast `week`, whether or not it's been withdrawn.
+fn Posts.withdraw(edit self, edit rng: random.Rng, sender: Sender, client: TestClient, week: Int) {
+  own = @spots([week])
+    .flat_map(spot => @forecasts.get(spot)?.filter(it => it.who == sender.name) else [])
+  batch = rng.choice(own)?.batch else return
+  at = arrival(take_back(client, batch), "withdrawn_at")
+  expect @withdrawn.get_or_insert(batch, at) == at
+}
+
 fn Posts.sell(edit self, edit rng: random.Rng, erp: TestClient, now: Int) {
   var lines = List<Text>(), sent = List<(Spot, Int, Bool)>()
   for spot in @spots([now - 4, now - 3, now - 2, now - 1]) {
@@ -106,8 +115,9 @@ fn Posts.sell(edit self, edit rng: random.Rng, erp: TestClient, now: Int) {
 }
 
 // Each week, everyone posts about some of the weeks around it, in any order and at any hour. So
-// some posts are late, some are corrections, and some weeks are missed.
-fn play(seed: Int) -> Posts {
+// some posts are late, some are corrections, and some weeks are missed. At `withdrawing`
+// percent of their turns, a sender also withdraws a batch, which is late for some of its weeks.
+fn play(seed: Int, withdrawing: Int) -> Posts {
   var rng = random.new(u64(seed)), posts = Posts { markets: ["SE", "DE"], groups: Map() }
   for (id, group) in [
     ("chair", "seating/chairs"),
@@ -130,6 +140,9 @@ fn play(seed: Int) -> Posts {
       move_clock(1m * (due - replace(edit minute, due)))
       if senders.get(turn) is some(sender) {
         posts.forecast(edit rng, sender, clients[turn], now)
+        if withdrawing > 0 and rng.below(100) < withdrawing {
+          posts.withdraw(edit rng, sender, clients[turn], now + horizons[rng.below(horizons.size)])
+        }
       } else {
         posts.sell(edit rng, erp, now)
       }
@@ -178,9 +191,9 @@ fn questions(lead: Lead) -> List<Question> {
 
 test "the scoreboard agrees with a plain one" with scenarios {
   set_time_limit(5m)
-  seed = each(0..3)
+  (seed, withdrawing) = each((0, 0), (1, 0), (2, 0), (3, 30))
   with_catalog(() => {
-    posts = play(seed)
+    posts = play(seed, withdrawing)
     kill()
     start([])
 
@@ -240,9 +253,9 @@ fn expect_listed(posts: Posts, question: Question) {
 
 test "orders agree with plain ones, on the scoreboard and in the list" with scenarios {
   set_time_limit(5m)
-  seed = each(0..2)
+  (seed, withdrawing) = each((0, 0), (1, 0), (2, 30))
   with_catalog(() => {
-    var posts = play(seed)
+    var posts = play(seed, withdrawing)
     posts.catch_up()
     for lead in [
       Lead { ..oak, order_weeks: 26, first_week: -40 },
@@ -261,11 +274,36 @@ test "orders agree with plain ones, on the scoreboard and in the list" with scen
         }
 
         rows = posts.rows(question)
-        expect board.int_at("rows.size") == rows.size and board.int_at("rows.0.orders.scored") > 0
+        expect board.int_at("rows.size") == rows.size
         for row, expected in rows { expect board.json_at("rows.{row}") == expected }
+
+        // One withdrawal can leave a single week with nothing to score.
+        if withdrawing == 0 or first < last { expect board.int_at("rows.0.orders.scored") > 0 }
 
         expect_listed(posts, question)
       }
+    }
+  })
+}
+
+test "a week's forecasts are listed as a plain list has them" with scenarios {
+  set_time_limit(5m)
+  with_catalog(() => {
+    posts = play(4, withdrawing: 30)
+    var shown = ""
+    for lead in [oak, Lead { ..teak, order_weeks: 4, first_week: 149 }] {
+      lead.put()
+      for week in 0..weeks_played {
+        path = "/forecasts?product=chair&market=SE&week={week_name(week)}&deadline={lead.id()}"
+        listed = admin().get(path).json_at("forecasts")
+        expect listed == posts.listed_forecasts(Spot { product: "chair", market: "SE", week }, lead)
+        shown += listed
+      }
+    }
+
+    // Each status came up for a forecast that has a `withdrawn_at`.
+    for status in ["stood", "replaced", "late", "withdrawn"] {
+      expect shown.contains("Z\",\"status\":\"{status}\"")
     }
   })
 }
