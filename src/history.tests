@@ -78,3 +78,15 @@ test "a scoreboard needs no more memory however often anyone repeats themselves"
 
   expect score_in_small_memory(state).scores == score_in_small_memory(played_quarter()).scores
 }
+
+test "a scoreboard needs no more memory however many batches are withdrawn" {
+  withdrawn_at = each(early, late)
+  var state = played_quarter()
+  for _ in 0..3_000 {
+    forecast_quarter(edit state, "bo", early)
+    state.withdrawals.insert(state.last_batch, withdrawn_at)
+  }
+
+  credited = score_in_small_memory(state).adjustments.by_planner.keys()
+  expect credited == [if withdrawn_at == early { "ann" } else { "bo" }]
+}

@@ -34,6 +34,42 @@ test "whatever fails, an acknowledged batch is kept whole and a retry doesn't sa
   })
 }
 
+test "whatever fails, a batch is withdrawn whole or not at all, and for good once it's acknowledged" {
+  set_time_limit(5m)
+  with_catalog(() => {
+    stat = add_account("stat", "model")
+    batch = post_pair(stat, 1).int_at("batch")
+    reply = simulate(() => take_back(stat, batch))
+
+    chairs = stat.get(chair_forecasts)
+    expect chairs.body == stat.get(chair_forecasts.replace("chair", "desk")).body
+    retry = take_back(stat, batch)
+    expect retry.status() == 200
+    if reply.end is :status(200) {
+      expect retry.body == reply.body
+      expect chairs.text_at("forecasts.0.withdrawn_at") == reply.text_at("withdrawn_at")
+    }
+  })
+}
+
+test "when a batch is withdrawn twice at once, both get one time, and a new post isn't caught up" {
+  set_time_limit(5m)
+  with_catalog(() => {
+    (ann, bo) = (add_account("ann", "planner"), add_account("bo", "planner"))
+    batch = forecast(ann, "chair", "2027-W12", "30").int_at("batch")
+    replies = simulate(only: [], () => tasks.map_index(4, at => match at {
+      0 | 1 => take_back(ann, batch)
+      2 => take_back(bo, batch)
+      else => forecast(ann, "chair", "2027-W12", "30")
+    }))
+
+    expect replies.map(reply => reply.status()) == [200, 200, 403, 201]
+    expect replies[0].body == replies[1].body
+    listed = ann.get("{chair_forecasts}&deadline=oak")
+    expect [0, 1].map(at => listed.text_at("forecasts.{at}.status")) == ["withdrawn", "stood"]
+  })
+}
+
 test "when planners post at once, all are kept and the last batch is the plan" {
   set_time_limit(5m)
   with_catalog(() => {

@@ -1,4 +1,5 @@
-// Sends the built server its largest batches, kills it, and reads its largest scoreboards.
+// Sends the built server its largest batches, kills it, and reads its largest scoreboards. Then it
+// withdraws the forecasts.
 //
 // With the real clock, a week that has sales is past its deadline. So this checks the counts, and
 // leaves the scores to the scenes in src/.
@@ -71,7 +72,7 @@ fn main() {
   }
 
   model = add_account(admin, "stat", "model")
-  _ = model.post_json<json.Tree>("/forecasts", json.encode(Forecasts { forecasts }))
+  receipt = model.post_json<json.Tree>("/forecasts", json.encode(Forecasts { forecasts }))
   erp = add_account(admin, "erp", "sales")
   _ = erp.post_json<json.Tree>("/sales", json.encode(Sales { sales }))
 
@@ -102,6 +103,13 @@ fn main() {
 
   worst = admin.get("/orders?deadline=timber&model=stat&from={from}&to={to}&limit=1000").json()
   if worst.at("total").int() != 0 { panic("an order that wasn't scored is listed") }
+
+  batch = receipt.at("batch").int()
+  _ = model.request("/batches/{batch}/withdraw", web.Request { method: "POST" })
+  after = admin.get("/scoreboard?deadline=oak&model=stat&from={from}&to={to}").json()
+  if after.at("rows").item(0).at("weeks").at("awaiting_sales").int() != 0 {
+    panic("a withdrawn forecast still awaits its sales")
+  }
 
   if exec.stop(server, :term, 10s) is not :exited(0) { panic("the server didn't stop cleanly") }
 }
