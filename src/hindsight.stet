@@ -3,15 +3,25 @@
 import ./baseline { Baseline }
 import ./contest { Contest }
 import ./deadline { Deadline, run_shares_its_cutoff }
-import ./history { forecasts_in, reports_in }
-import ./rulebook { evidence }
+import ./history { forecasts_in, reports_in, withdrawal_of }
+import ./judge { Contender }
+import ./rulebook { Evidence, counts_at, evidence }
 import ./sales_report { SalesReport }
 import ./series { SeriesKey, agree_on, same_rows }
+import ./standing { Forecast }
 import ./state { Issue, State, Withdrawals }
 import ./week { Week }
 
-// If two stores differ only in forecasts that are dated after a week's deadline, however many and
-// from whomever, then the week has the same outcome in both.
+// Whether the same batches had been withdrawn by `cutoff` in both.
+pub spec fn same_withdrawn_by(a: Withdrawals, b: Withdrawals, cutoff: Moment) -> Bool {
+  every batch: Int {
+    (withdrawal_of(a, batch) is some(in_a) and in_a <= cutoff)
+      == (withdrawal_of(b, batch) is some(in_b) and in_b <= cutoff)
+  }
+}
+
+// If two stores differ only in forecasts and withdrawals that are dated after a week's deadline,
+// however many and from whomever, then the week has the same outcome in both.
 pub proof fn late_forecasts_change_nothing(
   contest: Contest,
   a: State,
@@ -24,16 +34,23 @@ pub proof fn late_forecasts_change_nothing(
 
   require identical(a.sales.entries(), b.sales.entries())
   require agree_on(a.forecasts, b.forecasts, issue => issue.received_at <= cutoff)
+  require same_withdrawn_by(a.withdrawals, b.withdrawals, cutoff)
 
   claim contest.due(a, product, market, week) == contest.due(b, product, market, week)
 
   same_rows(a.forecasts, b.forecasts, issue => issue.received_at <= cutoff)
 
-  // In each store, the forecasts that were on time come from just those rows.
+  // In each store, the forecasts that were in force come from just those rows.
   forecasts_on_time(a.forecasts.entries(), a.withdrawals, product, market, week.number, cutoff)
-
-  // This step isn't needed, but the argument is the same for both.
   forecasts_on_time(b.forecasts.entries(), b.withdrawals, product, market, week.number, cutoff)
+
+  // The same of those were in force. They only differ in when they were withdrawn afterward.
+  spec on_time = a.forecasts.entries().filter(row => row.1.received_at <= cutoff)
+  same_in_force(on_time, a.withdrawals, b.withdrawals, product, market, week.number, cutoff)
+
+  spec in_a = evidence(a, product, market, week, contest.deadline)
+  spec in_b = evidence(b, product, market, week, contest.deadline)
+  only_what_was_sent_matters(contest.contenders, in_a, in_b)
 }
 
 // The same goes for an order that begins at `first`, by that week's cutoff alone. Each of its weeks
@@ -54,6 +71,7 @@ pub proof fn late_forecasts_change_no_order(
   require first.number == contest.first + nth * length
   require identical(a.sales.entries(), b.sales.entries())
   require agree_on(a.forecasts, b.forecasts, issue => issue.received_at <= cutoff)
+  require same_withdrawn_by(a.withdrawals, b.withdrawals, cutoff)
 
   claim contest.order_due(a, product, markets, nth) == contest.order_due(b, product, markets, nth)
 
@@ -109,15 +127,10 @@ proof fn forecasts_on_time(
   week: Int,
   cutoff: Moment,
 ) {
-  claim forecasts_in(rows, withdrawals, product, market, week)
-      .filter(forecast => forecast.received_at <= cutoff)
-    == forecasts_in(
-      rows.filter(row => row.1.received_at <= cutoff),
-      withdrawals,
-      product,
-      market,
-      week,
-    )
+  spec on_time = rows.filter(row => row.1.received_at <= cutoff)
+
+  claim forecasts_in(rows, withdrawals, product, market, week).filter(it => counts_at(it, cutoff))
+    == forecasts_in(on_time, withdrawals, product, market, week).filter(it => counts_at(it, cutoff))
 
   if rows.last() is some(newest) {
     older = rows[..rows.size - 1]
@@ -127,9 +140,57 @@ proof fn forecasts_on_time(
     prove forecasts_in(rows, withdrawals, product, market, week)
       == forecasts_in(older, withdrawals, product, market, week) + added
     prove every forecast in added { forecast.received_at == newest.1.received_at }
-    prove added.filter(forecast => forecast.received_at <= cutoff)
-      == if newest.1.received_at <= cutoff { added } else { [] }
+    prove if newest.1.received_at > cutoff { added.filter(it => counts_at(it, cutoff)) == [] }
   }
+}
+
+spec fn as_sent(forecasts: [Forecast]) -> [Forecast] {
+  forecasts.map(forecast => Forecast { ..forecast, withdrawn_at: none })
+}
+
+proof fn same_in_force(
+  rows: [(SeriesKey, Issue)],
+  a: Withdrawals,
+  b: Withdrawals,
+  product: Str,
+  market: Str,
+  week: Int,
+  cutoff: Moment,
+) {
+  require same_withdrawn_by(a, b, cutoff)
+  claim as_sent(forecasts_in(rows, a, product, market, week).filter(it => counts_at(it, cutoff)))
+    == as_sent(forecasts_in(rows, b, product, market, week).filter(it => counts_at(it, cutoff)))
+
+  if rows.last() is some(newest) {
+    older = rows[..rows.size - 1]
+    in_a = forecasts_in([newest], a, product, market, week)
+    in_b = forecasts_in([newest], b, product, market, week)
+    same_in_force(older, a, b, product, market, week, cutoff)
+    prove rows == older + [newest]
+    prove forecasts_in(rows, a, product, market, week)
+      == forecasts_in(older, a, product, market, week) + in_a
+    prove forecasts_in(rows, b, product, market, week)
+      == forecasts_in(older, b, product, market, week) + in_b
+    prove as_sent(in_a) == as_sent(in_b)
+    spec counts = newest.1.received_at <= cutoff
+      and not (withdrawal_of(a, newest.0.3) is some(at) and at <= cutoff)
+    prove every forecast in in_a { counts_at(forecast, cutoff) == counts }
+    prove every forecast in in_b { counts_at(forecast, cutoff) == counts }
+    prove in_a.filter(it => counts_at(it, cutoff)) == if counts { in_a } else { [] }
+    prove in_b.filter(it => counts_at(it, cutoff)) == if counts { in_b } else { [] }
+  }
+}
+
+proof fn only_what_was_sent_matters(contenders: [Contender], a: Evidence, b: Evidence) {
+  require contenders.size <= 1 << 48, a.earlier_demand.size <= 225
+  require as_sent(a.in_force) == as_sent(b.in_force), b == Evidence { ..a, in_force: b.in_force }
+  claim a.outcome(contenders) == b.outcome(contenders)
+
+  prove a.in_force.size == b.in_force.size
+  prove every at in 0..a.in_force.size { as_sent(a.in_force)[at] == as_sent(b.in_force)[at] }
+  prove a.adjusted_by() == b.adjusted_by()
+  prove a.adjustment()?.units == b.adjustment()?.units
+  prove every source: Text { a.last_from(source)?.units == b.last_from(source)?.units }
 }
 
 proof fn reports_on_time(

@@ -18,8 +18,18 @@ pub spec fn forecasts_in(
   rows
     .filter(((key, _)) => key.0 == product and key.1 == market and key.2 == week / 13)
     .flat_map(
-      ((key, issue)) => forecasts_among(issue.points, issue, key.3, withdrawals.row(key.3), week)
+      ((key, issue)) => forecasts_among(
+        issue.points,
+        issue,
+        key.3,
+        withdrawal_of(withdrawals, key.3),
+        week,
+      )
     )
+}
+
+pub spec fn withdrawal_of(withdrawals: Withdrawals, batch: Int) -> Moment? {
+  withdrawals.row(try Int.of(batch))
 }
 
 spec fn forecasts_among(

@@ -32,6 +32,9 @@ fn withdraw(edit state: State, batch: Int, caller: Str, now: Moment) -> Withdraw
 
   claim state.withdrawals.differs_only_at(old state.withdrawals, batch)
 
+  // Asking again changes nothing.
+  claim if (old state).withdrawals.row(batch) is not none { identical(state, old state) }
+
   sender = state.senders.get(batch) else fail unknown_batch()
   if sender != caller {
     fail error.new(403, "Someone else sent that batch.", code: "not_your_batch")
