@@ -187,8 +187,6 @@ proof fn only_what_was_sent_matters(contenders: [Contender], a: Evidence, b: Evi
   claim a.outcome(contenders) == b.outcome(contenders)
 
   prove a.in_force.size == b.in_force.size
-  prove every at in 0..a.in_force.size { as_sent(a.in_force)[at] == as_sent(b.in_force)[at] }
-  prove a.adjusted_by() == b.adjusted_by()
   prove a.adjustment()?.units == b.adjustment()?.units
   prove every source: Text { a.last_from(source)?.units == b.last_from(source)?.units }
 }

@@ -98,6 +98,7 @@ pub fn all_forecasts(state: State, product: Str, market: Str, week: WeekNumber) 
     }
   }
 
+  // This step isn't needed, but it's why reading one block is enough.
   proof other_blocks_add_nothing(
     state.forecasts.entries(),
     state.withdrawals,
