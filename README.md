@@ -42,14 +42,35 @@ imported, and feed the baselines of the deadlines that follow.
 | `PUT /deadlines/:id` | admin | Adds a deadline, which falls `lead_days` before each week's Monday, `at` a time in UTC (00:00). With `order_weeks` and `first_week`, it has orders |
 | `POST /clock/reset` | admin | Goes by the machine's clock again, after one that ran fast has been put right. That's a 204. A 202 means that there are sales for a week that hasn't ended by that clock, so batches are dated `held_until` until then |
 | `POST /forecasts` | model, planner | Saves a batch, with the sender's name and the server's time |
+| `POST /batches/:batch/withdraw` | its sender | Takes back a batch of forecasts. See below |
 | `POST /sales` | sales | Saves a batch about weeks that have ended. Posting a week again corrects it |
-| `GET /forecasts`, `/sales` | any key | Every version for a `product`, `market` and `week`. With `deadline`, says which of each sender's forecasts `stood`, or were `replaced` or `late` |
+| `GET /forecasts`, `/sales` | any key | Every version for a `product`, `market` and `week`. With `deadline`, says which of each sender's forecasts `stood`, or were `replaced`, `withdrawn` or `late` |
 | `GET /scoreboard`, `/orders` | any key | See below |
 | `GET /accounts`, `/markets`, `/products`, `/deadlines` | any key | Lists them. For more products, pass a page's `next` as `from` |
 | `GET /healthz` | anyone | Says whether it's ready |
 
 Weeks are ISO weeks in UTC. A batch has up to 10,000 lines, and is saved whole or not at all. Send an
 `Idempotency-Key` header to retry one safely within a day.
+
+## Withdrawing a batch
+
+    api $STAT /batches/1/withdraw -X POST
+
+That takes the number from a forecast batch's receipt, and answers with `batch` and `withdrawn_at`.
+Asking again gives the same reply. It can't be undone, but the same lines can be posted again. Another
+sender's batch is a 403 `not_your_batch`. Any other number is a 404 `unknown_batch`, including a batch
+of sales and one that was saved before the service could withdraw them.
+
+At every deadline that hadn't passed yet, the scoreboard and `GET /orders` pass over the whole batch.
+Its sender's previous forecast stands again, if there is one. The adjusted plan falls back on the last
+planner's forecast that remains, or else on the model's.
+
+**A withdrawal after a deadline changes nothing at that deadline,** so that nobody can wait for the
+sales and then take back their misses. One batch may thus count for its early weeks and not for its
+later ones. With orders, each week goes by its order's cutoff.
+
+`GET /forecasts` still lists the forecast, and adds its `withdrawn_at`. Its `status` is `withdrawn` if
+it was both sent and withdrawn by the deadline, and otherwise stays as it was.
 
 ## The scoreboard
 
@@ -74,7 +95,7 @@ deadline can still be scored against the other baselines. With orders, that star
 The reply has a row for each group or product:
 
 - **`weeks`** counts each product's weeks in each market. They're `scored`, `out_of_stock`,
-  `awaiting_sales`, or `incomplete` if any contender had no forecast on time. Only scored weeks go
+  `awaiting_sales`, or `incomplete` if any contender had no forecast that stood. Only scored weeks go
   into the figures below, and into `sold`.
 - **`scores`** has an entry for each contender.
   - `absolute_error` adds up the misses without their signs. `mean_absolute_error` divides that by
@@ -144,21 +165,26 @@ Proved about what's stored, for every route:
 
 - A forecast, a sales report or a deadline is never changed or removed. A forecast has its sender's
   name, and is filed where its week will be looked for.
+- A batch's sender is whoever posted it, and only they can withdraw it. A withdrawal is never changed
+  or undone.
 - Nothing is dated before the machine's clock, or before the end of a week whose sales were already
   in. A week has no sales until it ends, and batch numbers never go back.
 
 Proved about a batch, once its JSON has been read:
 
 - If it's accepted, each line is saved as it was sent, at the time that its receipt gives.
+- Its sender can then withdraw it, which is saved at the time that the reply gives. That withdraws no
+  other batch, and asking again changes nothing.
 
 Proved about a scoreboard, from the stored rows up to its totals:
 
 - A deadline falls exactly `lead_days` before the week's Monday, or its order's first Monday, at its
   time of day.
-- A model or a rival is scored on its last forecast that was on time. The adjusted plan is the last
-  planner's forecast that was on time, or else the model's.
-- Forecasts that are dated after a week's deadline change nothing about how that week is scored or
-  counted, however many there are.
+- A model or a rival is scored on its last forecast that was on time, and whose batch hadn't been
+  withdrawn by the deadline. The adjusted plan is the last such forecast from a planner, or else the
+  model's.
+- Forecasts and withdrawals that are dated after a week's deadline change nothing about how that week
+  is scored or counted, however many there are.
 - Each baseline is what's described above, to the nearest hundredth. Sales that are dated after the
   deadline change no baseline's forecast.
 - `last_year` only competes at a deadline by which the week that it repeats has ended. That every
@@ -184,8 +210,8 @@ Proved about a scoreboard, from the stored rows up to its totals:
 Proved about a scoreboard's orders:
 
 - The weeks that are scored never split an order.
-- Forecasts that are dated after an order's cutoff change nothing about any of its weeks: not how it's
-  counted, anyone's forecast, or which planner and batch adjusted it.
+- Forecasts and withdrawals that are dated after an order's cutoff change nothing about any of its
+  weeks: not how it's counted, anyone's forecast, or which planner and batch adjusted it.
 - An order's sales and every contender's total come from exactly the same markets and weeks.
 - A row's three counts, `sold`, `surplus`, `shortfall`, `absolute_error` and overall `value_added` are
   what's described above. For a group, they're the sum of the rows directly below it.
@@ -199,8 +225,10 @@ code with.
 
 The proofs cover requests that get an answer. They trust the store and the machine's clock. If
 that's set back, a batch is still dated no earlier than the one before it, until the admin resets
-the clock. That's only tested, and doesn't catch a late forecast if no batch had arrived since its
-deadline. If the clock runs fast and sales get in for a week that hasn't really ended, every batch is
+the clock. That's only tested, and doesn't catch a late forecast or withdrawal if nothing had arrived
+since its deadline. Withdrawals are dated just as batches are.
+
+If the clock runs fast and sales get in for a week that hasn't really ended, every batch is
 dated no earlier than that week's end, even after a reset. Forecasts whose deadlines fall sooner are
 then late, and only restoring a backup undoes that.
 
@@ -220,16 +248,19 @@ Only tested:
   them are only tested, and so is that the list adds up to the top row.
 - That a row has no `orders` at a deadline without them.
 - That a scoreboard's memory doesn't grow with how often forecasts or sales were sent. Its time does.
-- That a batch isn't dated later than it came, that a valid one is accepted, and the `status` in
-  `GET /forecasts`.
+- That a batch or a withdrawal isn't dated later than it came, that a valid batch is accepted, which
+  refusal a withdrawal gets, and the `status` in `GET /forecasts`.
 - Telling a planner from a model, who may call what, and surviving crashes and races.
 
 Whole replies are also compared with a plain scoreboard, over two years of random posts. That uses
 every parameter, and deadlines of 1, 14, 87 and 400 days, three of which don't fall at midnight. It
-tries them without orders, and with orders of 3, 26, 4 and 1 weeks.
+tries them without orders, and with orders of 3, 26, 4 and 1 weeks. Some runs have withdrawals, both
+in time and late.
 
 On four cores, a year's scoreboard for 1,000 products in 5 markets, with 26 versions of each
 forecast, took 0.7 s. The server used 140 MB of memory and 175 MB of disk.
+
+The server keeps one small row in memory for each withdrawn batch.
 
 A scoreboard may take two minutes and 256 MiB, and its memory grows with its rows and weeks. With a
 row for each of 12,000 products, three years fit and five get a 507. Ask for a group at a time then.
