@@ -161,20 +161,23 @@ but `depth`, and these:
 
 ## What's proved, and what's tested
 
+The proofs trust the store and the machine's clock. They cover requests that succeed. That every valid
+request does succeed is only tested.
+
 Proved about what's stored, for every route:
 
 - A forecast, a sales report or a deadline is never changed or removed. A forecast has its sender's
   name, and is filed where its week will be looked for.
-- A batch's sender is whoever posted it, and only they can withdraw it. A withdrawal is never changed
-  or undone.
-- Nothing is dated before the machine's clock, or before the end of a week whose sales were already
-  in. A week has no sales until it ends, and batch numbers never go back.
+- Only the account that posted a batch can withdraw it. A withdrawal is never changed or undone.
+- No batch or withdrawal is backdated. Its time is never before the machine's clock, or before the end
+  of a week whose sales were already in.
+- A week has no sales until it ends, and batch numbers never go back.
 
 Proved about a batch, once its JSON has been read:
 
 - If it's accepted, each line is saved as it was sent, at the time that its receipt gives.
-- Its sender can then withdraw it, which is saved at the time that the reply gives. That withdraws no
-  other batch, and asking again changes nothing.
+- If it's a batch of forecasts, its sender can withdraw it. The withdrawal is saved at the time that
+  its reply gives, and touches no other batch. Asking again changes nothing.
 
 Proved about a scoreboard, from the stored rows up to its totals:
 
@@ -187,9 +190,7 @@ Proved about a scoreboard, from the stored rows up to its totals:
   is scored or counted, however many there are.
 - Each baseline is what's described above, to the nearest hundredth. Sales that are dated after the
   deadline change no baseline's forecast.
-- `last_year` only competes at a deadline by which the week that it repeats has ended. That every
-  other deadline and baseline gets its scoreboard is only tested, at each lead time without
-  orders, and at the limit for orders of 1, 4 and 26 weeks.
+- `last_year` only competes if the week that it repeats has ended by the deadline.
 - A week is scored for every contender against the same sales, or for none. It's scored exactly when
   its last report says that it had stock and every contender forecast it, even if it sold nothing. A
   week without stock is counted, and adds nothing to any contender's totals.
@@ -200,21 +201,22 @@ Proved about a scoreboard, from the stored rows up to its totals:
   it's in. A group's totals are the sum of the rows directly below it, wherever those are shown.
 - In each row, the planners add up to `overall`, and its `value_added` is the model's
   `absolute_error` less the adjusted plan's.
-- In each row, `persistent_bias` is on the same side as `bias`, and is null if that's zero. A week
-  that isn't scored adds nothing to the weekly misses.
-- Given those misses, a bias that's large beside them is always flagged, by an exact comparison. No
-  other is, unless three quarters of at least 8 weeks missed on its side.
+- If a row shows a `persistent_bias`, its `bias` is on the same side and isn't zero. Only scored weeks
+  count toward it.
+- A bias is persistent if it's large beside the weekly misses, and otherwise only if three quarters of
+  at least 8 weeks missed on its side. That's proved of the calculation alone. That it's given the
+  right miss for each week, and that the row shows the flag that it finds, are only tested.
 - Working out a percentage never fails, and is right to the nearest hundredth for any ratio up to
   10^14. Which totals go into it is only tested.
 
 Proved about a scoreboard's orders:
 
-- The weeks that are scored never split an order.
+- A scoreboard's `from` and `to` never split an order.
 - Forecasts and withdrawals that are dated after an order's cutoff change nothing about any of its
   weeks: not how it's counted, anyone's forecast, or which planner and batch adjusted it.
 - An order's sales and every contender's total come from exactly the same markets and weeks.
-- A row's three counts, `sold`, `surplus`, `shortfall`, `absolute_error` and overall `value_added` are
-  what's described above. For a group, they're the sum of the rows directly below it.
+- A row's `open`, `scored`, `excluded`, `sold`, `surplus`, `shortfall`, `absolute_error` and overall
+  `value_added` are what's described above. For a group, they're the sum of the rows directly below it.
 - No contender has more error on a row's orders than on its weeks.
 - In each row, the planners add up to `overall`, and its `value_added` is the model's error on orders
   less the adjusted plan's. The order of the steps, how they're counted and each planner's share are
@@ -223,14 +225,16 @@ Proved about a scoreboard's orders:
 src/rulebook.stet, src/figures.stet and src/order_figures.stet define what those proofs compare the
 code with.
 
-The proofs cover requests that get an answer. They trust the store and the machine's clock. If
-that's set back, a batch is still dated no earlier than the one before it, until the admin resets
-the clock. That's only tested, and doesn't catch a late forecast or withdrawal if nothing had arrived
-since its deadline. Withdrawals are dated just as batches are.
+A wrong clock can still change a score. Each batch or withdrawal is dated no earlier than the one
+before it, until the admin resets the clock. That's only tested, and it leaves these cases:
 
-If the clock runs fast and sales get in for a week that hasn't really ended, every batch is
-dated no earlier than that week's end, even after a reset. Forecasts whose deadlines fall sooner are
-then late, and only restoring a backup undoes that.
+- If the clock is set back to before a deadline, a late forecast or withdrawal counts as on time if
+  nothing has arrived since that deadline, or if the admin then resets the clock.
+- If anything arrives while the clock runs fast, what follows is dated at least that late until the
+  reset. It keeps that date, so a forecast or a withdrawal that came in time can count as late.
+- If sales get in for a week that hasn't really ended, everything is dated no earlier than that week's
+  end, even after a reset. Forecasts whose deadlines fall sooner are then late, and only restoring a
+  backup undoes that.
 
 Checked on every call, which gets a 500 if one fails: that no total overflows, that a product isn't
 put in a row twice, and that each forecast that a scoreboard reads is filed under its own weeks.
@@ -242,15 +246,15 @@ Only tested:
   each score, and the order of rows.
 - That a handler passes the whole request to the proved code, and sends back its answer.
 - `mean_absolute_error`, `weeks_over`, `weeks_under`, and which way a half is rounded.
-- That each miss is added to its own week, and when a bias is flagged because most weeks miss the
-  same way.
+- Exactly when a bias is flagged because most weeks miss the same way.
 - `GET /orders`. It adds up an order by the same proved code, but choosing, sorting, paging and showing
   them are only tested, and so is that the list adds up to the top row.
 - That a row has no `orders` at a deadline without them.
 - That a scoreboard's memory doesn't grow with how often forecasts or sales were sent. Its time does.
-- That a batch or a withdrawal isn't dated later than it came, that a valid batch is accepted, which
-  refusal a withdrawal gets, and the `status` in `GET /forecasts`.
-- Telling a planner from a model, who may call what, and surviving crashes and races.
+- That a batch or a withdrawal isn't dated later than it came, which refusal a withdrawal gets, and
+  the `status` in `GET /forecasts`.
+- Matching a key to its account, telling a planner from a model, who may call what, and surviving
+  crashes and races.
 
 Whole replies are also compared with a plain scoreboard, over two years of random posts. That uses
 every parameter, and deadlines of 1, 14, 87 and 400 days, three of which don't fall at midnight. It
