@@ -12,6 +12,9 @@ pub data Team { stat: TestClient, ann: TestClient, bo: TestClient, erp: TestClie
 // The deadline `timber` has orders of four weeks, and this is the cutoff for W01 to W04.
 pub const first_cutoff = "2029-10-05T16:00:00.000Z"
 
+// A month before that.
+pub const sent_at = "2029-09-03T00:00:00.000Z"
+
 pub fn with_timber(scene: fn(Team)) {
   with_catalog(() => {
     set_up("/products/oslo", `{"name":"Oslo","group":"seating"}`)

@@ -3,13 +3,10 @@ import ./board { Row }
 import ./scenes { add_account, admin, forecast, forecast_all, sell, take_back }
 import ./state { Issue }
 import ./tally { Counts }
-import ./timber { Team, ask, first_cutoff, go_to, run_of, top_orders, top_row, with_timber }
+import ./timber { Team, ask, first_cutoff, go_to, run_of, sent_at, top_orders, top_row, with_timber }
 import ./units { Units, whole }
 
 with scenarios
-
-// A month before the first cutoff.
-const sent_at = "2029-09-03T00:00:00.000Z"
 
 // Forecasts oslo's first week of 2030, and returns the batch.
 fn send(client: TestClient, units: Int) -> Int {
