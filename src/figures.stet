@@ -26,7 +26,7 @@ pub spec fn Figure.of_week(self, outcome: Outcome) -> Int {
   match (self, outcome) {
     (:scored, :scored(_))
       | (:out_of_stock, :out_of_stock)
-      | (:awaiting_sales, :awaiting_sales)
+      | (:awaiting_sales, :awaiting_sales(_))
       | (:incomplete, :incomplete(_)) => 1
     (:missing(at), :incomplete(offers)) => one_if(at < offers.size and offers[at] is none)
     (:sold, :scored(week)) => 100 * week.sold

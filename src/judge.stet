@@ -38,8 +38,8 @@ fn Cell.adjusted_by(self) -> Origin? {
 }
 
 pub type Outcome =
-  | unplanned  // no sales report, and no forecast in force
-  | awaiting_sales
+  | unplanned                              // no sales report, and no forecast in force
+  | awaiting_sales(could_be_scored: Bool)  // which it could if every contender forecast it
   | out_of_stock
   | incomplete(forecasts: List<ForecastUnits?>)
   | scored(Comparison)
@@ -90,11 +90,16 @@ pub fn judge(contenders: [Contender], cell: Cell) -> Outcome {
       and every at, contender in contenders { contender.forecast(cell) == offered[at] }
   }
 
-  claim (result is :awaiting_sales) == (cell.reports.is_empty() and cell.is_planned())
+  claim if result is :awaiting_sales(could_be_scored) {
+    could_be_scored == every contender in contenders { contender.forecast(cell) is not none }
+  }
+
+  claim (result is :awaiting_sales(_)) == (cell.reports.is_empty() and cell.is_planned())
   claim (result is :unplanned) == (cell.reports.is_empty() and not cell.is_planned())
 
   report = cell.reports.last() else {
-    return if cell.is_planned() { :awaiting_sales } else { :unplanned }
+    if not cell.is_planned() { return :unplanned }
+    return :awaiting_sales(contenders.all(contender => contender.forecast(cell) is not none))
   }
 
   if report.out_of_stock { return :out_of_stock }

@@ -20,7 +20,8 @@ test "a real zero is scored, and a week without stock or without a report isn't"
 
   expect outcome(forecasts, [sold(each(0, 4), out_of_stock: true)]) == :out_of_stock
   expect outcome([], [sold(0, out_of_stock: true)]) == :out_of_stock
-  expect outcome(forecasts, []) == :awaiting_sales
+  expect outcome(forecasts, []) == :awaiting_sales(could_be_scored: true)
+  expect outcome([sent("ann", 10)], []) == :awaiting_sales(could_be_scored: false)
 }
 
 test "the last report decides" {

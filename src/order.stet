@@ -75,7 +75,7 @@ pub proof fn status_follows_weeks(order: Order, weeks: [Outcome]) {
   prove Figure.out_of_stock.in_tally(order.tally) == total_of(:out_of_stock, weeks)
   prove Figure.incomplete.in_tally(order.tally) == total_of(:incomplete, weeks)
   prove counts.scored == weeks.count(week => week is :scored(_))
-  prove counts.awaiting_sales == weeks.count(week => week is :awaiting_sales)
+  prove counts.awaiting_sales == weeks.count(week => week is :awaiting_sales(_))
   prove counts.out_of_stock == weeks.count(week => week is :out_of_stock)
   prove counts.incomplete == weeks.count(week => week is :incomplete(_))
 }

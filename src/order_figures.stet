@@ -23,8 +23,15 @@ pub spec fn total_of(figure: Figure, weeks: [Outcome]) -> Int {
 }
 
 pub spec fn status_of(weeks: [Outcome]) -> Status {
-  if weeks.any(week => week is :awaiting_sales) { return :open }
-  if weeks.any(week => week is :scored(_)) { return :scored }
+  if weeks.any(week => week is :scored(_)) {
+    return if weeks.any(week => week is :awaiting_sales(could_be_scored: true)) {
+      :open
+    } else {
+      :scored
+    }
+  }
+
+  if weeks.any(week => week is :awaiting_sales(_)) { return :open }
   if weeks.all(week => week is :unplanned) { :uncounted } else { :excluded }
 }
 

@@ -13,7 +13,13 @@ fn orders_in(weeks: [Played], question: Question) -> List<PlainOrder> {
 }
 
 fn PlainOrder.scored(self) -> List<Played> { @weeks.filter(it => it.is_scored()) }
-fn PlainOrder.is_open(self) -> Bool { @weeks.any(it => it.is_awaited()) }
+
+fn PlainOrder.is_open(self) -> Bool {
+  awaited = @weeks.filter(it => it.is_awaited())
+  if @scored().is_empty() { return not awaited.is_empty() }
+  awaited.any(it => not it.offers.has(none))
+}
+
 fn PlainOrder.is_scored(self) -> Bool { not @is_open() and not @scored().is_empty() }
 
 fn PlainOrder.is_excluded(self) -> Bool {

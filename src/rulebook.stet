@@ -75,10 +75,12 @@ pub spec fn Evidence.offer(self, contender: Contender) -> ForecastUnits? {
 pub spec fn Evidence.outcome(self, contenders: [Contender]) -> Outcome {
   require @earlier_demand.size <= 1 << 48, contenders.size <= 1 << 48
 
-  report = @last_report else return if @in_force.is_empty() { :unplanned } else { :awaiting_sales }
-  if report.out_of_stock { return :out_of_stock }
-
   offers = contenders.map(contender => @offer(contender))
+  report = @last_report else {
+    return if @in_force.is_empty() { :unplanned } else { :awaiting_sales(not offers.has(none)) }
+  }
+
+  if report.out_of_stock { return :out_of_stock }
   if offers.has(none) { return :incomplete(offers) }
 
   :scored(Comparison {

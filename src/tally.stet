@@ -35,7 +35,7 @@ pub fn Tally.add(edit self, outcome: Outcome) {
   // Each week is counted once, as what it was.
   claim @counts.scored == old @counts.scored + one_if(outcome is :scored(_))
   claim @counts.out_of_stock == old @counts.out_of_stock + one_if(outcome is :out_of_stock)
-  claim @counts.awaiting_sales == old @counts.awaiting_sales + one_if(outcome is :awaiting_sales)
+  claim @counts.awaiting_sales == old @counts.awaiting_sales + one_if(outcome is :awaiting_sales(_))
   claim @counts.incomplete == old @counts.incomplete + one_if(outcome is :incomplete(_))
 
   // A scored week goes into every contender's totals, and any other week goes into nobody's.
@@ -59,7 +59,7 @@ pub fn Tally.add(edit self, outcome: Outcome) {
 
   match outcome {
     :unplanned => {}
-    :awaiting_sales => @counts.awaiting_sales += 1
+    :awaiting_sales(_) => @counts.awaiting_sales += 1
     :out_of_stock => @counts.out_of_stock += 1
     :incomplete(forecasts) => {
       @counts.incomplete += 1

@@ -24,7 +24,7 @@ test "weeks that aren't scored are only counted" {
   for outcome in [
     Outcome.out_of_stock,
     :out_of_stock,
-    :awaiting_sales,
+    :awaiting_sales(each(false, true)),
     :unplanned,
     :incomplete([5, none]),
   ] {

@@ -3,7 +3,9 @@ import ./board { Row }
 import ./scenes { add_account, admin, forecast, forecast_all, sell, take_back }
 import ./state { Issue }
 import ./tally { Counts }
-import ./timber { Team, ask, first_cutoff, go_to, run_of, sent_at, top_orders, top_row, with_timber }
+import ./timber {
+  Team, ask, first_cutoff, go_to, run_of, sent_at, top_orders, top_row, with_timber,
+}
 import ./units { Units, whole }
 
 with scenarios
