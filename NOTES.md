@@ -32,6 +32,8 @@
     whose `value_added` is the model's error on orders less the adjusted plan's.
 15. Only its sender can withdraw a batch, and it's withdrawn whole or not at all.
 16. A withdrawal is never undone or backdated.
+17. A model that isn't competing never changes any contender's or planner's figures, by week or by
+    order.
 
 ## Other rules
 - A deadline is a lead time before each sales week or each order, and never a one-off date.

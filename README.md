@@ -138,9 +138,11 @@ An order is one product's run of weeks, in all the chosen markets together. A co
 total forecast for the order's scored weeks, less what they sold. At such a deadline, each row of the
 scoreboard also has `orders`:
 
-- **`open`** counts the orders that have a week awaiting sales. Of the rest, **`scored`** counts those
-  with a scored week, and **`excluded`** those with only weeks that were out of stock or incomplete.
-  Only scored orders go into the figures below, and into `sold`.
+- **`open`** counts the orders that have a week awaiting sales. Once an order has a scored week, it
+  only waits for weeks that could still be scored, which are those that every contender forecast in
+  that market, baselines included. Of the rest, **`scored`** counts those with a scored week, and
+  **`excluded`** those with only weeks that were out of stock or incomplete. Only scored orders go into
+  the figures below, and into `sold`.
 - **`scores`** has each contender's `surplus` and `shortfall`, which add up its misses on each side,
   and `absolute_error`, which is both. So misses cancel within an order, and never between orders.
   `error_percent` and `gain_over_baseline_percent` follow as they do weekly.
@@ -188,6 +190,9 @@ Proved about a scoreboard, from the stored rows up to its totals:
   model's.
 - Forecasts and withdrawals that are dated after a week's deadline change nothing about how that week
   is scored or counted, however many there are.
+- Forecasts from a model that isn't competing change none of the totals named below, by week or by
+  order, except the counts of `awaiting_sales`, `open` and `excluded`. That they change no other figure,
+  such as a planner's share of an order or a persistent bias, is only tested.
 - Each baseline is what's described above, to the nearest hundredth. Sales that are dated after the
   deadline change no baseline's forecast.
 - `last_year` only competes if the week that it repeats has ended by the deadline.

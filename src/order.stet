@@ -11,25 +11,33 @@ import ./units { Units, whole }
 // How far a planner's forecasts that stood moved an order's total, and when the last of them came.
 data Step { change: Units, last_batch: Int }
 
-pub type Order { pub readonly tally: Tally, steps: Map<Text, Step> = Map() }
+pub type Order {
+  pub readonly tally: Tally,
+  awaits_a_score: Bool = false,  // whether a week that awaits its sales could still be scored
+  steps: Map<Text, Step> = Map(),
+}
   claim @tally.totals.size >= 2
     and @steps.values().sum(step => step.change.units)
       == @tally.totals[adjusted_at].forecast.units - @tally.totals[model_at].forecast.units
 
 // Whether its counts, its sales and every contender's totals all come from just these weeks.
 pub spec fn Order.covers(self, weeks: [Outcome]) -> Bool {
-  every figure: Figure {
-    if figure.is_tallied() { figure.in_tally(@tally) == total_of(figure, weeks) }
-  }
+  @awaits_a_score == weeks.any(week => week is :awaiting_sales(could_be_scored: true))
+    and every figure: Figure {
+      if figure.is_tallied() { figure.in_tally(@tally) == total_of(figure, weeks) }
+    }
 }
 
 // Whether it's `before` with these weeks added.
 pub spec fn Order.extends(self, before: Order, weeks: [Outcome]) -> Bool {
-  every figure: Figure {
-    if figure.is_tallied() {
-      figure.in_tally(@tally) == figure.in_tally(before.tally) + total_of(figure, weeks)
+  @awaits_a_score
+      == (before.awaits_a_score
+        or weeks.any(week => week is :awaiting_sales(could_be_scored: true)))
+    and every figure: Figure {
+      if figure.is_tallied() {
+        figure.in_tally(@tally) == figure.in_tally(before.tally) + total_of(figure, weeks)
+      }
     }
-  }
 }
 
 fn Order.add_all(edit self, outcomes: [Outcome]) {
@@ -41,6 +49,8 @@ fn Order.add_all(edit self, outcomes: [Outcome]) {
 
 fn Order.add(edit self, outcome: Outcome) {
   proved require is_credited(outcome)
+  claim @awaits_a_score
+    == (old @awaits_a_score or outcome is :awaiting_sales(could_be_scored: true))
   claim every figure: Figure {
     if figure.is_tallied() {
       figure.in_tally(@tally) == figure.in_tally(old @tally) + figure.of_week(outcome)
@@ -48,6 +58,7 @@ fn Order.add(edit self, outcome: Outcome) {
   }
 
   @tally.add(outcome)
+  if outcome is :awaiting_sales(could_be_scored: true) { @awaits_a_score = true }
   :scored(week) = outcome else return
   origin = week.adjusted_by else return
 
@@ -60,8 +71,11 @@ pub type Status = open | scored | excluded | uncounted
 
 pub fn Order.status(self) -> Status {
   weeks = @tally.counts
+  if weeks.scored > 0 {
+    return if @awaits_a_score { :open } else { :scored }
+  }
+
   if weeks.awaiting_sales > 0 { return :open }
-  if weeks.scored > 0 { return :scored }
   if weeks.out_of_stock > 0 or weeks.incomplete > 0 { :excluded } else { :uncounted }
 }
 
