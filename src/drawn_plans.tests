@@ -79,3 +79,26 @@ test "a model that isn't competing changes no contender's or planner's figures" 
     expect new_orders.scores == orders.scores and new_orders.adjustments == orders.adjustments
   }
 }
+
+// The planner who's credited with a spot, if it's scored.
+fn credited_with(state: State, spot: Spot) -> Text? {
+  outcome = one_order.outcomes(state, "chair", spot.market)[spot.week - one_order.first]
+  :scored(week) = outcome else return none
+  week.adjusted_by?.planner
+}
+
+test "repeating a number that's credited to another planner changes nobody's credit" (
+  posts: List<Post>,
+  sales: List<(Spot, Few)>,
+) {
+  var state = play(posts, sales)
+  before = score(state)
+  for spot in Spot.all {
+    plan = posts.last_where(it => it.spot == spot and it.sender is not :stat) else continue
+    for planner in ["ann", "bo", "cy"] {
+      if credited_with(state, spot) == planner { continue }
+      send(edit state, planner, spot, plan.units)
+      expect score(state) == before
+    }
+  }
+}

@@ -136,15 +136,22 @@ fn Posts.played(self, spot: Spot, question: Question) -> Played {
     else => remaining.last_where(it => it.who == name)?.hundredths
   })
 
+  credited = credited_forecast(remaining.filter(it => it.is_planner))
   Played {
     product: spot.product,
     week: spot.week,
     is_planned: not remaining.is_empty(),
     report: @sales.get(spot)?.last(),
     offers,
-    planner: adjustment?.who,
-    planner_batch: adjustment?.batch,
+    planner: credited?.who,
+    planner_batch: credited?.batch,
   }
+}
+
+// In the last run of equal units, the last forecast from whoever began it.
+fn credited_forecast(adjustments: [Issued]) -> Issued? {
+  run = try adjustments.chunks_by(it => it.hundredths).last()
+  run.last_where(it => it.who == run[0].who)
 }
 
 fn Posts.was_withdrawn(self, batch: Int, deadline: Moment) -> Bool {

@@ -57,8 +57,22 @@ pub spec fn Evidence.adjustment(self) -> Forecast? {
 }
 
 pub spec fn Evidence.adjusted_by(self) -> Origin? {
-  forecast = try @adjustment()
-  Origin { planner: forecast.source, batch: forecast.batch }
+  credit_for(@in_force.filter(forecast => forecast.is_adjustment))
+}
+
+// The planner who began the last unbroken run of equal units, and their own last batch in it.
+pub spec fn credit_for(adjustments: [Forecast]) -> Origin? {
+  units = (try adjustments.last()).units
+  start = if adjustments.find_last_where(it => it.units != units) is some(at) { at + 1 } else { 0 }
+  planner = (try adjustments.get(start)).source
+  Origin { planner, batch: (try adjustments.last_where(it => it.source == planner)).batch }
+}
+
+// Repeating a number that's credited to another planner changes nobody's credit, or their turn.
+pub proof fn repeat_changes_no_credit(adjustments: [Forecast], repeat: Forecast) {
+  require adjustments.last()?.units == repeat.units
+  require credit_for(adjustments)?.planner != repeat.source
+  claim credit_for(adjustments + [repeat]) == credit_for(adjustments)
 }
 
 // The forecast that a contender is scored on. `Baseline.forecast` has claims of its own.
