@@ -34,6 +34,7 @@
 16. A withdrawal is never undone or backdated.
 17. A model that isn't competing never changes any contender's or planner's figures, by week or by
     order.
+18. Repeating a number that's credited to another planner changes nobody's credit.
 
 ## Other rules
 - A deadline is a lead time before each sales week or each order, and never a one-off date.
@@ -44,9 +45,9 @@
 - A forecast or a withdrawal that arrives in the deadline's own millisecond is on time.
 - An adjustment stands even if the model posts again, or withdraws its own forecast.
 - A withdrawal takes no batch number. Anything in its path that isn't a number is an `unknown_batch`.
-- Of several planners on one week, only the last whose forecast stood is credited in `adjustments`.
+- A planner who repeats the model's number is credited with it, and makes `no_difference`.
 - A planner's turn in an order goes by their forecasts in its scored weeks and the chosen markets. One
-  for a week without stock, say, or one that another planner replaced, doesn't move it.
+  for a week without stock, say, or one that another planner changed, doesn't move it.
 - A planner whose changes to an order cancel out still takes a step, which makes `no_difference`.
 - A `first_week` that's moved by whole orders is still a change. A null `order_weeks` or `first_week`
   is the same as leaving it out, and the 400 for having only one names the other.

@@ -108,6 +108,10 @@ The reply has a row for each group or product:
   `by_planner`. It counts those that `helped`, `hurt` or made `no_difference`. `value_added` is the
   model's error minus the planner's, so it's negative if they did harm.
 
+A week is credited to the planner who chose its number, and not to one who repeated it. Take the
+planners' forecasts for it that were sent and not withdrawn by the deadline, in order of arrival,
+replaced ones included. The credit goes to whoever began the last unbroken run of equal units.
+
 A figure that would divide by zero is null, and so is a percentage beyond about 9 × 10^16.
 
 Persistent bias goes by a contender's miss in each scored week, which is its forecast less the sales,
@@ -146,8 +150,9 @@ scoreboard also has `orders`:
 - **`scores`** has each contender's `surplus` and `shortfall`, which add up its misses on each side,
   and `absolute_error`, which is both. So misses cancel within an order, and never between orders.
   `error_percent` and `gain_over_baseline_percent` follow as they do weekly.
-- **`adjustments`** starts from the model's total for each order, and puts in the forecasts that stood,
-  a planner at a time. They go by the batch of each planner's last such forecast, earliest first.
+- **`adjustments`** starts from the model's total for each order, and puts in the weeks that each
+  planner is credited with, a planner at a time. They go by each planner's own last batch in those
+  weeks' runs, earliest first.
   Each step `helped`, `hurt` or made `no_difference`, and its `value_added` is how much it shrank the
   miss. So if two planners fill the same gap, the second does harm.
 
@@ -188,6 +193,8 @@ Proved about a scoreboard, from the stored rows up to its totals:
 - A model or a rival is scored on its last forecast that was on time, and whose batch hadn't been
   withdrawn by the deadline. The adjusted plan is the last such forecast from a planner, or else the
   model's.
+- An adjusted week is credited to whoever began its last run of equal units, with their own last batch
+  in that run. Another planner who repeats that number changes neither.
 - Forecasts and withdrawals that are dated after a week's deadline change nothing about how that week
   is scored or counted, however many there are.
 - Forecasts from a model that isn't competing change none of the totals named below, by week or by

@@ -5,7 +5,7 @@ import ./figures { Figure }
 import ./history { forecasts_in }
 import ./judge { Contender, Outcome }
 import ./order_figures { OrderFigure, status_of, total_of }
-import ./rulebook { Evidence, counts_at, evidence }
+import ./rulebook { Evidence, adjustments_in, counts_at, evidence }
 import ./series { SeriesKey, agree_on, same_rows }
 import ./standing { Forecast }
 import ./state { Issue, State, Withdrawals }
@@ -151,7 +151,13 @@ proof fn same_week(contest: Contest, a: State, b: State, product: Str, market: S
     contest.deadline.cutoff(week),
   )
 
+  planners_take_part(contenders, in_a.in_force)
+  planners_take_part(contenders, in_b.in_force)
   same_outcome(contenders, in_a, in_b)
+}
+
+proof fn planners_take_part(contenders: [Contender], forecasts: [Forecast]) {
+  claim adjustments_in(taking_part(contenders, forecasts)) == adjustments_in(forecasts)
 }
 
 proof fn same_in_force(contenders: [Contender], a: [Forecast], b: [Forecast], cutoff: Moment) {

@@ -3,8 +3,8 @@ import ./baseline { demand_by, known_demand, weeks_in_year }
 import ./deadline { Deadline }
 import ./history { forecasts_in, reports_in }
 import ./judge { Cell, Contender, Outcome, judge }
-import ./latest { same_forecasts_stood, same_reports_stood }
-import ./rulebook { Evidence, counts_at, evidence }
+import ./latest { Kept, same_forecasts_stood, same_reports_stood }
+import ./rulebook { Evidence, adjustments_in, counts_at, credit_for, evidence }
 import ./sales_report { SalesReport }
 import ./standing { Forecast }
 import ./state { State }
@@ -101,7 +101,7 @@ pub fn Contest.outcomes(self, state: State, product: Str, market: Str) -> List<O
   reports = history.sales(state, product, market, earliest, @last, @deadline)
 
   var outcomes = List<Outcome>()
-  for offset, forecasts in history.forecasts(state, product, market, @first, @last, @deadline) {
+  for offset, kept in history.forecasts(state, product, market, @first, @last, @deadline) {
     invariant outcomes.size == offset
     invariant every done, outcome in outcomes {
       outcome == @due(state, product, market, Week { number: @first + done })
@@ -112,7 +112,14 @@ pub fn Contest.outcomes(self, state: State, product: Str, market: Str) -> List<O
     at = week.number - earliest
     weeks_back = week.number - @deadline.run_start(week.number) + lookback
     earlier_demand = reports[..at].last_items(weeks_back).map(it => known_demand(it, cutoff))
-    cell = Cell { cutoff, forecasts, reports: reports[at], earlier_demand }
+    cell = Cell {
+      cutoff,
+      forecasts: kept.forecasts,
+      adjusted_by: kept.last_run?.origin,
+      reports: reports[at],
+      earlier_demand,
+    }
+
     spec stored = evidence(state, product, market, week, @deadline)
     prove cell.evidence().last_report == stored.last_report
     prove earlier_demand.size == stored.earlier_demand.size
@@ -127,6 +134,7 @@ pub fn Contest.outcomes(self, state: State, product: Str, market: Str) -> List<O
 
     spec all =
       forecasts_in(state.forecasts.entries(), state.withdrawals, product, market, week.number)
+    proof same_credit(kept, all, cutoff)
     proof same_outcome(@contenders, cell, all, stored)
     outcomes.push(judge(@contenders, cell))
   }
@@ -134,7 +142,7 @@ pub fn Contest.outcomes(self, state: State, product: Str, market: Str) -> List<O
   outcomes
 }
 
-// These two show that the versions that `history` leaves out make no difference.
+// These show that the versions that `history` leaves out make no difference.
 proof fn same_demand(kept: [SalesReport], all: [SalesReport], deadline: Deadline, week: Week) {
   spec cutoff = deadline.cutoff(week)
 
@@ -147,6 +155,12 @@ proof fn same_demand(kept: [SalesReport], all: [SalesReport], deadline: Deadline
     == kept.last_where(it => deadline.first_week_for(it.received_at) <= week.number)
   prove all.filter(it => it.received_at <= cutoff).last()
     == all.last_where(it => deadline.first_week_for(it.received_at) <= week.number)
+}
+
+proof fn same_credit(kept: Kept, all: [Forecast], cutoff: Moment) {
+  require kept.stands_for(all, cutoff)
+  claim same_forecasts_stood(kept.forecasts, all, cutoff)
+  claim kept.last_run?.origin == credit_for(adjustments_in(all.filter(it => counts_at(it, cutoff))))
 }
 
 proof fn same_outcome(contenders: [Contender], cell: Cell, all: [Forecast], stored: Evidence) {

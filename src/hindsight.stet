@@ -5,7 +5,7 @@ import ./contest { Contest }
 import ./deadline { Deadline, run_shares_its_cutoff }
 import ./history { forecasts_in, reports_in, withdrawal_of }
 import ./judge { Contender }
-import ./rulebook { Evidence, counts_at, evidence }
+import ./rulebook { Evidence, adjustments_in, counts_at, credit_for, evidence }
 import ./sales_report { SalesReport }
 import ./series { SeriesKey, agree_on, same_rows }
 import ./standing { Forecast }
@@ -50,6 +50,8 @@ pub proof fn late_forecasts_change_nothing(
 
   spec in_a = evidence(a, product, market, week, contest.deadline)
   spec in_b = evidence(b, product, market, week, contest.deadline)
+  credit_goes_by_what_was_sent(in_a.in_force)
+  credit_goes_by_what_was_sent(in_b.in_force)
   only_what_was_sent_matters(contest.contenders, in_a, in_b)
 }
 
@@ -179,6 +181,12 @@ proof fn same_in_force(
     prove in_a.filter(it => counts_at(it, cutoff)) == if counts { in_a } else { [] }
     prove in_b.filter(it => counts_at(it, cutoff)) == if counts { in_b } else { [] }
   }
+}
+
+proof fn credit_goes_by_what_was_sent(forecasts: [Forecast]) {
+  claim credit_for(adjustments_in(as_sent(forecasts))) == credit_for(adjustments_in(forecasts))
+
+  prove adjustments_in(as_sent(forecasts)) == as_sent(adjustments_in(forecasts))
 }
 
 proof fn only_what_was_sent_matters(contenders: [Contender], a: Evidence, b: Evidence) {

@@ -1,6 +1,6 @@
 // Reads what's been posted about one product in one market.
 import ./deadline { Deadline }
-import ./latest { same_forecasts_stood, same_reports_stood }
+import ./latest { Kept, same_reports_stood }
 import ./sales_report { SalesReport }
 import ./series { SeriesKey, is_between }
 import ./standing { Forecast }
@@ -111,8 +111,8 @@ pub fn all_forecasts(state: State, product: Str, market: Str, week: WeekNumber) 
   found
 }
 
-// Returns a list for each week from `first` to `last`, in the order that its forecasts arrived. It
-// leaves out those that can't matter at `deadline`.
+// Returns the forecasts for each week from `first` to `last`, in the order that they arrived. It
+// keeps only what can matter at `deadline`.
 pub fn forecasts(
   state: State,
   product: Str,
@@ -120,25 +120,23 @@ pub fn forecasts(
   first: WeekNumber,
   last: WeekNumber,
   deadline: Deadline,
-) -> List<List<Forecast>> {
+) -> List<Kept> {
   require first <= last
   claim result.size == last - first + 1
   claim every at, found in result {
-    same_forecasts_stood(
-      found,
+    found.stands_for(
       forecasts_in(state.forecasts.entries(), state.withdrawals, product, market, first + at),
       deadline.cutoff(Week { number: first + at }),
     )
   }
 
   cutoffs = List.filled_by(last - first + 1, at => deadline.cutoff(Week { number: first + at }))
-  var weeks = List.filled(last - first + 1, List<Forecast>())
+  var weeks = List.filled(last - first + 1, Kept {})
   var reader = series.between(state.forecasts, product, market, block_of(first), block_of(last))
   while reader.next() is some((key, issue)) {
     invariant weeks.size == last - first + 1
     invariant every at, found in weeks {
-      same_forecasts_stood(
-        found,
+      found.stands_for(
         forecasts_in(reader.rows[..reader.done], state.withdrawals, product, market, first + at),
         cutoffs[at],
       )
@@ -150,8 +148,7 @@ pub fn forecasts(
       invariant weeks.size == last - first + 1
       invariant every at, found in weeks {
         added = forecasts_among(issue.points[..seen], issue, key.3, withdrawn_at, first + at)
-        same_forecasts_stood(
-          found,
+        found.stands_for(
           forecasts_in(before, state.withdrawals, product, market, first + at) + added,
           cutoffs[at],
         )

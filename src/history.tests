@@ -6,6 +6,7 @@ import ./board { Row }
 import ./contest { Contest }
 import ./deadline { Deadline }
 import ./hierarchy { Entry, Place }
+import ./units { ForecastUnits }
 import ./week { Week }
 
 const small_memory = tasks.Limits { memory: 256 << 10 }
@@ -21,9 +22,14 @@ const quarter = Contest {
 const early = Week { number: quarter.first - 5 }.start()
 const late = Week { number: quarter.last }.end()
 
-fn forecast_quarter(edit state: State, source: Str, received_at: Moment) {
+fn forecast_quarter(
+  edit state: State,
+  source: Str,
+  received_at: Moment,
+  units: ForecastUnits = 10,
+) {
   (batch, _) = state.stamp_batch(received_at)
-  points = List.filled_by(13, at => Point { week: quarter.first + at, units: 10 })
+  points = List.filled_by(13, at => Point { week: quarter.first + at, units })
   issue = Issue { source, is_adjustment: source != "stat", received_at, points }
   state.forecasts.insert(("chair", "SE", block_of(quarter.first), batch), issue)
 }
@@ -83,7 +89,7 @@ test "a scoreboard needs no more memory however many batches are withdrawn" {
   withdrawn_at = each(early, late)
   var state = played_quarter()
   for _ in 0..3_000 {
-    forecast_quarter(edit state, "bo", early)
+    forecast_quarter(edit state, "bo", early, units: 11)
     state.withdrawals.insert(state.last_batch, withdrawn_at)
   }
 

@@ -1,6 +1,7 @@
 // Decides whether one product's week in one market is scored, and with which forecasts. It decides
 // once for all the contenders, so that none is scored on a week that another isn't.
 import ./baseline { Baseline }
+import ./credit { Origin }
 import ./rulebook { Evidence }
 import ./sales_report { SalesReport }
 import ./standing { Forecast, standing, standing_adjustment }
@@ -16,6 +17,7 @@ pub type Contender =
 pub data Cell {
   cutoff: Moment,
   forecasts: [Forecast],
+  adjusted_by: Origin?,
   reports: [SalesReport],
   earlier_demand: [SoldUnits?],  // of the weeks before this one, as it was known at the cutoff
 }
@@ -23,6 +25,7 @@ pub data Cell {
 pub spec fn Cell.evidence(self) -> Evidence {
   Evidence {
     in_force: @forecasts.filter(forecast => forecast.is_in_force(@cutoff)),
+    adjusted_by: @adjusted_by,
     last_report: @reports.last(),
     earlier_demand: @earlier_demand,
   }
@@ -30,22 +33,12 @@ pub spec fn Cell.evidence(self) -> Evidence {
 
 fn Cell.is_planned(self) -> Bool { @forecasts.any(forecast => forecast.is_in_force(@cutoff)) }
 
-fn Cell.adjusted_by(self) -> Origin? {
-  claim result == @evidence().adjusted_by()
-
-  adjustment = @forecasts[try standing_adjustment(@forecasts, @cutoff)]
-  Origin { planner: adjustment.source, batch: adjustment.batch }
-}
-
 pub type Outcome =
   | unplanned                              // no sales report, and no forecast in force
   | awaiting_sales(could_be_scored: Bool)  // which it could if every contender forecast it
   | out_of_stock
   | incomplete(forecasts: List<ForecastUnits?>)
   | scored(Comparison)
-
-// Who sent the adjustment that stood, and in which batch.
-pub data Origin { planner: Text, batch: Int }
 
 // `forecasts` has one for each contender.
 pub data Comparison { sold: SoldUnits, forecasts: List<ForecastUnits>, adjusted_by: Origin? }
@@ -84,7 +77,7 @@ pub fn judge(contenders: [Contender], cell: Cell) -> Outcome {
       and every at, contender in contenders { contender.forecast(cell) == comparison.forecasts[at] }
   }
 
-  claim if result is :scored(comparison) { comparison.adjusted_by == cell.adjusted_by() }
+  claim if result is :scored(comparison) { comparison.adjusted_by == cell.adjusted_by }
   claim if result is :incomplete(offered) {
     offered.size == contenders.size
       and every at, contender in contenders { contender.forecast(cell) == offered[at] }
@@ -108,7 +101,7 @@ pub fn judge(contenders: [Contender], cell: Cell) -> Outcome {
   var forecasts = List<ForecastUnits>()
   for forecast in offered { forecasts.push(forecast else return :incomplete(offered)) }
 
-  :scored(Comparison { sold: report.units, forecasts, adjusted_by: cell.adjusted_by() })
+  :scored(Comparison { sold: report.units, forecasts, adjusted_by: cell.adjusted_by })
 }
 
 // A forecast that arrives after the deadline changes nothing about a week: not anyone's forecast,

@@ -1,3 +1,5 @@
+import ./credit { Run, run_after }
+
 const cutoff = Moment.from_seconds(1_800_000_000)
 const contenders: List<Contender> = [:account("stat"), :adjusted("stat"), :baseline(:last_week)]
 
@@ -10,7 +12,16 @@ fn sold(units: SoldUnits, out_of_stock: Bool = false) -> SalesReport {
 }
 
 fn outcome(forecasts: [Forecast], reports: [SalesReport]) -> Outcome {
-  judge(contenders, Cell { cutoff, forecasts, reports, earlier_demand: [7] })
+  var run: Run? = none
+  for forecast in forecasts { run = run_after(run, forecast, cutoff) }
+
+  judge(contenders, Cell {
+    cutoff,
+    forecasts,
+    adjusted_by: run?.origin,
+    reports,
+    earlier_demand: [7],
+  })
 }
 
 test "a real zero is scored, and a week without stock or without a report isn't" {

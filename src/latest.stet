@@ -1,5 +1,6 @@
 // Keeps just the versions of a week's forecasts and sales that a score can depend on, so that a
 // scoreboard's memory doesn't grow with how often they were sent.
+import ./credit { Run, is_last_run, run_after, run_keeps_up }
 import ./deadline { Deadline }
 import ./sales_report { SalesReport }
 import ./standing { Forecast }
@@ -16,28 +17,42 @@ pub spec fn same_forecasts_stood(kept: [Forecast], all: [Forecast], cutoff: Mome
     }
 }
 
+// All that a score needs of a week's forecasts.
+pub data Kept { forecasts: List<Forecast> = [], last_run: Run? = none }
+
+pub spec fn Kept.stands_for(self, all: [Forecast], cutoff: Moment) -> Bool {
+  opaque
+  same_forecasts_stood(@forecasts, all, cutoff) and is_last_run(@last_run, all, cutoff)
+}
+
 // Adds a week's next forecast, in place of its sender's last one if both or neither were in force
 // at `cutoff`.
-pub fn add_forecast(edit kept: List<Forecast>, take next: Forecast, cutoff: Moment) {
-  claim same_forecasts_stood(kept, old kept + [old next], cutoff)
+pub fn add_forecast(edit kept: Kept, take next: Forecast, cutoff: Moment) {
+  claim same_forecasts_stood(kept.forecasts, old kept.forecasts + [old next], cutoff)
+  claim kept.last_run == run_after(old kept.last_run, old next, cutoff)
 
-  kept.retain(
+  kept.last_run = run_after(kept.last_run.take(), next, cutoff)
+  kept.forecasts.retain(
     it => it.source != next.source
       or it.is_adjustment != next.is_adjustment
       or it.is_in_force(cutoff) != next.is_in_force(cutoff)
   )
-  kept.push(next)
+  kept.forecasts.push(next)
 }
 
 pub proof fn forecasts_keep_up(
-  was: [Forecast],
-  kept: [Forecast],
+  was: Kept,
+  kept: Kept,
   all: [Forecast],
   next: Forecast,
   cutoff: Moment,
 ) {
-  require same_forecasts_stood(was, all, cutoff), same_forecasts_stood(kept, was + [next], cutoff)
-  claim same_forecasts_stood(kept, all + [next], cutoff)
+  require was.stands_for(all, cutoff)
+  require same_forecasts_stood(kept.forecasts, was.forecasts + [next], cutoff)
+  require kept.last_run == run_after(was.last_run, next, cutoff)
+  claim kept.stands_for(all + [next], cutoff)
+
+  run_keeps_up(was.last_run, all, next, cutoff)
 }
 
 // Whether both lists have the same last report, now and each time that `deadline` came round.

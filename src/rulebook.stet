@@ -1,9 +1,10 @@
 // What a week's outcome should be, for claims to compare the code with. It's written from README.md
 // and NOTES.md, and shares no helper with the code that chooses forecasts. Keep it that way.
 import ./baseline { demand_by }
+import ./credit { Origin }
 import ./deadline { Deadline }
 import ./history { forecasts_in, reports_in }
-import ./judge { Comparison, Contender, Origin, Outcome }
+import ./judge { Comparison, Contender, Outcome }
 import ./sales_report { SalesReport }
 import ./standing { Forecast }
 import ./state { State }
@@ -13,6 +14,7 @@ import ./week { Week }
 // All that a week's outcome may depend on.
 pub spec data Evidence {
   in_force: [Forecast],  // sent and not withdrawn by the cutoff, in the order that they arrived
+  adjusted_by: Origin?,
   last_report: SalesReport?,
   earlier_demand: [SoldUnits?],
 }
@@ -38,8 +40,10 @@ pub spec fn evidence(
   forecasts =
     forecasts_in(state.forecasts.entries(), state.withdrawals, product, market, week.number)
   deadline_week = (7 * deadline.run_start(week.number) - deadline.lead_days).floor_div(7)
+  in_force = forecasts.filter(forecast => counts_at(forecast, cutoff))
   Evidence {
-    in_force: forecasts.filter(forecast => counts_at(forecast, cutoff)),
+    in_force,
+    adjusted_by: credit_for(adjustments_in(in_force)),
     last_report: reports_in(state.sales.entries(), product, market, week.number).last(),
     earlier_demand: range_list(max(deadline_week - 52, 0), week.number).map(earlier => {
       reports = reports_in(state.sales.entries(), product, market, earlier)
@@ -56,8 +60,8 @@ pub spec fn Evidence.adjustment(self) -> Forecast? {
   @in_force.last_where(forecast => forecast.is_adjustment)
 }
 
-pub spec fn Evidence.adjusted_by(self) -> Origin? {
-  credit_for(@in_force.filter(forecast => forecast.is_adjustment))
+pub spec fn adjustments_in(forecasts: [Forecast]) -> [Forecast] {
+  forecasts.filter(forecast => forecast.is_adjustment)
 }
 
 // The planner who began the last unbroken run of equal units, and their own last batch in it.
@@ -100,6 +104,6 @@ pub spec fn Evidence.outcome(self, contenders: [Contender]) -> Outcome {
   :scored(Comparison {
     sold: report.units,
     forecasts: offers.map(offer => offer else 0),
-    adjusted_by: @adjusted_by(),
+    adjusted_by: @adjusted_by,
   })
 }
