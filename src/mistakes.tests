@@ -1,6 +1,6 @@
 // A request is refused if the service would otherwise ignore a part of it.
-import server/scenarios { Reply, anonymous }
-import ./scenes { admin, forecast_all }
+import server/scenarios { Reply, anonymous, served_routes }
+import ./scenes { add_account, admin, forecast_all }
 import ./timber { ask, go_to, run_of, sent_at, with_timber }
 
 with scenarios
@@ -51,5 +51,81 @@ test "a misspelled filter is refused, once the caller is known" {
 
     expect ask("/orders", options: "&depth=2").status() == 200
     expect anonymous().get("/healthz?probe=1").status() == 200
+  })
+}
+
+// As README.md gives them. A route that isn't listed takes none.
+table parameters_of(route: Str) -> Str {
+  "GET /products"   => "from limit"
+  "GET /sales"      => "product market week"
+  "GET /forecasts"  => "product market week deadline"
+  "GET /scoreboard" => "deadline from to model rival baseline group depth product market"
+  "GET /orders"     => "deadline from to model rival baseline group depth product market sort limit offset"
+  else              => ""
+}
+
+// The method and a path for each route that needs a key, including any that's added later.
+fn keyed_routes() -> List<(Text, Text)> {
+  served_routes()
+    .filter(((_, pattern)) => pattern != "/healthz")
+    .map(((method, pattern)) => (copy method, pattern.replace(":id", "x").replace(":batch", "1")))
+}
+
+test "every route refuses exactly the parameters that it doesn't take, after the key and the role" {
+  set_time_limit(2m)
+  with_timber(team => {
+    names = "{parameters_of("GET /orders")} week id batch Market markets marke rival[]"
+    callers = [anonymous(), admin(), team.stat, team.erp, add_account("boss", "manager")]
+    expect keyed_routes().size >= 18
+    for (method, path) in keyed_routes() {
+      taken = parameters_of("{method} {path}").words().list()
+      for caller in callers {
+        usual = caller.call(method, path, "")
+        if usual.status() is 401 | 403 {
+          expect caller.call(method, "{path}?stray=1", "").body == usual.body
+          continue
+        }
+
+        for name in names.words() {
+          reply = caller.call(method, "{path}?{name}=1&last=1", "")
+          expect_unknown(reply, if taken.has(name) { "last" } else { name })
+        }
+      }
+    }
+  })
+}
+
+test "a parameter goes by its decoded name, even if it has no value" {
+  with_timber(_ => {
+    for (options, name) in [
+      ("&markets", "markets"),
+      ("&markets=", "markets"),
+      ("&%4Darket=SE", "Market"),
+      ("&market+=SE", "market "),
+    ] {
+      expect_unknown(ask("/scoreboard", options: options), name)
+    }
+
+    expect ask("/scoreboard", options: "&=SE").text_at("error") == "unknown_parameter"
+    expect ask("/scoreboard", options: "&%6Darket=FR").text_at("error") == "unknown_market"
+    expect ask("/scoreboard", options: "&&").status() == 200
+    expect admin().get("/markets?").status() == 200
+  })
+}
+
+test "a batch is withdrawn exactly when the body is empty or an empty object" {
+  opening = each("", " ", "\{", "[", `{"weeks":[]`, `{"":null`, "null", "weeks=2030-W01")
+  ending = each("", "}", " }\n", "]", "}}")
+  with_timber(team => {
+    go_to(sent_at)
+    forecast_all(team.stat, run_of([10; 4]))
+    body = "{opening}{ending}"
+    reply = team.stat.post("/batches/1/withdraw", body)
+    if body == "" or body == `{}` or body == "\{ }\n" {
+      expect reply.status() == 200 and statuses().all(status => status == "withdrawn")
+    } else {
+      expect reply.status() == 400 and reply.text_at("error") == "unexpected_body"
+      expect statuses().all(status => status == "stood")
+    }
   })
 }
