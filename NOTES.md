@@ -1,17 +1,11 @@
 # Notes
 
 ## Open questions about the spec
-- Should a batch that's withdrawn after a deadline leave that deadline's score? The ticket on
-  withdrawals says that scores pass over a withdrawn batch, and its cases all withdraw in time. But
-  SPEC.md scores the forecast that stood at the deadline, and a sender who could withdraw later could
-  wait for the sales, and then take back their misses or pick the best of several versions. So rules 1
-  and 12 come first. A late withdrawal is accepted and shows its `withdrawn_at`, but at a deadline that
-  had passed, the forecast keeps its score and its `status`. So a wrong file that's noticed too late
-  stays in those scores.
+None.
 
 ## Rules that must always hold
 1. A forecast that arrives after a deadline never changes that deadline's score, and nor does a
-   withdrawal.
+   withdrawal. A late withdrawal is accepted, and leaves each forecast's `status` there as it was.
 2. Competing forecasts are scored on exactly the same products, markets and weeks.
 3. A week without stock is never scored, and is always counted.
 4. A week that really sold nothing stays in the score. A week that nobody reported isn't a zero.
@@ -35,6 +29,7 @@
 17. A model that isn't competing never changes any contender's or planner's figures, by week or by
     order.
 18. Repeating a number that's credited to another planner changes nobody's credit.
+19. A refused withdrawal withdraws nothing.
 
 ## Other rules
 - A deadline is a lead time before each sales week or each order, and never a one-off date.
@@ -53,7 +48,11 @@
   is the same as leaving it out, and the 400 for having only one names the other.
 - Of several faults in a request for scores, the first of these is reported: the number of weeks, the
   contenders, an unknown deadline, `baseline_unavailable`, `partial_order` or `no_orders`, and then the
-  product, group and market. `GET /orders` ignores `depth`, like any parameter that it doesn't know.
+  product, group and market.
+- An `unknown_parameter` is reported before any fault in the other parameters, the path's values or
+  the body's contents. One with an empty name has no `field`.
+- An `unexpected_body` is reported before `unknown_batch` or `not_your_batch`. A body of only spaces
+  isn't empty.
 - An order that runs past 1970-W01 or 9999-W52 has a cutoff, but can't be scored.
 - Where `last_year` is refused, so is the whole scoreboard. It never falls back on the year before.
 - A contender that's named twice competes once.

@@ -52,6 +52,9 @@ imported, and feed the baselines of the deadlines that follow.
 Weeks are ISO weeks in UTC. A batch has up to 10,000 lines, and is saved whole or not at all. Send an
 `Idempotency-Key` header to retry one safely within a day.
 
+On every route that needs a key, a query parameter that it doesn't take is a 400 `unknown_parameter`,
+with the first such name in `field`. Case matters. A missing key or a wrong role is reported first.
+
 ## Withdrawing a batch
 
     api $STAT /batches/1/withdraw -X POST
@@ -59,7 +62,8 @@ Weeks are ISO weeks in UTC. A batch has up to 10,000 lines, and is saved whole o
 That takes the number from a forecast batch's receipt, and answers with `batch` and `withdrawn_at`.
 Asking again gives the same reply. It can't be undone, but the same lines can be posted again. Another
 sender's batch is a 403 `not_your_batch`. Any other number is a 404 `unknown_batch`, including a batch
-of sales and one that was saved before the service could withdraw them.
+of sales and one that was saved before the service could withdraw them. A batch is only withdrawn
+whole, so a body that's neither empty nor an empty JSON object is a 400 `unexpected_body`.
 
 At every deadline that hadn't passed yet, the scoreboard and `GET /orders` pass over the whole batch.
 Its sender's previous forecast stands again, if there is one. The adjusted plan falls back on the last
@@ -158,8 +162,8 @@ scoreboard also has `orders`:
 
 `GET /orders` lists the scored orders, with their `total` before paging. Each has its `product`,
 `from`, `to`, `cutoff`, `weeks`, `sold` and `value_added`, and each contender's `forecast` and `miss`
-in `scores`. A deadline without orders gets a 400 `no_orders`. It takes the scoreboard's parameters
-but `depth`, and these:
+in `scores`. A deadline without orders gets a 400 `no_orders`. It takes the scoreboard's parameters,
+though it ignores `depth`, and these:
 
 | Parameter | Meaning |
 |-|-|
@@ -184,7 +188,8 @@ Proved about a batch, once its JSON has been read:
 
 - If it's accepted, each line is saved as it was sent, at the time that its receipt gives.
 - If it's a batch of forecasts, its sender can withdraw it. The withdrawal is saved at the time that
-  its reply gives, and touches no other batch. Asking again changes nothing.
+  its reply gives, and touches no other batch. Asking again changes nothing, and nor does asking for a
+  batch that isn't one's own.
 
 Proved about a scoreboard, from the stored rows up to its totals:
 
@@ -256,6 +261,8 @@ Only tested:
 - Reading a request and writing its reply. That includes the names of weeks, splitting a group's
   path into levels, which deadline, weeks, contenders, product and depth were asked for, the name on
   each score, and the order of rows.
+- That every keyed route refuses an unknown parameter, and that a withdrawal that's refused for its
+  query or its body withdraws nothing.
 - That a handler passes the whole request to the proved code, and sends back its answer.
 - `mean_absolute_error`, `weeks_over`, `weeks_under`, and which way a half is rounded.
 - Exactly when a bias is flagged because most weeks miss the same way.

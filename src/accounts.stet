@@ -6,6 +6,7 @@ import server/auth
 import server/http { Request, Response, SignedIn }
 import server/verbs { Verbs }
 import ./access { Admin }
+import ./query { NoQuery }
 import ./state { database, Account, AccountName, Role }
 
 pub fn add_routes(edit router: http.Router<Text>) {
@@ -23,13 +24,13 @@ fn view(name: Str, account: Account) -> AccountView {
   AccountView { name, role: account.role, has_key: account.key_hash is not none }
 }
 
-fn list(_: SignedIn<Text>, request: Request) -> AccountList {
+fn list(_: SignedIn<Text>, request: Request, _: NoQuery) -> AccountList {
   database.read(request, state => {
     AccountList { accounts: state.accounts.all().to_list().map(((name, row)) => view(name, row)) }
   })
 }
 
-fn create(admin: Admin, request: Request, new: NewAccount) -> Response {
+fn create(admin: Admin, request: Request, _: NoQuery, new: NewAccount) -> Response {
   database.write(request, admin.caller, (state, _) => {
     if state.accounts.has(new.name) { fail error.conflict("That name is in use.", code: "taken") }
     token = auth.new_token()
@@ -39,7 +40,7 @@ fn create(admin: Admin, request: Request, new: NewAccount) -> Response {
   })
 }
 
-fn replace_key(admin: Admin, request: Request, id: AccountName) -> Response {
+fn replace_key(admin: Admin, request: Request, _: NoQuery, id: AccountName) -> Response {
   database.write(request, admin.caller, (state, _) => {
     token = auth.new_token()
     account = Account { ..error.found(state.accounts.get(id)), key_hash: codec.hex(token.hash) }
@@ -48,7 +49,7 @@ fn replace_key(admin: Admin, request: Request, id: AccountName) -> Response {
   })
 }
 
-fn revoke_key(admin: Admin, request: Request, id: AccountName) -> Response {
+fn revoke_key(admin: Admin, request: Request, _: NoQuery, id: AccountName) -> Response {
   database.write(request, admin.caller, (state, tx) => {
     tx.allow_when_full()
     state.accounts.put(id, Account { ..error.found(state.accounts.get(id)), key_hash: none })

@@ -6,6 +6,7 @@ import server/verbs { Verbs }
 import ./access { Admin }
 import ./group { Group }
 import ./id { Id }
+import ./query { NoQuery, Only }
 import ./state { database, Label, Market, Product, State }
 
 pub fn add_routes(edit router: http.Router<Text>) {
@@ -33,14 +34,14 @@ data MarketBody is Json { name: Label }
 data MarketView is Json { id: Text, name: Text }
 data MarketList is Json { markets: List<MarketView> }
 
-fn list_markets(_: SignedIn<Text>, request: Request) -> MarketList {
+fn list_markets(_: SignedIn<Text>, request: Request, _: NoQuery) -> MarketList {
   database.read(request, state => {
     rows = state.markets.all().to_list()
     MarketList { markets: rows.map(((id, market)) => MarketView { id, name: market.name }) }
   })
 }
 
-fn put_market(admin: Admin, request: Request, id: Id, body: MarketBody) -> Response {
+fn put_market(admin: Admin, request: Request, _: NoQuery, id: Id, body: MarketBody) -> Response {
   database.write(request, admin.caller, (state, _) => {
     state.markets.put(id, Market { name: body.name })
     http.json_of(200, MarketView { id, name: body.name })
@@ -55,7 +56,12 @@ ProductPage is Json { writes_null = true }
 type PageSize = Int where 1 <= it <= 1_000
 data Paging is http.Query { from: Text = "", limit: PageSize = 200 }
 
-fn list_products(_: SignedIn<Text>, request: Request, paging: Paging) -> ProductPage {
+fn list_products(
+  _: SignedIn<Text>,
+  request: Request,
+  _: Only<Paging>,
+  paging: Paging,
+) -> ProductPage {
   database.read(request, state => {
     page = state.products.all().page(paging.from, paging.limit, (id, product) => {
       ProductView { id, name: product.name, group: product.group }
@@ -65,7 +71,7 @@ fn list_products(_: SignedIn<Text>, request: Request, paging: Paging) -> Product
   })
 }
 
-fn put_product(admin: Admin, request: Request, id: Id, body: ProductBody) -> Response {
+fn put_product(admin: Admin, request: Request, _: NoQuery, id: Id, body: ProductBody) -> Response {
   database.write(request, admin.caller, (state, _) => {
     state.products.put(id, Product { name: body.name, group: body.group })
     http.json_of(200, ProductView { id, name: body.name, group: body.group })

@@ -4,6 +4,7 @@ import json { Json }
 import server/http { Request, Response }
 import server/verbs { Verbs }
 import ./access { Admin }
+import ./query { NoQuery }
 import ./state { database }
 
 pub fn add_routes(edit router: http.Router<Text>) { router.write("POST /clock/reset", reset) }
@@ -12,7 +13,7 @@ pub fn add_routes(edit router: http.Router<Text>) { router.write("POST /clock/re
 // there.
 data Held is Json { held_until: Moment }
 
-fn reset(admin: Admin, request: Request) -> Response {
+fn reset(admin: Admin, request: Request, _: NoQuery) -> Response {
   database.write(request, admin.caller, (state, tx) => {
     state.reset_stamps(tx.now)
     if state.sold_through <= tx.now { return http.empty(204) }

@@ -7,6 +7,7 @@ import server/verbs { Verbs }
 import ./access { Admin }
 import ./deadline { Deadline, LeadDays, OrderWeeks, Schedule }
 import ./id { Id }
+import ./query { NoQuery }
 import ./state { database, State }
 import ./week { Week }
 
@@ -60,13 +61,13 @@ fn view(id: Str, deadline: Deadline) -> DeadlineView {
   }
 }
 
-fn list(_: SignedIn<Text>, request: Request) -> DeadlineList {
+fn list(_: SignedIn<Text>, request: Request, _: NoQuery) -> DeadlineList {
   database.read(request, state => {
     DeadlineList { deadlines: state.deadlines.all().to_list().map(((id, row)) => view(id, row)) }
   })
 }
 
-fn put(admin: Admin, request: Request, id: Id, body: DeadlineBody) -> Response {
+fn put(admin: Admin, request: Request, _: NoQuery, id: Id, body: DeadlineBody) -> Response {
   deadline = Deadline { lead_days: body.lead_days, at: body.at, orders: body.orders() }
   database.write(request, admin.caller, (state, _) => {
     if state.deadlines.get(id) is some(existing) and existing != deadline {

@@ -8,6 +8,7 @@ import ./catalog
 import ./deadlines
 import ./history
 import ./id { Id }
+import ./query { NoQuery, Only }
 import ./standing { Status }
 import ./state { block_of, database, Issue, Point, State }
 import ./units { ForecastUnits }
@@ -23,7 +24,7 @@ type Lines = List<Line> where 1 <= it.size <= batch.max_lines
 data Batch is Json { forecasts: Lines }
 
 // A forecast is kept however late it is. Whether it counts is decided when it's scored.
-fn post(forecaster: Forecaster, request: Request, body: Batch) -> Response {
+fn post(forecaster: Forecaster, request: Request, _: NoQuery, body: Batch) -> Response {
   lines = body.forecasts
   subjects =
     lines.map(line => Subject { product: line.product, market: line.market, week: line.week })
@@ -101,7 +102,7 @@ data ForecastView {
   status: Status?,
 }
 
-fn list(_: SignedIn<Text>, request: Request, wanted: Wanted) -> ForecastList {
+fn list(_: SignedIn<Text>, request: Request, _: Only<Wanted>, wanted: Wanted) -> ForecastList {
   database.read(request, state => {
     catalog.check_product(state, wanted.product, "product")
     catalog.check_market(state, wanted.market, "market")

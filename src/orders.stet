@@ -5,7 +5,8 @@ import server/http { Request, SignedIn }
 import server/verbs { Verbs }
 import ./contest { Contest, adjusted_at }
 import ./order { Order, orders_of }
-import ./scoreboard { Wanted }
+import ./query { Only }
+import ./scoreboard { Layout, Wanted }
 import ./scores { Kind, name_and_kind }
 import ./state { database, State }
 import ./tally { Counts }
@@ -36,7 +37,14 @@ data OrderView {
 
 data MissView { name: Text, kind: Kind, forecast: Units, miss: Units }
 
-fn list(_: SignedIn<Text>, request: Request, wanted: Wanted, paging: Paging) -> OrderList {
+// A layout is allowed and ignored, so that a scoreboard's query works here too.
+fn list(
+  _: SignedIn<Text>,
+  request: Request,
+  _: Only<Wanted, Paging, Layout>,
+  wanted: Wanted,
+  paging: Paging,
+) -> OrderList {
   database.read(request, state => {
     contest = scoreboard.contest_for(state, wanted)
     if contest.deadline.orders is none {

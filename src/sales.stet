@@ -7,6 +7,7 @@ import ./access { SalesSystem }
 import ./batch { Receipt, Subject }
 import ./catalog
 import ./id { Id }
+import ./query { NoQuery, Only }
 import ./sales_report { SalesReport }
 import ./state { database, State }
 import ./units { SoldUnits }
@@ -22,7 +23,7 @@ data Line { product: Id, market: Id, week: Week, units: SoldUnits, out_of_stock:
 type Lines = List<Line> where 1 <= it.size <= batch.max_lines
 data Batch is Json { sales: Lines }
 
-fn post(system: SalesSystem, request: Request, body: Batch) -> Response {
+fn post(system: SalesSystem, request: Request, _: NoQuery, body: Batch) -> Response {
   lines = body.sales
   subjects =
     lines.map(line => Subject { product: line.product, market: line.market, week: line.week })
@@ -68,7 +69,7 @@ data Wanted is http.Query { product: Id, market: Id, week: Week }
 data ReportView { batch: Int, received_at: Moment, units: Int, out_of_stock: Bool }
 data ReportList is Json { sales: List<ReportView> }
 
-fn list(_: SignedIn<Text>, request: Request, wanted: Wanted) -> ReportList {
+fn list(_: SignedIn<Text>, request: Request, _: Only<Wanted>, wanted: Wanted) -> ReportList {
   database.read(request, state => {
     catalog.check_product(state, wanted.product, "product")
     catalog.check_market(state, wanted.market, "market")

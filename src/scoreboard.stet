@@ -13,6 +13,7 @@ import ./group { Group, is_within }
 import ./hierarchy { Entry, Place, is_tree, places_of }
 import ./id { Id }
 import ./judge { Contender }
+import ./query { Only }
 import ./state { database, AccountName, State }
 import ./week { Week, name_in_refusal }
 
@@ -39,10 +40,16 @@ pub data Wanted is http.Query {
   product: Id?,
 }
 
-data Layout is http.Query { depth: Depth = 1 }
+pub data Layout is http.Query { depth: Depth = 1 }
 data Scoreboard is Json { rows: List<Row> }
 
-fn show(_: SignedIn<Text>, request: Request, wanted: Wanted, layout: Layout) -> Scoreboard {
+fn show(
+  _: SignedIn<Text>,
+  request: Request,
+  _: Only<Wanted, Layout>,
+  wanted: Wanted,
+  layout: Layout,
+) -> Scoreboard {
   database.read(request, state => {
     contest = contest_for(state, wanted)
     products = entries(state, wanted, layout.depth)

@@ -4,6 +4,7 @@ import json { Json }
 import server/http { Request, Response }
 import server/verbs { Verbs }
 import ./access { Forecaster }
+import ./query { NoQuery }
 import ./state { database, State }
 
 pub fn add_routes(edit router: http.Router<Text>) {
@@ -13,11 +14,29 @@ pub fn add_routes(edit router: http.Router<Text>) {
 data Withdrawal is Json { batch: Int, withdrawn_at: Moment }
 
 // `batch` is text, so that a number that's too large for an Int is unknown like any other.
-fn post(forecaster: Forecaster, request: Request, batch: Str) -> Response {
+fn post(
+  forecaster: Forecaster,
+  request: Request,
+  _: NoQuery,
+  batch: Str,
+  body: http.Body,
+) -> Response {
+  if not says_nothing(body) {
+    fail error.bad_request("A batch is withdrawn whole, so send no body.", code: "unexpected_body")
+  }
+
   number = batch.to_int() else fail unknown_batch()
   database.write(request, forecaster.caller, (state, tx) => {
     http.json_of(200, withdraw(edit state, number, tx.user_id, tx.now))
   })
+}
+
+data EmptyObject is Json {}
+
+fn says_nothing(body: http.Body) -> Bool {
+  if body.bytes.is_empty() { return true }
+  _ = json.decode_strict<EmptyObject>(body.bytes) catch _ { return false }
+  true
 }
 
 // A withdrawal is kept however late it is. Whether it counts is decided when a week is scored.
@@ -31,6 +50,9 @@ fn withdraw(edit state: State, batch: Int, caller: Str, now: Moment) -> Withdraw
   }
 
   claim state.withdrawals.differs_only_at(old state.withdrawals, batch)
+
+  // A refusal withdraws nothing.
+  claim if fails { identical(state, old state) }
 
   // Asking again changes nothing.
   claim if (old state).withdrawals.row(batch) is not none { identical(state, old state) }
