@@ -1,0 +1,77 @@
+// These have a hundredth of README.md's 12,000 products, and a hundredth of a request's memory.
+import tasks
+import time
+import ./deadline { Deadline, Schedule }
+import ./sales_report { SalesReport }
+import ./scoreboard { Wanted }
+import ./state { Issue, Point, Product, block_of }
+import ./week { Week }
+
+const product_count = 120
+const small_memory = tasks.Limits { memory: (256 << 20) / 100 }
+const first_week = 2_990  // It begins a block.
+
+fn contest_of(weeks: Int) -> Contest {
+  Contest {
+    contenders: [
+      :account("stat"),
+      :adjusted("stat"),
+      :account("ml"),
+      :baseline(:last_week),
+      :baseline(:average),
+      :baseline(:last_year),
+    ],
+    deadline: Deadline {
+      lead_days: 87,
+      at: time.TimeOfDay.from_ms_since_midnight(0),
+      orders: Schedule { weeks: 4, first_week },
+    },
+    first: first_week,
+    last: first_week + weeks - 1,
+  }
+}
+
+// Everyone forecasts 10 for every week, and 10 sell.
+fn play_product(edit state: State, contest: Contest, id: Str, group: Str) {
+  state.products.put(id, Product { name: "A chair", group })
+  for week in contest.first - 65..=contest.last {
+    report = SalesReport {
+      received_at: Week { number: week }.end(),
+      units: 10,
+      out_of_stock: false,
+    }
+
+    state.sales.insert((id, "SE", week, 0), report)
+  }
+
+  received_at = Week { number: contest.first - 20 }.start()
+  for start in contest.first..=contest.last by 13 {
+    points = List.filled_by(13, at => Point { week: start + at, units: 10 })
+    for batch, source in ["stat", "ml", "ann"] {
+      issue = Issue { source, is_adjustment: source == "ann", received_at, points }
+      state.forecasts.insert((id, "SE", block_of(start), batch), issue)
+    }
+  }
+}
+
+fn expect_to_fit(weeks: Int, group_of: fn(Int) -> Text) {
+  contest = contest_of(weeks)
+  var state = State()
+  for number in 0..product_count {
+    play_product(edit state, contest, number.zero_pad(3), group_of(number))
+  }
+
+  (from, to) = (Week { number: contest.first }, Week { number: contest.last })
+  shown = tasks.isolated(small_memory, () => {
+    wanted = Wanted { deadline: "timber", from, to, model: "stat", market: none, product: none }
+    rows(state, contest, scoreboard.entries(state, wanted, depth: 9), ["SE"])
+  })
+
+  expect shown[0].weeks.scored == product_count * weeks
+  expect shown.count(row => row.product is not none and row.weeks.scored == weeks) == product_count
+}
+
+test "three years fit with a row for each product, orders, a planner and six contenders" {
+  set_time_limit(2m)
+  expect_to_fit(156, _ => "chairs")
+}
