@@ -75,3 +75,11 @@ test "three years fit with a row for each product, orders, a planner and six con
   set_time_limit(2m)
   expect_to_fit(156, _ => "chairs")
 }
+
+test "a scoreboard's memory doesn't grow with its rows times its weeks, whatever the hierarchy" {
+  set_time_limit(5m)
+
+  // Products are dealt out to the groups in turn, so each group's ids are far apart.
+  (ranges, models) = each((1, 1), (7, 3), (60, 1), (60, 120))
+  expect_to_fit(260, number => "range-{number % ranges}/model-{number % models}")
+}
