@@ -254,7 +254,7 @@ before it, until the admin resets the clock. That's only tested, and it leaves t
   backup undoes that.
 
 Checked on every call, which gets a 500 if one fails: that no total overflows, that a product isn't
-put in a row twice, and that each forecast that a scoreboard reads is filed under its own weeks.
+put in a row twice, that a row is finished after its last product and no sooner, and that each forecast that a scoreboard reads is filed under its own weeks.
 
 Only tested:
 
@@ -285,8 +285,20 @@ forecast, took 0.7 s. The server used 140 MB of memory and 175 MB of disk.
 
 The server keeps one small row in memory for each withdrawn batch.
 
-A scoreboard may take two minutes and 256 MiB, and its memory grows with its rows and weeks. With a
-row for each of 12,000 products, three years fit and five get a 507. Ask for a group at a time then.
+A scoreboard may take two minutes and 256 MiB. Its memory grows with its rows, and with the contenders
+and planners in each, but hardly with its weeks. Its time grows with products, markets and weeks. These
+were measured with a row for each of 12,000 products in one market, orders of four weeks, and one
+version of each forecast. The other rows are groups.
+
+| Years | Contenders | Planners | Rows | Answer |
+|-|-|-|-|-|
+| 3 | 6: the model, `adjusted`, a rival and three baselines | 1 | 12,002 | 200, in 4 s |
+| 5 | 6 | 3 | 24,002 | 200, in 14 s |
+| 5 | 15, the most there can be | 3 | 12,002 or 18,002 | 200, in 15 s or less |
+| 5 | 15 | 3 | 24,002 | 507 `over_memory` |
+
+After a 507, ask for a group at a time. `stet test slow` checks that the first of those fits, which
+takes a few minutes. The usual tests check a hundredth of it.
 
 Every page of `GET /orders` scores all the weeks that were asked for, so it takes about as long as
 their scoreboard. Its memory grows with `offset`. Of 3 million orders, a page near the end took 2.3 s,

@@ -58,6 +58,7 @@ spec fn Row.flags_point_with_bias(self) -> Bool {
   every score in @scores { points_with(score.persistent_bias, score.bias.units) }
 }
 
+// It needs the least memory if each group's products are next to each other in `entries`.
 pub fn rows(state: State, contest: Contest, entries: [Entry], markets: [Text]) -> List<Row> {
   proved require is_tree(entries)
 
@@ -103,6 +104,11 @@ pub fn rows(state: State, contest: Contest, entries: [Entry], markets: [Text]) -
     }
   }
 
+  var last_entry_at = Map<Place, Size>()
+  for at, entry in entries {
+    for place in entry.places { last_entry_at[place] = at }
+  }
+
   var board = Board {}
   for done, entry in entries {
     invariant every place: Place {
@@ -117,6 +123,9 @@ pub fn rows(state: State, contest: Contest, entries: [Entry], markets: [Text]) -
     }
 
     board.add_product(state, contest, entry, markets)
+    for place in entry.places {
+      if last_entry_at[place] == done { board.finish(place, contest) }
+    }
   }
 
   prove every place: Place {
@@ -127,7 +136,7 @@ pub fn rows(state: State, contest: Contest, entries: [Entry], markets: [Text]) -
     value_added_is_error_saved(place, state, contest, entries, markets)
   }
 
-  found = board.rows(contest)
+  found = board.rows()
   prove every row in found {
     row.amount(:orders(:value_added))
       == row.amount(:orders(:absolute_error(model_at)))

@@ -1,7 +1,7 @@
 // The route that scores forecasts.
 import error
 import json { Json }
-import server/http { Request, SignedIn }
+import server/http { Request, Response, SignedIn }
 import server/verbs { Verbs }
 import ./baseline { Baseline, max_lead_days_for_last_year }
 import ./board { Row }
@@ -49,11 +49,14 @@ fn show(
   _: Only<Wanted, Layout>,
   wanted: Wanted,
   layout: Layout,
-) -> Scoreboard {
+) -> Response {
   database.read(request, state => {
     contest = contest_for(state, wanted)
     products = entries(state, wanted, layout.depth)
-    Scoreboard { rows: board.rows(state, contest, products, markets(state, wanted)) }
+    rows = board.rows(state, contest, products, markets(state, wanted))
+
+    // A large reply is written inside the read, where it shares the core and can end in a 507.
+    http.json_of(200, Scoreboard { rows })
   })
 }
 
@@ -182,7 +185,8 @@ pub fn entries(state: State, wanted: Wanted, depth: Size) -> List<Entry> {
     )
   }
 
-  found
+  // A group's products come together, so that only a few groups are being added up at once.
+  found.sorted_by(entry => "{entry.places[entry.places.size - 1].group}/")
 }
 
 pub fn markets(state: State, wanted: Wanted) -> List<Text> {

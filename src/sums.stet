@@ -1,7 +1,24 @@
 // The running totals behind a scoreboard's rows.
 part of board
 
-type Board { by_place: Map<Place, Sums> = Map() }
+type Board { by_place: Map<Place, Progress> = Map() }
+  claim every place, progress in @by_place {
+    if progress is :finished(row) { row.place() == place and row.is_sound() }
+  }
+
+// Sums hold a miss for each week and contender, which is too much to keep for every place at once.
+type Progress = adding(Sums) | finished(Row)
+
+spec fn Progress.amount(self, figure: Figure) -> Int {
+  match self {
+    :adding(sums) => sums.amount(figure)
+    :finished(row) => row.amount(figure)
+  }
+}
+
+spec fn Row.is_sound(self) -> Bool {
+  @scores.size > adjusted_at and @planners_add_up() and @flags_point_with_bias()
+}
 
 spec fn Board.amount(self, place: Place, figure: Figure) -> Int {
   @by_place.get(place)?.amount(figure) else 0
@@ -33,7 +50,7 @@ fn Board.add_product(edit self, state: State, contest: Contest, entry: Entry, ma
       every figure: Figure { @amount(other, figure) == (old self).amount(other, figure) }
     }
 
-    _ = @by_place.get_or_insert_by(place, () => Sums(contest))
+    _ = @by_place.get_or_insert_by(place, () => :adding(Sums(contest)))
   }
 
   var orders = empty_orders(contest)
@@ -97,7 +114,10 @@ fn Board.add_outcomes(edit self, entry: Entry, outcomes: [Outcome]) {
       }
     }
 
-    @by_place[place].add(outcomes)
+    match edit @by_place[place] {
+      :adding(sums) => sums.add(outcomes)
+      :finished(_) => panic("a row isn't finished before its last product")
+    }
   }
 }
 
@@ -126,21 +146,32 @@ fn Board.add_orders(edit self, entry: Entry, orders: [Order]) {
       }
     }
 
-    @by_place[place].add_orders(orders)
+    match edit @by_place[place] {
+      :adding(sums) => sums.add_orders(orders)
+      :finished(_) => panic("a row isn't finished before its last product")
+    }
   }
 }
 
-fn Board.rows(self, contest: Contest) -> List<Row> {
+// Turns a place's sums into its row. No more can be added to it.
+fn Board.finish(edit self, place: Place, contest: Contest) {
+  claim every other: Place { @by_place.has(other) == (old @by_place).has(other) }
+  claim every other: Place {
+    every figure: Figure { @amount(other, figure) == (old self).amount(other, figure) }
+  }
+
+  :adding(sums) = @by_place[place] else panic("a row is finished once")
+  @by_place[place] = :finished(sums.row(place, contest))
+}
+
+fn Board.rows(self) -> List<Row> {
   claim every place: Place {
     result.any(row => row.place() == place) == @by_place.has(place)
   }
 
   claim result.all_distinct(row => row.place())
   claim every row in result {
-    row.scores.size == contest.contenders.size
-      and row.planners_add_up()
-      and row.flags_point_with_bias()
-      and every figure: Figure { row.amount(figure) == @amount(row.place(), figure) }
+    row.is_sound() and every figure: Figure { row.amount(figure) == @amount(row.place(), figure) }
   }
 
   places = @by_place.keys().sorted_by(place => place.sort_key())
@@ -148,13 +179,11 @@ fn Board.rows(self, contest: Contest) -> List<Row> {
   for done, place in places {
     invariant found.size == done and every at, row in found { row.place() == places[at] }
     invariant every row in found {
-      row.scores.size == contest.contenders.size
-        and row.planners_add_up()
-        and row.flags_point_with_bias()
-        and every figure: Figure { row.amount(figure) == @amount(row.place(), figure) }
+      row.is_sound() and every figure: Figure { row.amount(figure) == @amount(row.place(), figure) }
     }
 
-    found.push(@by_place[place].row(place, contest))
+    :finished(row) = @by_place[place] else panic("every row is finished by its last product")
+    found.push(row)
   }
 
   found
