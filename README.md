@@ -297,7 +297,7 @@ version of each forecast. The other rows are groups.
 | 5 | 15, the most there can be | 3 | 12,002 or 18,002 | 200, in 15 s or less |
 | 5 | 15 | 3 | 24,002 | 507 `over_memory` |
 
-After a 507, ask for a group at a time. `stet test slow` checks that the first of those fits, which
+After a 507, ask for a group at a time. slow/three_years.sh checks that the first of those fits, which
 takes a few minutes. The usual tests check a hundredth of it.
 
 Every page of `GET /orders` scores all the weeks that were asked for, so it takes about as long as

@@ -1,10 +1,9 @@
-// The large scoreboard that README.md says will fit. It takes minutes to post, so the gate leaves
-// it out. Run it with `stet test slow`.
+// The large scoreboard that README.md says will fit. three_years.sh runs it.
 import sim
 import server/scenarios { checkpoint, move_clock }
-import /src/plain_board { monday }
-import /src/scenes { Amount, add_account, admin, forecast_all, sell_all, set_up }
-import /src/timber { go_to, run_of, sent_at, top_orders, top_row, with_timber }
+import ./plain_board { monday }
+import ./scenes { Amount, add_account, admin, forecast_all, sell_all, set_up }
+import ./timber { go_to, run_of, sent_at, top_orders, top_row, with_timber }
 
 test "three years of 12,000 products fit, with orders, a planner and six contenders"
     with scenarios {
