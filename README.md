@@ -9,7 +9,7 @@ It judges single weeks, and whole orders of several weeks.
 
     stet build
     export ADMIN_TOKEN=$(openssl rand -hex 16)
-    tmp/main &
+    tmp/main & SERVER=$!
 
 It listens on `HOST` (127.0.0.1) and `PORT` (8080), and keeps its data in the folder `DATA` (data).
 The admin sets up the catalog and a deadline, and gives each caller a key, which is shown once:
@@ -31,6 +31,35 @@ The admin sets up the catalog and a deadline, and gives each caller a key, which
 That scoreboard counts one week without stock and one that awaits its sales. Old forecasts can't be
 imported as on time, so the first scores come a lead time after you start. Old sales can be
 imported, and feed the baselines of the deadlines that follow.
+
+## Backups
+
+Run these in the shell that started the server. They need GNU's tar and coreutils.
+
+To back up, stop the server cleanly, pack its whole folder, and start it again. It only replaces
+backup.tgz, and says so, if the stop was clean. Keep a copy of that file on another machine.
+
+    kill $SERVER && wait $SERVER &&
+      (umask 077 && tar -czhf backup.part -C "${DATA:-data}" .) &&
+      sync backup.part && mv backup.part backup.tgz && echo "Backed up."
+    tmp/main & SERVER=$!
+
+To restore, stop the server, unpack backup.tgz into a new folder, and put that in the old one's place.
+The old one is kept beside it, as data.~1~. If the backup is cut short or damaged, the data is left as
+it was, and the server isn't started.
+
+    kill $SERVER; wait $SERVER
+    folder=$(realpath "${DATA:-data}") && restored=$(mktemp -d "$folder.XXXXXX") &&
+      tar -xzf backup.tgz -C "$restored" && sync -f "$restored" &&
+      mv -T --backup=numbered "$restored" "$folder" && { tmp/main & SERVER=$!; }
+
+- **A copy of a running or killed server's folder can lack batches unnoticed.** The server may start
+  on it all the same. After a kill or a crash, start the server, and then take the backup.
+- **After a restore, later batch numbers are given out again.** So never withdraw by a receipt that was
+  issued between the backup and the restore. It could take back a different batch, for good.
+- Everything since the backup is lost, including withdrawals and changes to keys, so a key that was
+  revoked since then works again. A forecast or a withdrawal that's sent again has its new date, and
+  may be late.
 
 ## Routes
 
@@ -272,6 +301,7 @@ Only tested:
 - That a scoreboard's memory doesn't grow with how often forecasts or sales were sent. Its time does.
 - That a batch or a withdrawal isn't dated later than it came, which refusal a withdrawal gets, and
   the `status` in `GET /forecasts`.
+- The commands under Backups, which test/backup.sh runs as they're shown.
 - Matching a key to its account, telling a planner from a model, who may call what, and surviving
   crashes and races.
 
