@@ -233,7 +233,7 @@ Proved about a scoreboard, from the stored rows up to its totals:
   is scored or counted, however many there are.
 - Forecasts from a model that isn't competing change none of the totals named below, by week or by
   order, except the counts of `awaiting_sales`, `open` and `excluded`. That they change no other figure,
-  such as a planner's share of an order or a persistent bias, is only tested.
+  such as a planner's share of an order, is only tested.
 - Each baseline is what's described above, to the nearest hundredth. Sales that are dated after the
   deadline change no baseline's forecast.
 - `last_year` only competes if the week that it repeats has ended by the deadline.

@@ -1,5 +1,5 @@
 // Proves that a model that isn't competing can't change anyone's figures. As in hindsight.stet,
-// each lemma compares two stores.
+// each lemma compares two stores. A step is written for both, even where the prover only needs one.
 import ./contest { Contest }
 import ./figures { Figure }
 import ./history { forecasts_in }
@@ -83,14 +83,10 @@ proof fn strays_add_nothing_to_order(figure: OrderFigure, weeks: [Outcome]) {
   require figure is not :open | :excluded
   claim figure.of_weeks(without_strays(weeks)) == figure.of_weeks(weeks)
 
+  // This step isn't needed, but it's the reason: a stray never decides whether an order is scored.
   prove (status_of(without_strays(weeks)) is :scored) == (status_of(weeks) is :scored)
 
   strays_add_nothing(:sold, weeks)
-  prove every at: Size {
-    total_of(:bias(at), without_strays(weeks)) == total_of(:bias(at), weeks)
-  } by {
-    strays_add_nothing(:bias(at), weeks)
-  }
 }
 
 proof fn same_order(contest: Contest, a: State, b: State, product: Str, markets: [Text], nth: Int) {
