@@ -1,9 +1,9 @@
 // The running totals behind a scoreboard's rows.
 part of board
 
-type Board { by_place: Map<Place, Progress> = Map() }
+type Board { contenders: Size, by_place: Map<Place, Progress> = Map() }
   claim every place, progress in @by_place {
-    if progress is :finished(row) { row.place() == place and row.is_sound() }
+    if progress is :finished(row) { row.place() == place and row.is_sound(@contenders) }
   }
 
 // Sums hold a miss for each week and contender, which is too much to keep for every place at once.
@@ -16,8 +16,8 @@ spec fn Progress.amount(self, figure: Figure) -> Int {
   }
 }
 
-spec fn Row.is_sound(self) -> Bool {
-  @scores.size > adjusted_at and @planners_add_up() and @flags_point_with_bias()
+spec fn Row.is_sound(self, contenders: Size) -> Bool {
+  @scores.size == contenders and @planners_add_up() and @flags_point_with_bias()
 }
 
 spec fn Board.amount(self, place: Place, figure: Figure) -> Int {
@@ -155,6 +155,7 @@ fn Board.add_orders(edit self, entry: Entry, orders: [Order]) {
 
 // Turns a place's sums into its row. No more can be added to it.
 fn Board.finish(edit self, place: Place, contest: Contest) {
+  proved require contest.contenders.size == @contenders
   claim every other: Place { @by_place.has(other) == (old @by_place).has(other) }
   claim every other: Place {
     every figure: Figure { @amount(other, figure) == (old self).amount(other, figure) }
@@ -171,7 +172,8 @@ fn Board.rows(self) -> List<Row> {
 
   claim result.all_distinct(row => row.place())
   claim every row in result {
-    row.is_sound() and every figure: Figure { row.amount(figure) == @amount(row.place(), figure) }
+    row.is_sound(@contenders)
+      and every figure: Figure { row.amount(figure) == @amount(row.place(), figure) }
   }
 
   places = @by_place.keys().sorted_by(place => place.sort_key())
@@ -179,7 +181,8 @@ fn Board.rows(self) -> List<Row> {
   for done, place in places {
     invariant found.size == done and every at, row in found { row.place() == places[at] }
     invariant every row in found {
-      row.is_sound() and every figure: Figure { row.amount(figure) == @amount(row.place(), figure) }
+      row.is_sound(@contenders)
+        and every figure: Figure { row.amount(figure) == @amount(row.place(), figure) }
     }
 
     :finished(row) = @by_place[place] else panic("every row is finished by its last product")
