@@ -1,9 +1,9 @@
 // The large scoreboard that README.md says will fit. three_years.sh runs it.
 import sim
-import server/scenarios { checkpoint, move_clock }
+import server/scenarios
 import ./plain_board { monday }
-import ./scenes { Amount, add_account, admin, forecast_all, sell_all, set_up }
-import ./timber { go_to, run_of, sent_at, top_orders, top_row, with_timber }
+import ./scenes { Amount, add_account, admin, forecast_all, go_to, sell_all, set_up }
+import ./timber { run_of, sent_at, top_orders, top_row, with_timber }
 
 test "three years of 12,000 products fit, with orders, a planner and six contenders"
     with scenarios {
@@ -20,7 +20,7 @@ test "three years of 12,000 products fit, with orders, a planner and six contend
     // These are 2028-W40 to 2032-W52, counted from 2030-W01 as 1.
     for week in -64..=156 {
       sales = products.flat_map(id => run_of([10], from: week, product: id))
-      move_clock(monday(sales[0].week + 1) + 1h - Moment.from_ms(checkpoint().at))
+      go_to("{monday(sales[0].week + 1) + 1h}")
       for lines in sales.chunks(10_000) { _ = sell_all(team.erp, lines) }
 
       // 2029-W34 is the last to be reported before the forecasts are sent.

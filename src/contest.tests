@@ -1,31 +1,12 @@
 // Scores deadlines like a real workshop's, which aren't whole weeks and don't fall at midnight.
 import json
-import time
-import server/scenarios { TestClient, move_clock }
+import server/scenarios
 import ./board { Row }
-import ./scenes { add_account, admin, forecast, sell, set_up, with_catalog }
+import ./scenes { add_team, admin, forecast, go_to, sell, set_up, with_catalog }
 import ./tally { Counts }
 import ./units { Units }
 
 with scenarios
-
-data Cast { stat: TestClient, ann: TestClient, erp: TestClient }
-
-fn add_cast() -> Cast {
-  Cast {
-    stat: add_account("stat", "model"),
-    ann: add_account("ann", "planner"),
-    erp: add_account("erp", "sales"),
-  }
-}
-
-fn moment(text: Str) -> Moment { time.parse(text) else panic("that's a time") }
-
-// Moves the server's clock to `target`. A forecast about another product tells what it shows now.
-fn Cast.go_to(self, target: Str) {
-  now = moment(forecast(@stat, "desk", "2040-W01", "0").text_at("received_at"))
-  move_clock(moment(target) - now)
-}
 
 fn chairs(deadline: Str, week: Str, options: Str) -> Row {
   path = "/scoreboard?deadline={deadline}&from={week}&to={week}&model=stat&product=chair&{options}"
@@ -37,7 +18,7 @@ fn Row.forecasts(self) -> List<Units> { @scores.map(score => score.forecast) }
 test "a deadline of 87 days at 16:00 takes what came by that time of day" {
   with_catalog(() => {
     set_up("/deadlines/teak", `{"lead_days":87,"at":"16:00"}`)
-    cast = add_cast()
+    team = add_team()
 
     // 2027-W22 begins on May 31, and 87 days before that is Friday, March 5.
     for (arrival, units) in [
@@ -45,14 +26,14 @@ test "a deadline of 87 days at 16:00 takes what came by that time of day" {
       ("2027-03-05T15:59:59Z", 2),
       ("2027-03-05T16:00:01Z", 3),
     ] {
-      cast.go_to(arrival)
-      _ = forecast(cast.stat, "chair", "2027-W22", "{10 + units}")
-      _ = forecast(cast.ann, "chair", "2027-W22", "{20 + units}")
-      _ = sell(cast.erp, "chair", "2027-W08", 30 + units)
+      go_to(arrival)
+      _ = forecast(team.stat, "chair", "2027-W22", "{10 + units}")
+      _ = forecast(team.ann, "chair", "2027-W22", "{20 + units}")
+      _ = sell(team.erp, "chair", "2027-W08", 30 + units)
     }
 
-    cast.go_to("2027-06-07T00:00:00Z")
-    _ = sell(cast.erp, "chair", "2027-W22", 13)
+    go_to("2027-06-07T00:00:00Z")
+    _ = sell(team.erp, "chair", "2027-W22", 13)
     expect chairs("teak", "2027-W22", "baseline=last_week").forecasts() == [12, 22, 32]
 
     // The week's list tells the same story as its score.
@@ -64,38 +45,32 @@ test "a deadline of 87 days at 16:00 takes what came by that time of day" {
 }
 
 test "a forecast is scored if it came in the deadline's millisecond, and not in the next" {
+  (arrival, weeks) = each(("123", Counts { scored: 1 }), ("124", Counts { incomplete: 1 }))
   with_catalog(() => {
-    cast = add_cast()
-    cast.go_to("2027-03-05T16:00:00Z")
-    arrival = moment(forecast(cast.stat, "chair", "2027-W22", "10").text_at("received_at"))
-    cast.go_to("2027-06-07T00:00:00Z")
-    _ = sell(cast.erp, "chair", "2027-W22", 13)
-
-    // A test can't choose when a request arrives, so it fits the deadlines to the arrival.
-    for (id, cutoff) in [("met", arrival), ("missed", arrival - 1ms)] {
-      at = time.TimeOfDay.from_ms_since_midnight(cutoff.ms() % 86_400_000)
-      set_up("/deadlines/{id}", json.object().put("lead_days", 87).put("at", "{at}").finish())
-    }
-
-    expect chairs("met", "2027-W22", "baseline=none").weeks == Counts { scored: 1 }
-    expect chairs("missed", "2027-W22", "baseline=none").weeks == Counts { incomplete: 1 }
+    set_up("/deadlines/teak", `{"lead_days":87,"at":"16:00:00.123"}`)
+    team = add_team()
+    go_to("2027-03-05T16:00:00.{arrival}Z")
+    _ = forecast(team.stat, "chair", "2027-W22", "10")
+    go_to("2027-06-07T00:00:00Z")
+    _ = sell(team.erp, "chair", "2027-W22", 13)
+    expect chairs("teak", "2027-W22", "baseline=none").weeks == weeks
   })
 }
 
 test "two deadlines score the same forecasts, each as they stood then" {
   with_catalog(() => {
     set_up("/deadlines/teak", `{"lead_days":87,"at":"16:00"}`)
-    cast = add_cast()
-    _ = sell(cast.erp, "chair", "2027-W08", 4)
-    _ = forecast(cast.stat, "chair", "2027-W22", "10")
+    team = add_team()
+    _ = sell(team.erp, "chair", "2027-W08", 4)
+    _ = forecast(team.stat, "chair", "2027-W22", "10")
 
-    cast.go_to("2027-05-10T12:00:00Z")
-    _ = sell(cast.erp, "chair", "2027-W18", 16)
-    _ = forecast(cast.stat, "chair", "2027-W22", "17")
-    _ = forecast(cast.ann, "chair", "2027-W22", "20")
+    go_to("2027-05-10T12:00:00Z")
+    _ = sell(team.erp, "chair", "2027-W18", 16)
+    _ = forecast(team.stat, "chair", "2027-W22", "17")
+    _ = forecast(team.ann, "chair", "2027-W22", "20")
 
-    cast.go_to("2027-06-07T00:00:00Z")
-    _ = sell(cast.erp, "chair", "2027-W22", 20)
+    go_to("2027-06-07T00:00:00Z")
+    _ = sell(team.erp, "chair", "2027-W22", 20)
     (early, late) = (chairs("teak", "2027-W22", ""), chairs("oak", "2027-W22", ""))
     expect early.forecasts() == [10, 10, 4, 4] and early.adjustments.by_planner.is_empty()
     expect late.forecasts() == [17, 20, 16, 10] and late.adjustments.overall.value_added == 3
@@ -105,20 +80,20 @@ test "two deadlines score the same forecasts, each as they stood then" {
 test "a deadline of more than a year looks back a year from itself" {
   with_catalog(() => {
     set_up("/deadlines/walnut", `{"lead_days":450,"at":"08:30"}`)
-    cast = add_cast()
+    team = add_team()
 
     // For 2028-W22 it falls on 2027-03-06, in 2027-W09. 2026-W10 is 52 weeks before that one.
     for (week, units) in [("2026-W09", 900), ("2026-W10", 2), ("2027-W08", 6)] {
-      _ = sell(cast.erp, "chair", week, units)
+      _ = sell(team.erp, "chair", week, units)
     }
 
-    cast.go_to("2027-03-06T08:29:00Z")
-    _ = forecast(cast.stat, "chair", "2028-W22", "10")
-    cast.go_to("2027-03-06T08:31:00Z")
-    _ = forecast(cast.stat, "chair", "2028-W22", "7")
+    go_to("2027-03-06T08:29:00Z")
+    _ = forecast(team.stat, "chair", "2028-W22", "10")
+    go_to("2027-03-06T08:31:00Z")
+    _ = forecast(team.stat, "chair", "2028-W22", "7")
 
-    cast.go_to("2028-06-05T00:00:00Z")
-    for week in ["2027-W22", "2028-W22"] { _ = sell(cast.erp, "chair", week, 7) }
+    go_to("2028-06-05T00:00:00Z")
+    for week in ["2027-W22", "2028-W22"] { _ = sell(team.erp, "chair", week, 7) }
     expect chairs("walnut", "2028-W22", "").forecasts() == [10, 10, 6, 4]
 
     // The week a year before hadn't even begun at the deadline.
@@ -131,18 +106,18 @@ test "a deadline of more than a year looks back a year from itself" {
 test "the longest deadline scores the largest amounts" {
   with_catalog(() => {
     set_up("/deadlines/ebony", `{"lead_days":1000,"at":"23:59:59.999"}`)
-    cast = add_cast()
-    _ = sell(cast.erp, "chair", "2027-W08", 10_000_000)
+    team = add_team()
+    _ = sell(team.erp, "chair", "2027-W08", 10_000_000)
 
     // 2029-W48 begins on November 26, which is 1,000 days after 2027-03-02.
-    cast.go_to("2027-03-02T23:59:00Z")
-    _ = forecast(cast.stat, "chair", "2029-W48", "9999999.99")
-    _ = forecast(cast.ann, "chair", "2029-W48", "0")
-    cast.go_to("2027-03-03T00:00:00Z")
-    _ = forecast(cast.ann, "chair", "2029-W48", "10000000")
+    go_to("2027-03-02T23:59:00Z")
+    _ = forecast(team.stat, "chair", "2029-W48", "9999999.99")
+    _ = forecast(team.ann, "chair", "2029-W48", "0")
+    go_to("2027-03-03T00:00:00Z")
+    _ = forecast(team.ann, "chair", "2029-W48", "10000000")
 
-    cast.go_to("2029-12-03T00:00:00Z")
-    _ = sell(cast.erp, "chair", "2029-W48", 10_000_000)
+    go_to("2029-12-03T00:00:00Z")
+    _ = sell(team.erp, "chair", "2029-W48", 10_000_000)
     shown = chairs("ebony", "2029-W48", "baseline=average")
     expect shown.scores.map(score => score.absolute_error) == [0.01, 10_000_000, 0]
     expect shown.scores.all(score => score.gain_over_baseline_percent is none)
@@ -153,9 +128,9 @@ test "the longest deadline scores the largest amounts" {
 test "the first and last weeks of the calendar can be scored" {
   with_catalog(() => {
     set_up("/deadlines/ebony", `{"lead_days":1000}`)
-    cast = add_cast()
-    _ = sell(cast.erp, "chair", "1970-W01", 1)
-    _ = forecast(cast.stat, "chair", "9999-W52", "1")
+    team = add_team()
+    _ = sell(team.erp, "chair", "1970-W01", 1)
+    _ = forecast(team.stat, "chair", "9999-W52", "1")
     expect chairs("ebony", "1970-W01", "").weeks == Counts { incomplete: 1 }
     expect chairs("ebony", "9999-W52", "").weeks == Counts { awaiting_sales: 1 }
   })

@@ -1,9 +1,7 @@
 // Which planner is credited when several send the same number.
 import server/scenarios { TestClient, move_clock }
-import ./scenes { admin, forecast, forecast_all, take_back }
-import ./timber {
-  Team, ask, first_cutoff, go_to, run_of, sent_at, top_orders, top_row, with_timber,
-}
+import ./scenes { Team, admin, forecast, forecast_all, go_to, take_back }
+import ./timber { ask, first_cutoff, report, run_of, sent_at, top_orders, top_row, with_timber }
 import ./units { Units, whole }
 
 with scenarios
@@ -14,7 +12,7 @@ fn send(client: TestClient, units: Int) -> Int {
 }
 
 fn expect_only_blamed(team: Team, planner: Str) {
-  team.report(run_of([10; 4]))
+  report(team.erp, run_of([10; 4]))
   board = ask("/scoreboard")
   (weekly, orders) = (top_row(board).adjustments, top_orders(board).adjustments)
   blame: List<(Text, Int, Units)> = [(planner, 1, -90)]
@@ -71,7 +69,7 @@ test "a turn in an order goes by the credited planner's own last batch in the ru
     forecast_all(team.bo, run_of([20]))
     forecast_all(team.ann, run_of([20, 16]))
     if bo_repeats { forecast_all(team.bo, run_of([20, 16])) }
-    team.report(run_of([10, 10, 20, 10]))
+    report(team.erp, run_of([10, 10, 20, 10]))
 
     board = ask("/scoreboard")
     expect top_row(board).adjustments.by_planner.map((name, it) => (copy name, it.value_added))

@@ -1,31 +1,28 @@
 // Which baselines a deadline can be scored against, when no data is missing.
 import json
 import time
-import server/scenarios { Reply, TestClient, checkpoint, main_host, move_clock }
+import server/scenarios { Reply }
 import ./baseline { Baseline }
 import ./board { Row }
 import ./plain_board { monday, week_name }
-import ./scenes { Amount, add_account, admin, forecast_all, sell_all, set_up, with_catalog }
+import ./scenes { Amount, add_team, admin, forecast_all, go_to, sell_all, set_up, with_catalog }
 import ./tally { Counts }
 import ./units { whole }
 
 with scenarios
 
-// Posts one week's sales so that they arrive at `due`, to the millisecond.
-fn sell_at(erp: TestClient, week: Int, due: Moment) {
-  move_clock(due - Moment.from_ms(checkpoint().at))
-  receipt = sell_all(erp, [Amount { week, units: whole(week) }])
-  expect time.parse(receipt.text_at("received_at")) == due
-}
-
 // Forecasts the weeks from `first` to `last` at once. Then each week up to `last` sells its own
 // number of chairs, which is reported `delay` after it ends.
 fn play(first: Int, last: Int, delay: Duration = 0s) {
   forecasts = List.filled_by(last - first + 1, at => Amount { week: first + at, units: 10 })
-  forecast_all(add_account("stat", "model"), forecasts)
-  erp = add_account("erp", "sales")
-  main_host().set_clock_speed(0)  // so that a request takes no time
-  for week in 0..=last { sell_at(erp, week, monday(week + 1) + delay) }
+  team = add_team()
+  forecast_all(team.stat, forecasts)
+  for week in 0..=last {
+    due = monday(week + 1) + delay
+    go_to("{due}")
+    receipt = sell_all(team.erp, [Amount { week, units: whole(week) }])
+    expect time.parse(receipt.text_at("received_at")) == due
+  }
 }
 
 fn add_deadline(lead_days: Int, at: Str) -> Text {

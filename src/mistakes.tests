@@ -1,7 +1,7 @@
 // A request is refused if the service would otherwise ignore a part of it.
 import server/scenarios { Reply, anonymous, served_routes }
-import ./scenes { add_account, admin, forecast_all }
-import ./timber { ask, go_to, run_of, sent_at, with_timber }
+import ./scenes { add_account, admin, forecast_all, go_to }
+import ./timber { ask, run_of, sent_at, with_timber }
 
 with scenarios
 

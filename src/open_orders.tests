@@ -1,8 +1,8 @@
 // Which weeks an order waits for. Nobody reports sales in DE.
 import server/scenarios
-import ./scenes { add_account, admin, forecast_all, sell_all }
+import ./scenes { add_account, admin, forecast_all, go_to, sell_all }
 import ./tally { Counts }
-import ./timber { ask, go_to, run_of, sent_at, top_orders, top_row, with_timber }
+import ./timber { ask, report, run_of, sent_at, top_orders, top_row, with_timber }
 
 with scenarios
 
@@ -14,7 +14,7 @@ test "a stray forecast in another market doesn't hide an order" {
     forecast_all(team.ann, run_of([100; 4]))
     sender = if is_from_planner { team.ann } else { add_account("ml", "model") }
     forecast_all(sender, run_of([0], market: "DE"))
-    team.report(run_of([10; 4]))
+    report(team.erp, run_of([10; 4]))
 
     (board, list) = (ask("/scoreboard"), ask("/orders"))
     orders = top_orders(board)
@@ -32,7 +32,7 @@ test "an order waits for a week that every contender forecast, and not for one t
     forecast_all(team.stat, run_of([10; 4]))
     forecast_all(add_account("ml", "model"), run_of([10; 4]))
     forecast_all(team.stat, run_of([5], market: "DE"))
-    team.report(run_of([10; 4]))
+    report(team.erp, run_of([10; 4]))
 
     for (options, expected) in [("", (0, 1, 0)), ("&rival=ml", (1, 0, 40))] {
       orders = top_orders(ask("/scoreboard", options: options))
@@ -52,7 +52,7 @@ test "an order doesn't wait for a market in which a baseline has nothing to go b
     }
 
     forecast_all(team.stat, run_of([10; 4]) + run_of([5], market: "DE"))
-    team.report(run_of([10; 4]))
+    report(team.erp, run_of([10; 4]))
 
     orders =
       top_orders(admin().get("/scoreboard?deadline=timber&model=stat&from=2030-W01&to=2030-W04"))

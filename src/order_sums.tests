@@ -1,7 +1,9 @@
 import tasks
 import server/scenarios { move_clock }
-import ./scenes { admin, forecast, forecast_all, sell, set_up }
-import ./timber { ask, first_cutoff, go_to, run_of, top_orders, top_row, with_timber }
+import ./scenes { admin, forecast, forecast_all, go_to, sell, set_up }
+import ./timber {
+  ask, first_cutoff, play_two_products, report, run_of, top_orders, top_row, with_timber,
+}
 
 with scenarios
 
@@ -18,7 +20,7 @@ test "misses cancel within an order, whose last week can't be forecast after its
     forecast_all(team.stat, run_of([10; 4]))
     move_clock(1ms)
     forecast_all(team.stat, run_of([20], from: 4))
-    team.report(run_of([0, 20, 0, 20]))
+    report(team.erp, run_of([0, 20, 0, 20]))
 
     listed = admin().get("/forecasts?product=oslo&market=SE&week=2030-W04&deadline=timber")
     expect listed.text_at("forecasts.0.received_at") == first_cutoff
@@ -35,7 +37,7 @@ test "misses cancel within an order, whose last week can't be forecast after its
 
 test "misses cancel between markets, and not between products" {
   with_timber(team => {
-    team.play_two_products()
+    play_two_products(team)
     both = top_orders(ask("/scoreboard"))
     expect both.scored == 2 and both.totals() == (120, 4, 4)
     expect both.scores[0].absolute_error == 8 and both.scores[0].error_percent == 6.67
@@ -48,7 +50,7 @@ test "misses cancel between markets, and not between products" {
 test "an order is open until its sales are in, and then only its scored weeks count" {
   with_timber(team => {
     forecast_all(team.stat, run_of([10; 12]))
-    team.report(run_of([12]) + run_of([0, 9, 10, 10, 10], from: 3) + run_of([5; 4], from: 13))
+    report(team.erp, run_of([12]) + run_of([0, 9, 10, 10, 10], from: 3) + run_of([5; 4], from: 13))
     for week in ["W02", "W09", "W10", "W11", "W12"] {
       _ = sell(team.erp, "oslo", "2030-{week}", 1, out_of_stock: true)
     }
@@ -57,7 +59,7 @@ test "an order is open until its sales are in, and then only its scored weeks co
     expect before.counts() == (1, 1, 2) and before.totals() == (21, 9, 0)
     expect top_row(ask("/scoreboard", "W20")).sold == 51
 
-    team.report(run_of([15], from: 8))
+    report(team.erp, run_of([15], from: 8))
     after = top_orders(ask("/scoreboard", "W20"))
     expect after.counts() == (2, 0, 2) and after.totals() == (66, 9, 5)
   })
@@ -71,7 +73,7 @@ test "baselines order from the sales that were known at the order's cutoff" {
       expect sell(team.erp, "oslo", "2029-{week}", units).status() == 201
     }
 
-    team.report(run_of([11; 4]))
+    report(team.erp, run_of([11; 4]))
     board = admin().get("/scoreboard?deadline=timber&model=stat&from=2030-W01&to=2030-W04")
     scores = top_orders(board).scores
     expect scores.map(score => (score.name, score.shortfall))
@@ -89,7 +91,7 @@ test "each planner is judged on the order as the one before left it" {
     forecast_all(team.stat, run_of([10; 4]))
     forecast_all(team.bo, run_of([20]))
     forecast_all(team.ann, run_of([16], from: 2))
-    team.report(run_of([10, 10, 20, 10]))
+    report(team.erp, run_of([10, 10, 20, 10]))
 
     board = ask("/scoreboard")
     expect top_row(board).adjustments.overall.value_added == -16
@@ -114,7 +116,7 @@ test "a planner's turn goes by their last forecast that stood in a scored week" 
     forecast_all(team.bo, run_of([20]))
     forecast_all(team.ann, run_of([16], from: 2))
     forecast_all(team.bo, run_of([whole(units)], from: week))
-    team.report(run_of([10, 10, 20, 10]))
+    report(team.erp, run_of([10, 10, 20, 10]))
     if week == 4 {
       _ = sell(team.erp, "oslo", "2030-W04", 10, out_of_stock: true)
     }
@@ -127,7 +129,7 @@ test "moving units within an order makes no difference, and an overruled planner
   with_timber(team => {
     forecast_all(team.bo, run_of([50]))
     forecast_all(team.ann, run_of([12]) + run_of([8], from: 3, market: "DE"))
-    team.play_two_products()
+    play_two_products(team)
 
     orders = top_orders(ask("/scoreboard"))
     expect orders.adjustments.overall.no_difference == 1 and orders.values() == [("ann", 0)]
@@ -143,7 +145,7 @@ test "when planners fill the same gap at once, the earlier batch helps and the l
       forecast(planners[at], "oslo", "2030-W0{at + 1}", "20").int_at("batch")
     }))
 
-    team.report(run_of([10, 10, 20, 10]))
+    report(team.erp, run_of([10, 10, 20, 10]))
     ann: Units = if batches[0] < batches[1] { 10 } else { -10 }
     expect top_orders(ask("/scoreboard")).values() == [("ann", ann), ("bo", -ann)]
   })
@@ -156,7 +158,7 @@ test "the longest order at the longest deadline scores the largest amounts" {
     nothing = run_of([0; 26]) + run_of([0; 26], market: "DE")
     forecast_all(team.stat, nothing)
     forecast_all(team.ann, most)
-    team.report(most)
+    report(team.erp, most)
 
     orders = top_orders(ask("/scoreboard", "W26", deadline: "ebony"))
     expect orders.totals() == (520_000_000, 0, 520_000_000)

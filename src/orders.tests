@@ -1,14 +1,14 @@
 import server/scenarios { Reply }
-import ./scenes { admin, forecast_all, set_up }
-import ./timber { Team, ask, run_of, top_orders, with_timber }
+import ./scenes { Team, admin, forecast_all, set_up }
+import ./timber { ask, play_two_products, report, run_of, top_orders, with_timber }
 
 with scenarios
 
 fn play_three_orders(team: Team) {
   forecast_all(team.stat, run_of([10; 4], from: 5))
   forecast_all(team.ann, run_of([20], from: 5))
-  team.play_two_products()
-  team.report(run_of([15; 4], from: 5))
+  play_two_products(team)
+  report(team.erp, run_of([15; 4], from: 5))
 }
 
 fn read(reply: Reply) -> OrderList { json.decode<OrderList>(reply.body) }
@@ -70,7 +70,7 @@ test "ties go by the earlier order and then by ASCII, and a page has 50 orders" 
   with_timber(team => {
     for id in ids { set_up("/products/{id}", `{"name":"A chair","group":""}`) }
     forecast_all(team.stat, ids.flat_map(id => run_of([10; 36], product: id)))
-    team.report(ids.flat_map(id => run_of([if id == "9" { 9 } else { 11 }; 36], product: id)))
+    report(team.erp, ids.flat_map(id => run_of([if id == "9" { 9 } else { 11 }; 36], product: id)))
 
     shown = read(ask("/orders", "W36"))
     expect shown.total == 54

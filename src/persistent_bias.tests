@@ -1,9 +1,11 @@
 // Which forecasts a scoreboard flags as persistently biased, at a deadline of 87 days.
 import json
-import server/scenarios { TestClient, move_clock }
+import server/scenarios { move_clock }
 import ./board { Row }
 import ./plain_board { week_name }
-import ./scenes { Amount, add_account, admin, forecast_all, sell, sell_all, set_up, with_catalog }
+import ./scenes {
+  Amount, Team, add_team, admin, forecast_all, sell, sell_all, set_up, with_catalog,
+}
 import ./tally { Counts }
 import ./units { Units, whole }
 
@@ -11,16 +13,14 @@ with scenarios
 
 const first = 13  // the first week that a scene can forecast on time
 
-data Cast { stat: TestClient, erp: TestClient }
-
 // Posts the model's forecasts on time, and the sales once a year of those weeks has ended.
-fn play(forecasts: [Amount], sales: [Amount]) -> Cast {
+fn play(forecasts: [Amount], sales: [Amount]) -> Team {
   set_up("/deadlines/teak", `{"lead_days":87}`)
-  cast = Cast { stat: add_account("stat", "model"), erp: add_account("erp", "sales") }
-  forecast_all(cast.stat, forecasts)
+  team = add_team()
+  forecast_all(team.stat, forecasts)
   move_clock(168h * (first + 52))
-  _ = sell_all(cast.erp, sales)
-  cast
+  _ = sell_all(team.erp, sales)
+  team
 }
 
 // One product in one market, for a run of weeks. `units` is given each week's place in the run.
@@ -65,11 +65,11 @@ test "a slow seller is flagged when its forecast is far enough from its average"
 
 test "eight equal misses are just enough, and a week without stock isn't one" {
   with_catalog(() => {
-    cast = play(series(52, _ => 0), series(52, at => whole(at % 2)))
+    team = play(series(52, _ => 0), series(52, at => whole(at % 2)))
     expect verdict(16) == (-8, "under")
     expect verdict(15) == (-7, "null")
 
-    _ = sell(cast.erp, "chair", week_name(first + 15), 1, out_of_stock: true)
+    _ = sell(team.erp, "chair", week_name(first + 15), 1, out_of_stock: true)
     expect verdict(16) == (-7, "null")
     expect top_row(16).weeks == Counts { scored: 15, out_of_stock: 1 }
   })
@@ -77,8 +77,8 @@ test "eight equal misses are just enough, and a week without stock isn't one" {
 
 test "a late forecast neither adds to a persistent bias nor hides one" {
   with_catalog(() => {
-    cast = play(series(16, _ => 0), series(52, at => whole(at % 2)))
-    forecast_all(cast.stat, series(52, at => if at < 16 { whole(at % 2) } else { 0 }))
+    team = play(series(16, _ => 0), series(52, at => whole(at % 2)))
+    forecast_all(team.stat, series(52, at => if at < 16 { whole(at % 2) } else { 0 }))
     expect verdict(15) == (-7, "null")
     expect verdict(52) == (-8, "under")
   })

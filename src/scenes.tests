@@ -1,7 +1,8 @@
 // Helpers for tests that run the real server on a simulated network, disk and clock. A scene starts
 // on Monday 2027-03-01, in week 2027-W09, just after 09:00 UTC.
 import json
-import server/scenarios { Reply, TestClient, as_user }
+import time
+import server/scenarios { Reply, TestClient, as_user, checkpoint, main_host, move_clock }
 import ./main
 import ./plain_board { week_name }
 import ./units { Units }
@@ -23,6 +24,24 @@ pub fn holder_of(reply: Reply) -> TestClient {
 
 pub fn add_account(name: Str, role: Str) -> TestClient {
   holder_of(admin().post("/accounts", json.object().put("name", name).put("role", role).finish()))
+}
+
+// A model, two planners and the sales system.
+pub data Team { stat: TestClient, ann: TestClient, bo: TestClient, erp: TestClient }
+
+pub fn add_team() -> Team {
+  Team {
+    stat: add_account("stat", "model"),
+    ann: add_account("ann", "planner"),
+    bo: add_account("bo", "planner"),
+    erp: add_account("erp", "sales"),
+  }
+}
+
+// Sets the server's clock and stops it, so that the requests that follow arrive at just that time.
+pub fn go_to(moment: Str) {
+  main_host().set_clock_speed(0)
+  move_clock((time.parse(moment) else panic("that's a time")) - Moment.from_ms(checkpoint().at))
 }
 
 // Runs `scene` on a server that has a few products, two markets, and a deadline `oak` that falls at

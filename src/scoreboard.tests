@@ -1,5 +1,5 @@
-import server/scenarios { TestClient, move_clock }
-import ./scenes { add_account, admin, forecast, sell, with_catalog }
+import server/scenarios { move_clock }
+import ./scenes { Team, add_account, add_team, admin, forecast, sell, with_catalog }
 import ./scores { Score }
 import ./tally { Counts }
 import ./units { Units }
@@ -8,29 +8,22 @@ with scenarios
 
 const spring = "/scoreboard?deadline=oak&from=2027-W12&to=2027-W15&model=stat"
 
-data Cast { stat: TestClient, ann: TestClient, erp: TestClient }
-
 // The model forecasts 10 chairs a week, and Ann raises two of those weeks. The weeks then sell 14,
 // nothing, 3 before stock runs out, and an amount that's not yet reported.
-fn play_spring() -> Cast {
-  cast = Cast {
-    stat: add_account("stat", "model"),
-    ann: add_account("ann", "planner"),
-    erp: add_account("erp", "sales"),
-  }
-
+fn play_spring() -> Team {
+  team = add_team()
   for (week, units) in [("2027-W07", 4), ("2027-W08", 8)] {
-    _ = sell(cast.erp, "chair", week, units)
+    _ = sell(team.erp, "chair", week, units)
   }
 
-  for week in 12..=15 { _ = forecast(cast.stat, "chair", "2027-W{week}", "10") }
-  for week in [12, 14] { _ = forecast(cast.ann, "chair", "2027-W{week}", "15") }
+  for week in 12..=15 { _ = forecast(team.stat, "chair", "2027-W{week}", "10") }
+  for week in [12, 14] { _ = forecast(team.ann, "chair", "2027-W{week}", "15") }
 
   move_clock(24h * 49)
-  _ = sell(cast.erp, "chair", "2027-W12", 14)
-  _ = sell(cast.erp, "chair", "2027-W13", 0)
-  _ = sell(cast.erp, "chair", "2027-W14", 3, out_of_stock: true)
-  cast
+  _ = sell(team.erp, "chair", "2027-W12", 14)
+  _ = sell(team.erp, "chair", "2027-W13", 0)
+  _ = sell(team.erp, "chair", "2027-W14", 3, out_of_stock: true)
+  team
 }
 
 fn rows_at(path: Str) -> List<Row> { json.decode<Scoreboard>(admin().get(path).body).rows }
@@ -63,9 +56,9 @@ test "the model, its adjustments and the baselines are scored on the same weeks"
 
 test "perfect forecasts that come late change nothing" {
   with_catalog(() => {
-    cast = play_spring()
+    team = play_spring()
     before = admin().get(spring).body
-    for client in [cast.stat, cast.ann, add_account("bo", "planner")] {
+    for client in [team.stat, team.ann, team.bo] {
       expect forecast(client, "chair", "2027-W13", "0").status() == 201
       expect forecast(client, "desk", "2027-W13", "0").status() == 201
     }
@@ -86,9 +79,9 @@ test "a week that a rival didn't forecast is left out for everyone" {
 
 test "a correction changes the sales that are scored, and not the baselines" {
   with_catalog(() => {
-    cast = play_spring()
-    _ = sell(cast.erp, "chair", "2027-W08", 500)
-    _ = sell(cast.erp, "chair", "2027-W13", 2)
+    team = play_spring()
+    _ = sell(team.erp, "chair", "2027-W08", 500)
+    _ = sell(team.erp, "chair", "2027-W13", 2)
     expect read(spring).sold == 16
     expect read(spring).scores.map(score => score.forecast) == [20, 25, 16, 12]
   })
@@ -148,12 +141,12 @@ test "a contender that's named twice competes once" {
 
 test "each group's row adds up the products below it" {
   with_catalog(() => {
-    cast = play_spring()
+    team = play_spring()
     move_clock(24h * 7)
-    for product in ["chair", "sofa", "desk"] { _ = forecast(cast.stat, product, "2027-W20", "10") }
+    for product in ["chair", "sofa", "desk"] { _ = forecast(team.stat, product, "2027-W20", "10") }
     move_clock(24h * 28)
     for (product, units) in [("chair", 11), ("sofa", 8), ("desk", 14)] {
-      _ = sell(cast.erp, product, "2027-W20", units)
+      _ = sell(team.erp, product, "2027-W20", units)
     }
 
     may = "/scoreboard?deadline=oak&from=2027-W20&to=2027-W20&model=stat&baseline=none"
@@ -179,14 +172,14 @@ fn errors_at(path: Str) -> List<(Text, Text?, Units)> {
 
 test "a planner who's always hopeful shows a persistent bias" {
   with_catalog(() => {
-    cast = play_spring()
+    team = play_spring()
     for week in 20..28 {
-      _ = forecast(cast.stat, "desk", "2027-W{week}", "10")
-      _ = forecast(cast.ann, "desk", "2027-W{week}", "13")
+      _ = forecast(team.stat, "desk", "2027-W{week}", "10")
+      _ = forecast(team.ann, "desk", "2027-W{week}", "13")
     }
 
     move_clock(24h * 100)
-    for week in 20..28 { _ = sell(cast.erp, "desk", "2027-W{week}", 9 + week % 2 * 2) }
+    for week in 20..28 { _ = sell(team.erp, "desk", "2027-W{week}", 9 + week % 2 * 2) }
 
     summer = read("/scoreboard?deadline=oak&from=2027-W20&to=2027-W27&model=stat&baseline=none")
     expect summer.scores.map(it => (it.weeks_over, it.weeks_under, it.persistent_bias))

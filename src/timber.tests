@@ -1,13 +1,12 @@
 // Helpers for scenes about orders of timber for 2030.
 import json
-import time
-import server/scenarios { Reply, TestClient, checkpoint, main_host, move_clock }
+import server/scenarios { Reply, TestClient }
 import ./board { Row }
 import ./order_sums { OrdersView }
-import ./scenes { Amount, add_account, admin, forecast_all, sell_all, set_up, with_catalog }
+import ./scenes {
+  Amount, Team, add_team, admin, forecast_all, go_to, sell_all, set_up, with_catalog,
+}
 import ./units { Units }
-
-pub data Team { stat: TestClient, ann: TestClient, bo: TestClient, erp: TestClient }
 
 // The deadline `timber` has orders of four weeks, and this is the cutoff for W01 to W04.
 pub const first_cutoff = "2029-10-05T16:00:00.000Z"
@@ -25,18 +24,8 @@ pub fn with_timber(scene: fn(Team)) {
       `{"lead_days":87,"at":"16:00","order_weeks":4,"first_week":"2030-W01"}`,
     )
 
-    main_host().set_clock_speed(0)  // so that a request takes no time
-    scene(Team {
-      stat: add_account("stat", "model"),
-      ann: add_account("ann", "planner"),
-      bo: add_account("bo", "planner"),
-      erp: add_account("erp", "sales"),
-    })
+    scene(add_team())
   })
-}
-
-pub fn go_to(moment: Str) {
-  move_clock((time.parse(moment) else panic("that's a time")) - Moment.from_ms(checkpoint().at))
 }
 
 // Lines for a run of weeks. `from` is a week of 2030, and 0 is the last of 2029.
@@ -55,16 +44,19 @@ pub fn run_of(
 }
 
 // Reports sales once the year is over.
-pub fn Team.report(self, sales: [Amount]) {
+pub fn report(erp: TestClient, sales: [Amount]) {
   go_to("2031-01-06T00:00:00Z")
-  _ = sell_all(@erp, sales)
+  _ = sell_all(erp, sales)
 }
 
 // The model's order of oslo is 8 short in SE and 12 over in DE. Its order of bergen is 4 short.
-pub fn Team.play_two_products(self) {
-  forecast_all(@stat, run_of([10; 4]) + run_of([10; 4], market: "DE"))
-  forecast_all(@stat, run_of([10; 4], product: "bergen"))
-  @report(run_of([12; 4]) + run_of([7; 4], market: "DE") + run_of([11; 4], product: "bergen"))
+pub fn play_two_products(team: Team) {
+  forecast_all(team.stat, run_of([10; 4]) + run_of([10; 4], market: "DE"))
+  forecast_all(team.stat, run_of([10; 4], product: "bergen"))
+  report(
+    team.erp,
+    run_of([12; 4]) + run_of([7; 4], market: "DE") + run_of([11; 4], product: "bergen"),
+  )
 }
 
 pub fn ask(route: Str, to: Str = "W04", options: Str = "", deadline: Str = "timber") -> Reply {

@@ -1,11 +1,9 @@
 import server/scenarios { Reply, TestClient, anonymous, kill, move_clock, start }
 import ./board { Row }
-import ./scenes { add_account, admin, forecast, forecast_all, sell, take_back }
+import ./scenes { Team, add_account, admin, forecast, forecast_all, go_to, sell, take_back }
 import ./state { Issue }
 import ./tally { Counts }
-import ./timber {
-  Team, ask, first_cutoff, go_to, run_of, sent_at, top_orders, top_row, with_timber,
-}
+import ./timber { ask, first_cutoff, report, run_of, sent_at, top_orders, top_row, with_timber }
 import ./units { Units, whole }
 
 with scenarios
@@ -101,7 +99,7 @@ test "a withdrawal is dated as a batch is, even if the clock is set back, and ta
 
 // The top row for the week that `send` forecasts, once it has sold 12.
 fn scored(team: Team, to: Str = "W01") -> Row {
-  team.report(run_of([12]))
+  report(team.erp, run_of([12]))
   top_row(ask("/scoreboard", to, deadline: "weekly"))
 }
 
@@ -190,7 +188,7 @@ test "a withdrawn batch doesn't move a planner's turn in an order" {
     forecast_all(team.ann, run_of([16], from: 2))
     repeat = send(team.bo, 20)
     if is_withdrawn { _ = take_back(team.bo, repeat) }
-    team.report(run_of([10, 10, 20, 10]))
+    report(team.erp, run_of([10, 10, 20, 10]))
 
     credits = top_orders(ask("/scoreboard")).adjustments.by_planner
     expect credits.map((name, it) => (copy name, it.value_added))
@@ -243,7 +241,7 @@ test "a withdrawal counts up to each deadline's own millisecond, and an order's 
     go_to(first_cutoff)
     move_clock(delay)
     _ = take_back(team.stat, listed().int_at("forecasts.1.batch"))
-    team.report(run_of([10; 4]))
+    report(team.erp, run_of([10; 4]))
 
     expect ask("/orders").text_at("orders.0.scores.0.forecast") == "{ordered}.00"
 
