@@ -2,8 +2,8 @@
 import sim
 import server/scenarios
 import ./plain_board { monday }
-import ./scenes { Amount, add_account, admin, forecast_all, go_to, sell_all, set_up }
-import ./timber { run_of, sent_at, top_orders, top_row, with_timber }
+import ./scenes { Amount, add_account, admin, forecast_all, go_to, sell_all, set_up, top_orders, top_row }
+import ./timber { per_week, sent_at, with_timber }
 
 test "three years of 12,000 products fit, with orders, a planner and six contenders"
     with scenarios {
@@ -19,7 +19,7 @@ test "three years of 12,000 products fit, with orders, a planner and six contend
 
     // These are 2028-W40 to 2032-W52, counted from 2030-W01 as 1.
     for week in -64..=156 {
-      sales = products.flat_map(id => run_of([10], from: week, product: id))
+      sales = products.flat_map(id => per_week([10], from: week, product: id))
       go_to("{monday(sales[0].week + 1) + 1h}")
       for lines in sales.chunks(10_000) { _ = sell_all(team.erp, lines) }
 
@@ -28,12 +28,12 @@ test "three years of 12,000 products fit, with orders, a planner and six contend
       go_to(sent_at)
       for model in [team.stat, add_account("ml", "model")] {
         for ids in products.chunks(64) {
-          forecast_all(model, ids.flat_map(id => run_of([10; 156], product: id)))
+          forecast_all(model, ids.flat_map(id => per_week([10; 156], product: id)))
         }
       }
 
       for ids in products.chunks(10_000) {
-        forecast_all(team.ann, ids.flat_map(id => run_of([10], product: id)))
+        forecast_all(team.ann, ids.flat_map(id => per_week([10], product: id)))
       }
     }
 

@@ -1,8 +1,7 @@
 // Scores deadlines like a real workshop's, which aren't whole weeks and don't fall at midnight.
-import json
 import server/scenarios
 import ./board { Row }
-import ./scenes { add_team, admin, forecast, go_to, sell, set_up, with_catalog }
+import ./scenes { add_deadline, add_team, admin, forecast, go_to, sell, top_row, with_catalog }
 import ./tally { Counts }
 import ./units { Units }
 
@@ -10,14 +9,14 @@ with scenarios
 
 fn chairs(deadline: Str, week: Str, options: Str) -> Row {
   path = "/scoreboard?deadline={deadline}&from={week}&to={week}&model=stat&product=chair&{options}"
-  json.decode<Row>(admin().get(path).json_at("rows.0"))
+  top_row(admin().get(path))
 }
 
 fn Row.forecasts(self) -> List<Units> { @scores.map(score => score.forecast) }
 
 test "a deadline of 87 days at 16:00 takes what came by that time of day" {
   with_catalog(() => {
-    set_up("/deadlines/teak", `{"lead_days":87,"at":"16:00"}`)
+    add_deadline("teak", 87, at: "16:00")
     team = add_team()
 
     // 2027-W22 begins on May 31, and 87 days before that is Friday, March 5.
@@ -47,7 +46,7 @@ test "a deadline of 87 days at 16:00 takes what came by that time of day" {
 test "a forecast is scored if it came in the deadline's millisecond, and not in the next" {
   (arrival, weeks) = each(("123", Counts { scored: 1 }), ("124", Counts { incomplete: 1 }))
   with_catalog(() => {
-    set_up("/deadlines/teak", `{"lead_days":87,"at":"16:00:00.123"}`)
+    add_deadline("teak", 87, at: "16:00:00.123")
     team = add_team()
     go_to("2027-03-05T16:00:00.{arrival}Z")
     _ = forecast(team.stat, "chair", "2027-W22", "10")
@@ -59,7 +58,7 @@ test "a forecast is scored if it came in the deadline's millisecond, and not in 
 
 test "two deadlines score the same forecasts, each as they stood then" {
   with_catalog(() => {
-    set_up("/deadlines/teak", `{"lead_days":87,"at":"16:00"}`)
+    add_deadline("teak", 87, at: "16:00")
     team = add_team()
     _ = sell(team.erp, "chair", "2027-W08", 4)
     _ = forecast(team.stat, "chair", "2027-W22", "10")
@@ -79,7 +78,7 @@ test "two deadlines score the same forecasts, each as they stood then" {
 
 test "a deadline of more than a year looks back a year from itself" {
   with_catalog(() => {
-    set_up("/deadlines/walnut", `{"lead_days":450,"at":"08:30"}`)
+    add_deadline("walnut", 450, at: "08:30")
     team = add_team()
 
     // For 2028-W22 it falls on 2027-03-06, in 2027-W09. 2026-W10 is 52 weeks before that one.
@@ -105,7 +104,7 @@ test "a deadline of more than a year looks back a year from itself" {
 
 test "the longest deadline scores the largest amounts" {
   with_catalog(() => {
-    set_up("/deadlines/ebony", `{"lead_days":1000,"at":"23:59:59.999"}`)
+    add_deadline("ebony", 1_000, at: "23:59:59.999")
     team = add_team()
     _ = sell(team.erp, "chair", "2027-W08", 10_000_000)
 
@@ -127,7 +126,7 @@ test "the longest deadline scores the largest amounts" {
 
 test "the first and last weeks of the calendar can be scored" {
   with_catalog(() => {
-    set_up("/deadlines/ebony", `{"lead_days":1000}`)
+    add_deadline("ebony", 1_000)
     team = add_team()
     _ = sell(team.erp, "chair", "1970-W01", 1)
     _ = forecast(team.stat, "chair", "9999-W52", "1")

@@ -1,18 +1,13 @@
 // Which planner is credited when several send the same number.
-import server/scenarios { TestClient, move_clock }
-import ./scenes { Team, admin, forecast, forecast_all, go_to, take_back }
-import ./timber { ask, first_cutoff, report, run_of, sent_at, top_orders, top_row, with_timber }
+import server/scenarios { move_clock }
+import ./scenes { Team, admin, forecast_all, go_to, take_back, top_orders, top_row }
+import ./timber { ask, first_cutoff, per_week, report, send, sent_at, with_timber }
 import ./units { Units, whole }
 
 with scenarios
 
-// Forecasts oslo's first week of 2030, and returns the batch.
-fn send(client: TestClient, units: Int) -> Int {
-  forecast(client, "oslo", "2030-W01", "{units}").int_at("batch")
-}
-
 fn expect_only_blamed(team: Team, planner: Str) {
-  report(team.erp, run_of([10; 4]))
+  report(team.erp, per_week([10; 4]))
   board = ask("/scoreboard")
   (weekly, orders) = (top_row(board).adjustments, top_orders(board).adjustments)
   blame: List<(Text, Int, Units)> = [(planner, 1, -90)]
@@ -25,7 +20,7 @@ test "a planner who repeats another's number doesn't take the blame for it" {
   with_timber(team => {
     go_to(sent_at)
     for _ in 0..rounds {
-      forecast_all(team.stat, run_of([10; 4]))
+      forecast_all(team.stat, per_week([10; 4]))
       for planner in [team.ann, team.bo] { _ = send(planner, 100) }
     }
 
@@ -47,7 +42,7 @@ test "another number breaks a run even if it's replaced, unless it's withdrawn i
 
   with_timber(team => {
     go_to(sent_at)
-    forecast_all(team.stat, run_of([10; 4]))
+    forecast_all(team.stat, per_week([10; 4]))
     (hers, fifty) = (send(team.ann, 100), send(team.bo, 50))
     _ = send(team.bo, 100)
     if bo_withdraws { expect take_back(team.bo, fifty).status() == 200 }
@@ -65,11 +60,11 @@ test "a turn in an order goes by the credited planner's own last batch in the ru
   (bo_repeats, ann, bo) = each((false, -6, 10), (true, 6, -2))
   with_timber(team => {
     go_to(sent_at)
-    forecast_all(team.stat, run_of([10; 4]))
-    forecast_all(team.bo, run_of([20]))
-    forecast_all(team.ann, run_of([20, 16]))
-    if bo_repeats { forecast_all(team.bo, run_of([20, 16])) }
-    report(team.erp, run_of([10, 10, 20, 10]))
+    forecast_all(team.stat, per_week([10; 4]))
+    forecast_all(team.bo, per_week([20]))
+    forecast_all(team.ann, per_week([20, 16]))
+    if bo_repeats { forecast_all(team.bo, per_week([20, 16])) }
+    report(team.erp, per_week([10, 10, 20, 10]))
 
     board = ask("/scoreboard")
     expect top_row(board).adjustments.by_planner.map((name, it) => (copy name, it.value_added))

@@ -1,11 +1,11 @@
 // Which baselines a deadline can be scored against, when no data is missing.
-import json
 import time
 import server/scenarios { Reply }
 import ./baseline { Baseline }
-import ./board { Row }
 import ./plain_board { monday, week_name }
-import ./scenes { Amount, add_team, admin, forecast_all, go_to, sell_all, set_up, with_catalog }
+import ./scenes {
+  Amount, add_deadline, add_team, admin, forecast_all, go_to, sell_all, top_row, with_catalog,
+}
 import ./tally { Counts }
 import ./units { whole }
 
@@ -25,18 +25,10 @@ fn play(first: Int, last: Int, delay: Duration = 0s) {
   }
 }
 
-fn add_deadline(lead_days: Int, at: Str) -> Text {
-  id = "days-{lead_days}-{at.first_bytes(2)}"
-  set_up("/deadlines/{id}", json.object().put("lead_days", lead_days).put("at", at).finish())
-  id
-}
-
 fn ask(deadline: Str, first: Int, last: Int, baselines: Str) -> Reply {
   span = "from={week_name(first)}&to={week_name(last)}"
   admin().get("/scoreboard?deadline={deadline}&model=stat&product=chair&{span}{baselines}")
 }
-
-fn row_in(reply: Reply) -> Row { json.decode<Row>(reply.json_at("rows.0")) }
 
 fn expect_unavailable(reply: Reply) {
   expect reply.status() == 400
@@ -50,7 +42,8 @@ test "at 357 days, last_year has the sales that came as their week ended, and no
 
   with_catalog(() => {
     play(52, 103, delay)
-    shown = row_in(ask(add_deadline(357, "00:00"), 52, 103, "&baseline=last_year"))
+    add_deadline("long", 357, at: "00:00")
+    shown = top_row(ask("long", 52, 103, "&baseline=last_year"))
     expect shown.weeks == weeks and shown.scores[2].forecast == whole(forecast)
   })
 }
@@ -59,13 +52,13 @@ test "from 358 days, last_year is refused, and the other baselines aren't" {
   (lead_days, at) = each((358, "23:59:59.999"), (1_000, "00:00"))
   with_catalog(() => {
     play(52, 103)
-    deadline = add_deadline(lead_days, at)
+    add_deadline("long", lead_days, at)
     for baselines in ["&baseline=last_year", "&baseline=average&baseline=last_year"] {
-      expect_unavailable(ask(deadline, 52, 103, baselines))
+      expect_unavailable(ask("long", 52, 103, baselines))
     }
 
     for baselines in ["", "&baseline=average", "&baseline=none"] {
-      expect ask(deadline, 52, 103, baselines).status() == 200
+      expect ask("long", 52, 103, baselines).status() == 200
     }
   })
 }
@@ -77,14 +70,15 @@ test "with nothing missing, every deadline scores each baseline unless it couldn
   with_catalog(() => {
     play(week, week)
     for lead_days in 1..=1_000 {
-      deadline = add_deadline(lead_days, at)
+      deadline = "days-{lead_days}"
+      add_deadline(deadline, lead_days, at)
       cutoff = monday(week) - 24h * lead_days + since_midnight
       for baseline in Baseline.all {
         reply = ask(deadline, week, week, "&baseline={baseline.name}")
         if baseline is :last_year and cutoff < monday(week - 52) + 168h {
           expect_unavailable(reply)
         } else {
-          expect row_in(reply).weeks == Counts { scored: 1 }
+          expect top_row(reply).weeks == Counts { scored: 1 }
         }
       }
     }

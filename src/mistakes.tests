@@ -1,7 +1,7 @@
 // A request is refused if the service would otherwise ignore a part of it.
 import server/scenarios { Reply, anonymous, served_routes }
 import ./scenes { add_account, admin, forecast_all, go_to }
-import ./timber { ask, run_of, sent_at, with_timber }
+import ./timber { ask, per_week, sent_at, with_timber }
 
 with scenarios
 
@@ -24,7 +24,7 @@ fn statuses() -> List<Text> {
 test "asking to withdraw part of a batch withdraws none of it" {
   with_timber(team => {
     go_to(sent_at)
-    forecast_all(team.stat, run_of([10; 4]))
+    forecast_all(team.stat, per_week([10; 4]))
 
     reply = team.stat.post("/batches/1/withdraw", `{"weeks":["2030-W01"]}`)
     expect reply.status() == 400 and reply.text_at("error") == "unexpected_body"
@@ -118,7 +118,7 @@ test "a batch is withdrawn exactly when the body is empty or an empty object" {
   ending = each("", "}", " }\n", "]", "}}")
   with_timber(team => {
     go_to(sent_at)
-    forecast_all(team.stat, run_of([10; 4]))
+    forecast_all(team.stat, per_week([10; 4]))
     body = "{opening}{ending}"
     reply = team.stat.post("/batches/1/withdraw", body)
     if body == "" or body == `{}` or body == "\{ }\n" {

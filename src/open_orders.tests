@@ -1,8 +1,8 @@
 // Which weeks an order waits for. Nobody reports sales in DE.
 import server/scenarios
-import ./scenes { add_account, admin, forecast_all, go_to, sell_all }
+import ./scenes { add_account, admin, forecast_all, go_to, sell_all, top_orders, top_row }
 import ./tally { Counts }
-import ./timber { ask, report, run_of, sent_at, top_orders, top_row, with_timber }
+import ./timber { ask, per_week, report, sent_at, with_timber }
 
 with scenarios
 
@@ -10,11 +10,11 @@ test "a stray forecast in another market doesn't hide an order" {
   is_from_planner = each(false, true)
   with_timber(team => {
     go_to(sent_at)
-    forecast_all(team.stat, run_of([10; 4]))
-    forecast_all(team.ann, run_of([100; 4]))
+    forecast_all(team.stat, per_week([10; 4]))
+    forecast_all(team.ann, per_week([100; 4]))
     sender = if is_from_planner { team.ann } else { add_account("ml", "model") }
-    forecast_all(sender, run_of([0], market: "DE"))
-    report(team.erp, run_of([10; 4]))
+    forecast_all(sender, per_week([0], market: "DE"))
+    report(team.erp, per_week([10; 4]))
 
     (board, list) = (ask("/scoreboard"), ask("/orders"))
     orders = top_orders(board)
@@ -29,10 +29,10 @@ test "a stray forecast in another market doesn't hide an order" {
 test "an order waits for a week that every contender forecast, and not for one that a rival missed" {
   with_timber(team => {
     go_to(sent_at)
-    forecast_all(team.stat, run_of([10; 4]))
-    forecast_all(add_account("ml", "model"), run_of([10; 4]))
-    forecast_all(team.stat, run_of([5], market: "DE"))
-    report(team.erp, run_of([10; 4]))
+    forecast_all(team.stat, per_week([10; 4]))
+    forecast_all(add_account("ml", "model"), per_week([10; 4]))
+    forecast_all(team.stat, per_week([5], market: "DE"))
+    report(team.erp, per_week([10; 4]))
 
     for (options, expected) in [("", (0, 1, 0)), ("&rival=ml", (1, 0, 40))] {
       orders = top_orders(ask("/scoreboard", options: options))
@@ -46,13 +46,13 @@ test "an order doesn't wait for a market in which a baseline has nothing to go b
   (has_sold_in_de, expected) = each((false, (1, 0)), (true, (0, 1)))
   with_timber(team => {
     go_to(sent_at)
-    _ = sell_all(team.erp, run_of([10], from: -20))
+    _ = sell_all(team.erp, per_week([10], from: -20))
     if has_sold_in_de {
-      _ = sell_all(team.erp, run_of([10], from: -20, market: "DE"))
+      _ = sell_all(team.erp, per_week([10], from: -20, market: "DE"))
     }
 
-    forecast_all(team.stat, run_of([10; 4]) + run_of([5], market: "DE"))
-    report(team.erp, run_of([10; 4]))
+    forecast_all(team.stat, per_week([10; 4]) + per_week([5], market: "DE"))
+    report(team.erp, per_week([10; 4]))
 
     orders =
       top_orders(admin().get("/scoreboard?deadline=timber&model=stat&from=2030-W01&to=2030-W04"))
@@ -63,7 +63,7 @@ test "an order doesn't wait for a market in which a baseline has nothing to go b
 test "an order without a scored week waits for any week that was forecast" {
   with_timber(team => {
     go_to(sent_at)
-    forecast_all(team.ann, run_of([5]))
+    forecast_all(team.ann, per_week([5]))
     orders = top_orders(ask("/scoreboard"))
     expect (orders.scored, orders.open, orders.excluded) == (0, 1, 0)
   })

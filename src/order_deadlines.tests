@@ -1,19 +1,8 @@
 // When a deadline with orders falls, and what it can be asked about.
-import json
 import server/scenarios { Reply, move_clock }
-import ./scenes { add_account, admin, forecast, sell, set_up, with_catalog }
+import ./scenes { add_account, add_deadline, admin, forecast, sell, with_catalog }
 
 with scenarios
-
-fn add_deadline(id: Str, lead_days: Int, order_weeks: Int, first_week: Str = "2030-W01") {
-  body = json.object()
-    .put("lead_days", lead_days)
-    .put("at", "16:00")
-    .put("order_weeks", order_weeks)
-    .put("first_week", first_week)
-
-  set_up("/deadlines/{id}", body.finish())
-}
 
 fn cutoff_of(week: Str) -> Text {
   admin().get("/forecasts?product=chair&market=SE&week={week}&deadline=timber").text_at("cutoff")
@@ -26,7 +15,7 @@ fn refusal(reply: Reply) -> (Text, Text) {
 
 test "every week in an order has the cutoff of its first" {
   with_catalog(() => {
-    add_deadline("timber", 87, 4)
+    add_deadline("timber", 87, at: "16:00", order_weeks: 4, first_week: "2030-W01")
     for (week, day) in [
       ("2030-W01", "2029-10-05"),
       ("2030-W04", "2029-10-05"),
@@ -43,7 +32,7 @@ test "every week in an order has the cutoff of its first" {
 
 test "in each week of an order, baselines look back a year from its cutoff" {
   with_catalog(() => {
-    add_deadline("timber", 87, 26, "2027-W22")
+    add_deadline("timber", 87, at: "16:00", order_weeks: 26, first_week: "2027-W22")
     (stat, erp) = (add_account("stat", "model"), add_account("erp", "sales"))
 
     // The cutoff is in 2027-W09, and 2026-W10 is 52 weeks before that one.
@@ -68,8 +57,8 @@ test "last_year is refused if it couldn't exist for an order's last week" {
   (weeks, longest) = each((4, 336), (1, 357), (26, 182))
   with_catalog(() => {
     _ = add_account("stat", "model")
-    add_deadline("longest", longest, weeks)
-    add_deadline("too-long", longest + 1, weeks)
+    add_deadline("longest", longest, at: "16:00", order_weeks: weeks, first_week: "2030-W01")
+    add_deadline("too-long", longest + 1, at: "16:00", order_weeks: weeks, first_week: "2030-W01")
 
     path = "/scoreboard?model=stat&baseline=last_year&from=2030-W01&to=2030-W{weeks.zero_pad(2)}"
     expect admin().get("{path}&deadline=longest").status() == 200
@@ -88,7 +77,7 @@ fn expect_partial(span: Str, field: Str, order: Str) {
 test "the weeks that are asked for can't split an order" {
   with_catalog(() => {
     _ = add_account("stat", "model")
-    add_deadline("timber", 87, 4)
+    add_deadline("timber", 87, at: "16:00", order_weeks: 4, first_week: "2030-W01")
     expect_partial("from=2030-W02&to=2030-W07", "from", "2030-W01 to 2030-W04")
     expect_partial("from=2030-W01&to=2030-W07", "to", "2030-W05 to 2030-W08")
     expect_partial("from=2029-W52&to=2030-W04", "from", "2029-W49 to 2029-W52")
@@ -104,7 +93,7 @@ test "an order may run past either end of the calendar" {
 
   with_catalog(() => {
     _ = add_account("stat", "model")
-    add_deadline("timber", 1, 26, first_week)
+    add_deadline("timber", 1, at: "16:00", order_weeks: 26, first_week: first_week)
     expect cutoff_of(week) == "{day}T16:00:00.000Z"
     expect_partial("from={week}&to={week}", field, order)
   })

@@ -1,9 +1,7 @@
 import tasks
 import server/scenarios { move_clock }
-import ./scenes { admin, forecast, forecast_all, go_to, sell, set_up }
-import ./timber {
-  ask, first_cutoff, play_two_products, report, run_of, top_orders, top_row, with_timber,
-}
+import ./scenes { add_deadline, admin, forecast, forecast_all, go_to, sell, top_orders, top_row }
+import ./timber { ask, first_cutoff, per_week, play_two_products, report, with_timber }
 
 with scenarios
 
@@ -17,10 +15,10 @@ fn OrdersView.totals(self) -> (Int, Units, Units) {
 test "misses cancel within an order, whose last week can't be forecast after its cutoff" {
   with_timber(team => {
     go_to(first_cutoff)
-    forecast_all(team.stat, run_of([10; 4]))
+    forecast_all(team.stat, per_week([10; 4]))
     move_clock(1ms)
-    forecast_all(team.stat, run_of([20], from: 4))
-    report(team.erp, run_of([0, 20, 0, 20]))
+    forecast_all(team.stat, per_week([20], from: 4))
+    report(team.erp, per_week([0, 20, 0, 20]))
 
     listed = admin().get("/forecasts?product=oslo&market=SE&week=2030-W04&deadline=timber")
     expect listed.text_at("forecasts.0.received_at") == first_cutoff
@@ -49,8 +47,11 @@ test "misses cancel between markets, and not between products" {
 
 test "an order is open until its sales are in, and then only its scored weeks count" {
   with_timber(team => {
-    forecast_all(team.stat, run_of([10; 12]))
-    report(team.erp, run_of([12]) + run_of([0, 9, 10, 10, 10], from: 3) + run_of([5; 4], from: 13))
+    forecast_all(team.stat, per_week([10; 12]))
+    report(
+      team.erp,
+      per_week([12]) + per_week([0, 9, 10, 10, 10], from: 3) + per_week([5; 4], from: 13),
+    )
     for week in ["W02", "W09", "W10", "W11", "W12"] {
       _ = sell(team.erp, "oslo", "2030-{week}", 1, out_of_stock: true)
     }
@@ -59,7 +60,7 @@ test "an order is open until its sales are in, and then only its scored weeks co
     expect before.counts() == (1, 1, 2) and before.totals() == (21, 9, 0)
     expect top_row(ask("/scoreboard", "W20")).sold == 51
 
-    report(team.erp, run_of([15], from: 8))
+    report(team.erp, per_week([15], from: 8))
     after = top_orders(ask("/scoreboard", "W20"))
     expect after.counts() == (2, 0, 2) and after.totals() == (66, 9, 5)
   })
@@ -67,13 +68,13 @@ test "an order is open until its sales are in, and then only its scored weeks co
 
 test "baselines order from the sales that were known at the order's cutoff" {
   with_timber(team => {
-    forecast_all(team.stat, run_of([10; 4]))
+    forecast_all(team.stat, per_week([10; 4]))
     for (week, end, units) in [("W38", "09-24", 4), ("W39", "10-01", 8), ("W40", "10-08", 100)] {
       go_to("2029-{end}T00:00:00Z")
       expect sell(team.erp, "oslo", "2029-{week}", units).status() == 201
     }
 
-    report(team.erp, run_of([11; 4]))
+    report(team.erp, per_week([11; 4]))
     board = admin().get("/scoreboard?deadline=timber&model=stat&from=2030-W01&to=2030-W04")
     scores = top_orders(board).scores
     expect scores.map(score => (score.name, score.shortfall))
@@ -88,10 +89,10 @@ fn OrdersView.values(self) -> List<(Text, Units)> {
 
 test "each planner is judged on the order as the one before left it" {
   with_timber(team => {
-    forecast_all(team.stat, run_of([10; 4]))
-    forecast_all(team.bo, run_of([20]))
-    forecast_all(team.ann, run_of([16], from: 2))
-    report(team.erp, run_of([10, 10, 20, 10]))
+    forecast_all(team.stat, per_week([10; 4]))
+    forecast_all(team.bo, per_week([20]))
+    forecast_all(team.ann, per_week([16], from: 2))
+    report(team.erp, per_week([10, 10, 20, 10]))
 
     board = ask("/scoreboard")
     expect top_row(board).adjustments.overall.value_added == -16
@@ -103,7 +104,7 @@ test "each planner is judged on the order as the one before left it" {
       ]),
     }
 
-    forecast_all(team.bo, run_of([20]))
+    forecast_all(team.bo, per_week([20]))
     expect ask("/scoreboard").body == board.body
   })
 }
@@ -112,11 +113,11 @@ test "a planner's turn goes by their last forecast that stood in a scored week" 
   // After Ann, Bo repeats W01, agrees with the model on W03, or adjusts a week without stock.
   (week, units, ann, bo) = each((1, 20, 6, -2), (3, 10, 6, -2), (4, 30, -6, 10))
   with_timber(team => {
-    forecast_all(team.stat, run_of([10; 4]))
-    forecast_all(team.bo, run_of([20]))
-    forecast_all(team.ann, run_of([16], from: 2))
-    forecast_all(team.bo, run_of([whole(units)], from: week))
-    report(team.erp, run_of([10, 10, 20, 10]))
+    forecast_all(team.stat, per_week([10; 4]))
+    forecast_all(team.bo, per_week([20]))
+    forecast_all(team.ann, per_week([16], from: 2))
+    forecast_all(team.bo, per_week([whole(units)], from: week))
+    report(team.erp, per_week([10, 10, 20, 10]))
     if week == 4 {
       _ = sell(team.erp, "oslo", "2030-W04", 10, out_of_stock: true)
     }
@@ -127,8 +128,8 @@ test "a planner's turn goes by their last forecast that stood in a scored week" 
 
 test "moving units within an order makes no difference, and an overruled planner takes no step" {
   with_timber(team => {
-    forecast_all(team.bo, run_of([50]))
-    forecast_all(team.ann, run_of([12]) + run_of([8], from: 3, market: "DE"))
+    forecast_all(team.bo, per_week([50]))
+    forecast_all(team.ann, per_week([12]) + per_week([8], from: 3, market: "DE"))
     play_two_products(team)
 
     orders = top_orders(ask("/scoreboard"))
@@ -139,13 +140,13 @@ test "moving units within an order makes no difference, and an overruled planner
 test "when planners fill the same gap at once, the earlier batch helps and the later one hurts" {
   set_time_limit(5m)
   with_timber(team => {
-    forecast_all(team.stat, run_of([10; 4]))
+    forecast_all(team.stat, per_week([10; 4]))
     planners = [team.ann, team.bo]
     batches = simulate(only: [], () => tasks.map_index(2, at => {
       forecast(planners[at], "oslo", "2030-W0{at + 1}", "20").int_at("batch")
     }))
 
-    report(team.erp, run_of([10, 10, 20, 10]))
+    report(team.erp, per_week([10, 10, 20, 10]))
     ann: Units = if batches[0] < batches[1] { 10 } else { -10 }
     expect top_orders(ask("/scoreboard")).values() == [("ann", ann), ("bo", -ann)]
   })
@@ -153,9 +154,9 @@ test "when planners fill the same gap at once, the earlier batch helps and the l
 
 test "the longest order at the longest deadline scores the largest amounts" {
   with_timber(team => {
-    set_up("/deadlines/ebony", `{"lead_days":1000,"order_weeks":26,"first_week":"2030-W01"}`)
-    most = run_of([10_000_000; 26]) + run_of([10_000_000; 26], market: "DE")
-    nothing = run_of([0; 26]) + run_of([0; 26], market: "DE")
+    add_deadline("ebony", 1_000, order_weeks: 26, first_week: "2030-W01")
+    most = per_week([10_000_000; 26]) + per_week([10_000_000; 26], market: "DE")
+    nothing = per_week([0; 26]) + per_week([0; 26], market: "DE")
     forecast_all(team.stat, nothing)
     forecast_all(team.ann, most)
     report(team.erp, most)

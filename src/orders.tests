@@ -1,14 +1,14 @@
 import server/scenarios { Reply }
-import ./scenes { Team, admin, forecast_all, set_up }
-import ./timber { ask, play_two_products, report, run_of, top_orders, with_timber }
+import ./scenes { Team, add_deadline, admin, forecast_all, set_up, top_orders }
+import ./timber { ask, per_week, play_two_products, report, with_timber }
 
 with scenarios
 
 fn play_three_orders(team: Team) {
-  forecast_all(team.stat, run_of([10; 4], from: 5))
-  forecast_all(team.ann, run_of([20], from: 5))
+  forecast_all(team.stat, per_week([10; 4], from: 5))
+  forecast_all(team.ann, per_week([20], from: 5))
   play_two_products(team)
-  report(team.erp, run_of([15; 4], from: 5))
+  report(team.erp, per_week([15; 4], from: 5))
 }
 
 fn read(reply: Reply) -> OrderList { json.decode<OrderList>(reply.body) }
@@ -69,8 +69,11 @@ test "ties go by the earlier order and then by ASCII, and a page has 50 orders" 
   ids = ["-", "10", "9", "Zed", "_", "a"]
   with_timber(team => {
     for id in ids { set_up("/products/{id}", `{"name":"A chair","group":""}`) }
-    forecast_all(team.stat, ids.flat_map(id => run_of([10; 36], product: id)))
-    report(team.erp, ids.flat_map(id => run_of([if id == "9" { 9 } else { 11 }; 36], product: id)))
+    forecast_all(team.stat, ids.flat_map(id => per_week([10; 36], product: id)))
+    report(
+      team.erp,
+      ids.flat_map(id => per_week([if id == "9" { 9 } else { 11 }; 36], product: id)),
+    )
 
     shown = read(ask("/orders", "W36"))
     expect shown.total == 54
@@ -99,7 +102,7 @@ test "the list needs a deadline with orders, and a page that makes sense" {
 test "the list refuses what the scoreboard does, in the same words" {
   query = "deadline=timber&model=stat&from=2030-W01&to=2030-W04"
   with_timber(_ => {
-    set_up("/deadlines/long", `{"lead_days":337,"order_weeks":4,"first_week":"2030-W01"}`)
+    add_deadline("long", 337, order_weeks: 4, first_week: "2030-W01")
     for wrong in [
       query.replace("timber", "pine"),
       query.replace("timber", "long&baseline=last_year"),

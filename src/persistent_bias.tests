@@ -1,10 +1,10 @@
 // Which forecasts a scoreboard flags as persistently biased, at a deadline of 87 days.
-import json
 import server/scenarios { move_clock }
 import ./board { Row }
 import ./plain_board { week_name }
 import ./scenes {
-  Amount, Team, add_team, admin, forecast_all, sell, sell_all, set_up, with_catalog,
+  Amount, Team, add_deadline, add_team, admin, forecast_all, sell, sell_all, set_up, top_row,
+  with_catalog,
 }
 import ./tally { Counts }
 import ./units { Units, whole }
@@ -15,7 +15,7 @@ const first = 13  // the first week that a scene can forecast on time
 
 // Posts the model's forecasts on time, and the sales once a year of those weeks has ended.
 fn play(forecasts: [Amount], sales: [Amount]) -> Team {
-  set_up("/deadlines/teak", `{"lead_days":87}`)
+  add_deadline("teak", 87)
   team = add_team()
   forecast_all(team.stat, forecasts)
   move_clock(168h * (first + 52))
@@ -33,14 +33,13 @@ fn series(
   List.filled_by(weeks, at => Amount { product, market, week: first + at, units: units(at) })
 }
 
-fn top_row(weeks: Int) -> Row {
+fn row_after(weeks: Int) -> Row {
   span = "from={week_name(first)}&to={week_name(first + weeks - 1)}"
-  reply = admin().get("/scoreboard?deadline=teak&model=stat&baseline=none&{span}")
-  json.decode<Row>(reply.json_at("rows.0"))
+  top_row(admin().get("/scoreboard?deadline=teak&model=stat&baseline=none&{span}"))
 }
 
 fn verdict(weeks: Int) -> (Units, Str) {
-  model = top_row(weeks).scores[0]
+  model = row_after(weeks).scores[0]
   (model.bias, model.persistent_bias?.name else "null")
 }
 
@@ -58,7 +57,7 @@ test "a slow seller is flagged when its forecast is far enough from its average"
   with_catalog(() => {
     _ = play(series(52, _ => units), series(52, at => whole(at % 2)))
     expect verdict(52) == (bias, flag)
-    model = top_row(52).scores[0]
+    model = row_after(52).scores[0]
     expect (model.weeks_over, model.weeks_under) == (weeks_over, weeks_under)
   })
 }
@@ -71,7 +70,7 @@ test "eight equal misses are just enough, and a week without stock isn't one" {
 
     _ = sell(team.erp, "chair", week_name(first + 15), 1, out_of_stock: true)
     expect verdict(16) == (-7, "null")
-    expect top_row(16).weeks == Counts { scored: 15, out_of_stock: 1 }
+    expect row_after(16).weeks == Counts { scored: 15, out_of_stock: 1 }
   })
 }
 

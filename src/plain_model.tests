@@ -6,7 +6,9 @@ import time
 import server/scenarios { Reply, TestClient, kill, move_clock, start }
 import ./plain_board { Issued, Lead, Posts, Question, Reported, Spot, decimal, week_name }
 import ./plain_orders { listed_orders }
-import ./scenes { Amount, add_account, admin, sell_all, set_up, take_back, with_catalog }
+import ./scenes {
+  Amount, add_account, add_deadline, admin, sell_all, set_up, take_back, with_catalog,
+}
 
 const weeks_played = 100
 
@@ -22,12 +24,8 @@ fn Lead.id(self) -> Text { "days-{@days}" }
 
 fn Lead.put(self) {
   at = "{@hour.zero_pad(2)}:{@minute.zero_pad(2)}"
-  var body = json.object().put("lead_days", @days).put("at", at)
-  if @order_weeks is some(weeks) {
-    body = body.put("order_weeks", weeks).put("first_week", week_name(@first_week))
-  }
-
-  set_up("/deadlines/{@id()}", body.finish())
+  first_week = @order_weeks.map(_ => week_name(@first_week))
+  add_deadline(@id(), @days, at, @order_weeks, first_week)
 }
 
 fn Spot.line(self) -> Text {

@@ -1,9 +1,11 @@
 // Helpers for tests that run the real server on a simulated network, disk and clock. A scene starts
 // on Monday 2027-03-01, in week 2027-W09, just after 09:00 UTC.
-import json
+import json { Json }
 import time
 import server/scenarios { Reply, TestClient, as_user, checkpoint, main_host, move_clock }
+import ./board { Row }
 import ./main
+import ./order_sums { OrdersView }
 import ./plain_board { week_name }
 import ./units { Units }
 
@@ -56,12 +58,25 @@ pub fn with_catalog(scene: fn()) {
       set_up("/products/{id}", json.object().put("name", id).put("group", group).finish())
     }
 
-    set_up("/deadlines/oak", `{"lead_days":14}`)
+    add_deadline("oak", 14)
     scene()
   })
 }
 
 pub fn set_up(path: Str, body: Str) { expect admin().put(path, body).status() == 200 }
+
+// Whatever is none is left out of the request.
+pub fn add_deadline(
+  id: Str,
+  lead_days: Int,
+  at: Text? = none,
+  order_weeks: Int? = none,
+  first_week: Text? = none,
+) {
+  set_up("/deadlines/{id}", json.encode(NewDeadline { lead_days, at, order_weeks, first_week }))
+}
+
+data NewDeadline is Json { lead_days: Int, at: Text?, order_weeks: Int?, first_week: Text? }
 
 // Posts one forecast for the market SE.
 pub fn forecast(client: TestClient, product: Str, week: Str, units: Str) -> Reply {
@@ -112,4 +127,11 @@ pub fn sell_all(client: TestClient, amounts: [Amount]) -> Reply {
   reply = client.post("/sales", "\{\"sales\":[{lines.join(",")}]}")
   expect reply.status() == 201
   reply
+}
+
+pub fn top_row(board: Reply) -> Row { json.decode<Row>(board.json_at("rows.0")) }
+
+pub fn top_orders(board: Reply) -> OrdersView {
+  some(some(orders)) = top_row(board).orders else panic("the row has no orders")
+  orders
 }

@@ -1,5 +1,5 @@
 import server/scenarios { move_clock }
-import ./scenes { Team, add_account, add_team, admin, forecast, sell, with_catalog }
+import ./scenes { Team, add_account, add_team, admin, forecast, sell, top_row, with_catalog }
 import ./scores { Score }
 import ./tally { Counts }
 import ./units { Units }
@@ -26,8 +26,7 @@ fn play_spring() -> Team {
   team
 }
 
-fn rows_at(path: Str) -> List<Row> { json.decode<Scoreboard>(admin().get(path).body).rows }
-fn read(path: Str) -> Row { rows_at(path)[0] }
+fn read(path: Str) -> Row { top_row(admin().get(path)) }
 
 test "the model, its adjustments and the baselines are scored on the same weeks" {
   with_catalog(() => {
@@ -167,7 +166,8 @@ test "each group's row adds up the products below it" {
 }
 
 fn errors_at(path: Str) -> List<(Text, Text?, Units)> {
-  rows_at(path).map(row => (row.group, row.product, row.scores[0].absolute_error))
+  rows = json.decode<Scoreboard>(admin().get(path).body).rows
+  rows.map(row => (row.group, row.product, row.scores[0].absolute_error))
 }
 
 test "a planner who's always hopeful shows a persistent bias" {

@@ -1,10 +1,9 @@
 // Helpers for scenes about orders of timber for 2030.
-import json
 import server/scenarios { Reply, TestClient }
-import ./board { Row }
-import ./order_sums { OrdersView }
+import ./plain_board { week_name }
 import ./scenes {
-  Amount, Team, add_team, admin, forecast_all, go_to, sell_all, set_up, with_catalog,
+  Amount, Team, add_deadline, add_team, admin, forecast, forecast_all, go_to, sell_all, set_up,
+  with_catalog,
 }
 import ./units { Units }
 
@@ -18,18 +17,19 @@ pub fn with_timber(scene: fn(Team)) {
   with_catalog(() => {
     set_up("/products/oslo", `{"name":"Oslo","group":"seating"}`)
     set_up("/products/bergen", `{"name":"Bergen","group":"tables"}`)
-    set_up("/deadlines/weekly", `{"lead_days":87,"at":"16:00"}`)
-    set_up(
-      "/deadlines/timber",
-      `{"lead_days":87,"at":"16:00","order_weeks":4,"first_week":"2030-W01"}`,
-    )
+    add_deadline("weekly", 87, at: "16:00")
+    add_deadline("timber", 87, at: "16:00", order_weeks: 4, first_week: "2030-W01")
 
     scene(add_team())
   })
 }
 
-// Lines for a run of weeks. `from` is a week of 2030, and 0 is the last of 2029.
-pub fn run_of(
+// An Amount counts its week from the scene's first.
+const first_week_of_2030 = 148
+expect week_name(first_week_of_2030) == "2030-W01"
+
+// A line for each of `units`, week after week. `from` is a week of 2030, and 0 is the last of 2029.
+pub fn per_week(
   units: [Units],
   from: Int = 1,
   product: Str = "oslo",
@@ -38,9 +38,14 @@ pub fn run_of(
   List.filled_by(units.size, at => Amount {
     product,
     market,
-    week: 147 + from + at,
+    week: first_week_of_2030 + (from - 1) + at,
     units: units[at],
   })
+}
+
+// Forecasts oslo's first week of 2030, and returns the batch.
+pub fn send(client: TestClient, units: Int) -> Int {
+  forecast(client, "oslo", "2030-W01", "{units}").int_at("batch")
 }
 
 // Reports sales once the year is over.
@@ -51,22 +56,15 @@ pub fn report(erp: TestClient, sales: [Amount]) {
 
 // The model's order of oslo is 8 short in SE and 12 over in DE. Its order of bergen is 4 short.
 pub fn play_two_products(team: Team) {
-  forecast_all(team.stat, run_of([10; 4]) + run_of([10; 4], market: "DE"))
-  forecast_all(team.stat, run_of([10; 4], product: "bergen"))
+  forecast_all(team.stat, per_week([10; 4]) + per_week([10; 4], market: "DE"))
+  forecast_all(team.stat, per_week([10; 4], product: "bergen"))
   report(
     team.erp,
-    run_of([12; 4]) + run_of([7; 4], market: "DE") + run_of([11; 4], product: "bergen"),
+    per_week([12; 4]) + per_week([7; 4], market: "DE") + per_week([11; 4], product: "bergen"),
   )
 }
 
 pub fn ask(route: Str, to: Str = "W04", options: Str = "", deadline: Str = "timber") -> Reply {
   span = "from=2030-W01&to=2030-{to}"
   admin().get("{route}?deadline={deadline}&model=stat&baseline=none&{span}{options}")
-}
-
-pub fn top_row(board: Reply) -> Row { json.decode<Row>(board.json_at("rows.0")) }
-
-pub fn top_orders(board: Reply) -> OrdersView {
-  some(some(orders)) = top_row(board).orders else panic("the row has no orders")
-  orders
 }

@@ -1,17 +1,14 @@
-import server/scenarios { Reply, TestClient, anonymous, kill, move_clock, start }
+import server/scenarios { Reply, anonymous, kill, move_clock, start }
 import ./board { Row }
-import ./scenes { Team, add_account, admin, forecast, forecast_all, go_to, sell, take_back }
+import ./scenes {
+  Team, add_account, admin, forecast, forecast_all, go_to, sell, take_back, top_orders, top_row,
+}
 import ./state { Issue }
 import ./tally { Counts }
-import ./timber { ask, first_cutoff, report, run_of, sent_at, top_orders, top_row, with_timber }
+import ./timber { ask, first_cutoff, per_week, report, send, sent_at, with_timber }
 import ./units { Units, whole }
 
 with scenarios
-
-// Forecasts oslo's first week of 2030, and returns the batch.
-fn send(client: TestClient, units: Int) -> Int {
-  forecast(client, "oslo", "2030-W01", "{units}").int_at("batch")
-}
 
 fn refusal(reply: Reply) -> (Int, Text) { (reply.status(), reply.text_at("error")) }
 
@@ -99,7 +96,7 @@ test "a withdrawal is dated as a batch is, even if the clock is set back, and ta
 
 // The top row for the week that `send` forecasts, once it has sold 12.
 fn scored(team: Team, to: Str = "W01") -> Row {
-  report(team.erp, run_of([12]))
+  report(team.erp, per_week([12]))
   top_row(ask("/scoreboard", to, deadline: "weekly"))
 }
 
@@ -159,7 +156,7 @@ test "the adjusted plan falls back on the planner before, until the same line is
 test "a withdrawn batch leaves its sender with no forecast for any of its weeks" {
   with_timber(team => {
     go_to(sent_at)
-    forecast_all(team.stat, run_of([10, 10]))
+    forecast_all(team.stat, per_week([10, 10]))
     _ = take_back(team.stat, listed().int_at("forecasts.0.batch"))
 
     row = scored(team, to: "W02")
@@ -183,12 +180,12 @@ test "a withdrawn batch doesn't move a planner's turn in an order" {
   (is_withdrawn, ann, bo) = each((true, -6, 10), (false, 6, -2))
   with_timber(team => {
     go_to(sent_at)
-    forecast_all(team.stat, run_of([10; 4]))
+    forecast_all(team.stat, per_week([10; 4]))
     _ = send(team.bo, 20)
-    forecast_all(team.ann, run_of([16], from: 2))
+    forecast_all(team.ann, per_week([16], from: 2))
     repeat = send(team.bo, 20)
     if is_withdrawn { _ = take_back(team.bo, repeat) }
-    report(team.erp, run_of([10, 10, 20, 10]))
+    report(team.erp, per_week([10, 10, 20, 10]))
 
     credits = top_orders(ask("/scoreboard")).adjustments.by_planner
     expect credits.map((name, it) => (copy name, it.value_added))
@@ -236,12 +233,12 @@ test "a withdrawal counts up to each deadline's own millisecond, and an order's 
   (delay, ordered) = each((0ms, 40), (1ms, 100))
   with_timber(team => {
     go_to(sent_at)
-    forecast_all(team.stat, run_of([10; 4]))
-    forecast_all(team.stat, run_of([25; 4]))
+    forecast_all(team.stat, per_week([10; 4]))
+    forecast_all(team.stat, per_week([25; 4]))
     go_to(first_cutoff)
     move_clock(delay)
     _ = take_back(team.stat, listed().int_at("forecasts.1.batch"))
-    report(team.erp, run_of([10; 4]))
+    report(team.erp, per_week([10; 4]))
 
     expect ask("/orders").text_at("orders.0.scores.0.forecast") == "{ordered}.00"
 
