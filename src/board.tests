@@ -2,9 +2,9 @@
 import tasks
 import time
 import ./deadline { Deadline, Schedule }
-import ./sales_report { SalesReport }
 import ./scoreboard { Wanted }
-import ./state { Issue, Point, Product, block_of }
+import ./state { Product }
+import ./stored { store_forecast, store_sales }
 import ./week { Week }
 
 const product_count = 120
@@ -35,21 +35,13 @@ fn contest_of(weeks: Int) -> Contest {
 fn play_product(edit state: State, contest: Contest, id: Str, group: Str) {
   state.products.put(id, Product { name: "A chair", group })
   for week in contest.first - 65..=contest.last {
-    report = SalesReport {
-      received_at: Week { number: week }.end(),
-      units: 10,
-      out_of_stock: false,
-    }
-
-    state.sales.insert((id, "SE", week, 0), report)
+    store_sales(edit state, week, 10, Week { number: week }.end(), product: id)
   }
 
   received_at = Week { number: contest.first - 20 }.start()
   for start in contest.first..=contest.last by 13 {
-    points = List.filled_by(13, at => Point { week: start + at, units: 10 })
-    for batch, source in ["stat", "ml", "ann"] {
-      issue = Issue { source, is_adjustment: source == "ann", received_at, points }
-      state.forecasts.insert((id, "SE", block_of(start), batch), issue)
+    for source in ["stat", "ml", "ann"] {
+      store_forecast(edit state, source, start, 10, received_at, weeks: 13, product: id)
     }
   }
 }

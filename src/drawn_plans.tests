@@ -3,10 +3,9 @@ import time
 import ./board { Row }
 import ./contest { Contest }
 import ./deadline { Deadline, Schedule }
-import ./hierarchy { Entry, Place }
 import ./order_sums { OrdersView }
-import ./sales_report { SalesReport }
-import ./state { Issue, Point, State, block_of }
+import ./state { State }
+import ./stored { score_chair, store_forecast, store_sales }
 import ./units { whole }
 import ./week { Week }
 
@@ -32,35 +31,30 @@ type Sender = stat | ann | bo | cy
 type Few = Int where 0 <= it <= 3
 data Post { sender: Sender, spot: Spot, units: Few }
 
-fn send(edit state: State, source: Str, spot: Spot, units: Few) {
-  (batch, received_at) = state.stamp_batch(Week { number: one_order.first - 5 }.start())
-  points: List<Point> = [Point { week: spot.week, units: whole(units) }]
-  issue = Issue { source, is_adjustment: source is not "stat" | "ml", received_at, points }
-  state.forecasts.insert(("chair", spot.market, block_of(spot.week), batch), issue)
+// It's on time.
+fn Spot.forecast(self, edit state: State, source: Str, units: Few) {
+  received_at = Week { number: one_order.first - 5 }.start()
+  store_forecast(edit state, source, @week, whole(units), received_at, market: @market)
+}
+
+fn Spot.sell(self, edit state: State, units: Few) {
+  store_sales(edit state, @week, units, Week { number: @week }.end(), market: @market)
 }
 
 // The first spot is always scored.
 fn play(posts: [Post], sales: [(Spot, Few)]) -> State {
   var state = State()
-  send(edit state, "stat", :first, 1)
-  for post in posts { send(edit state, post.sender.name, post.spot, post.units) }
+  Spot.first.forecast(edit state, "stat", 1)
+  for post in posts { post.spot.forecast(edit state, post.sender.name, post.units) }
 
-  sell(edit state, :first, 2)
-  for (spot, units) in sales { sell(edit state, spot, units) }
+  Spot.first.sell(edit state, 2)
+  for (spot, units) in sales { spot.sell(edit state, units) }
 
   state
 }
 
-// It leaves the clock alone, so that a test can still add a forecast that's on time.
-fn sell(edit state: State, spot: Spot, units: Few) {
-  (batch, _) = state.stamp_batch(state.last_stamp)
-  report = SalesReport { received_at: Week { number: spot.week }.end(), units, out_of_stock: false }
-  state.sales.insert(("chair", spot.market, spot.week, batch), report)
-}
-
 fn score(state: State) -> (Row, OrdersView) {
-  chair = Entry { product: "chair", places: [Place { group: "" }] }
-  row = board.rows(state, one_order, [chair], ["SE", "DE"])[0]
+  row = score_chair(state, one_order, ["SE", "DE"])
   some(some(orders)) = row.orders else panic("the deadline has orders")
   (row, orders)
 }
@@ -73,7 +67,7 @@ test "a model that isn't competing changes no contender's or planner's figures" 
   var state = play(posts, sales)
   (weekly, orders) = score(state)
   for spot in Spot.all {
-    send(edit state, "ml", spot, units)
+    spot.forecast(edit state, "ml", units)
     (new_weekly, new_orders) = score(state)
     expect new_weekly.scores == weekly.scores and new_weekly.adjustments == weekly.adjustments
     expect new_orders.scores == orders.scores and new_orders.adjustments == orders.adjustments
@@ -97,7 +91,7 @@ test "repeating a number that's credited to another planner changes nobody's cre
     plan = posts.last_where(it => it.spot == spot and it.sender is not :stat) else continue
     for planner in ["ann", "bo", "cy"] {
       if credited_with(state, spot) == planner { continue }
-      send(edit state, planner, spot, plan.units)
+      spot.forecast(edit state, planner, plan.units)
       expect score(state) == before
     }
   }

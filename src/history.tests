@@ -5,8 +5,7 @@ import time
 import ./board { Row }
 import ./contest { Contest }
 import ./deadline { Deadline }
-import ./hierarchy { Entry, Place }
-import ./units { ForecastUnits }
+import ./stored { score_chair, store_forecast, store_sales }
 import ./week { Week }
 
 const small_memory = tasks.Limits { memory: 256 << 10 }
@@ -22,36 +21,20 @@ const quarter = Contest {
 const early = Week { number: quarter.first - 5 }.start()
 const late = Week { number: quarter.last }.end()
 
-fn forecast_quarter(
-  edit state: State,
-  source: Str,
-  received_at: Moment,
-  units: ForecastUnits = 10,
-) {
-  (batch, _) = state.stamp_batch(received_at)
-  points = List.filled_by(13, at => Point { week: quarter.first + at, units })
-  issue = Issue { source, is_adjustment: source != "stat", received_at, points }
-  state.forecasts.insert(("chair", "SE", block_of(quarter.first), batch), issue)
-}
-
-fn report(edit state: State, week: Int, received_at: Moment) {
-  (batch, _) = state.stamp_batch(received_at)
-  sold = SalesReport { received_at, units: 7, out_of_stock: false }
-  state.sales.insert(("chair", "SE", week, batch), sold)
-}
-
 fn played_quarter() -> State {
   var state = State()
-  report(edit state, quarter.first - 6, early)
-  for source in ["stat", "ann"] { forecast_quarter(edit state, source, early) }
-  for week in quarter.first..=quarter.last { report(edit state, week, late) }
+  store_sales(edit state, quarter.first - 6, 7, early)
+  for source in ["stat", "ann"] {
+    store_forecast(edit state, source, quarter.first, 10, early, weeks: 13)
+  }
+
+  for week in quarter.first..=quarter.last { store_sales(edit state, week, 7, late) }
 
   state
 }
 
 fn score_in_small_memory(state: State) -> Row {
-  chair = Entry { product: "chair", places: [Place { group: "" }] }
-  tasks.isolated(small_memory, () => board.rows(state, quarter, [chair], ["SE"])[0])
+  tasks.isolated(small_memory, () => score_chair(state, quarter, ["SE"]))
 }
 
 test "a planner can't stop a scoreboard from loading by flooding it with late forecasts" {
@@ -59,7 +42,10 @@ test "a planner can't stop a scoreboard from loading by flooding it with late fo
   before = score_in_small_memory(state)
   expect before.weeks.scored == 13
 
-  for _ in 0..1_000 { forecast_quarter(edit state, "ann", late) }
+  for _ in 0..1_000 {
+    store_forecast(edit state, "ann", quarter.first, 10, late, weeks: 13)
+  }
+
   expect score_in_small_memory(state) == before
 }
 
@@ -73,11 +59,13 @@ test "a scoreboard needs no more memory however often anyone repeats themselves"
     now = start + gap * round
     for sender in senders.words() {
       match sender {
-        "erp" => for week in quarter.first - 18..quarter.first - 5 { report(edit state, week, now) }
-        "corrections" => for week in quarter.first..=quarter.last {
-          report(edit state, week, late + gap * round)
+        "erp" => for week in quarter.first - 18..quarter.first - 5 {
+          store_sales(edit state, week, 7, now)
         }
-        else => forecast_quarter(edit state, sender, now)
+        "corrections" => for week in quarter.first..=quarter.last {
+          store_sales(edit state, week, 7, late + gap * round)
+        }
+        else => store_forecast(edit state, sender, quarter.first, 10, now, weeks: 13)
       }
     }
   }
@@ -89,7 +77,7 @@ test "a scoreboard needs no more memory however many batches are withdrawn" {
   withdrawn_at = each(early, late)
   var state = played_quarter()
   for _ in 0..3_000 {
-    forecast_quarter(edit state, "bo", early, units: 11)
+    store_forecast(edit state, "bo", quarter.first, 11, early, weeks: 13)
     state.withdrawals.insert(state.last_batch, withdrawn_at)
   }
 
