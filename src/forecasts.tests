@@ -1,5 +1,6 @@
-import server/scenarios { move_clock, power_loss, start, wait }
-import ./scenes { add_account, admin, forecast, with_catalog }
+import server/scenarios { move_clock, power_loss, send_sigterm, start, wait }
+import ./scenes { add_account, admin, forecast, go_to, with_catalog }
+import ./timber { send, sent_at, with_timber }
 
 with scenarios
 
@@ -75,5 +76,25 @@ test "every version is kept, and the one that stood at a deadline is marked" {
     expect ann.get(path).int_at("forecasts.size") == 4 and not ann.get(path).contains("status")
     expect ann.get("{path}&deadline=pine").text_at("error") == "unknown_deadline"
     expect ann.get(path.replace("SE", "DE")).int_at("forecasts.size") == 0
+  })
+}
+
+test "an idempotency key outlasts a restart, and belongs to one sender and one request" {
+  with_timber(team => {
+    go_to(sent_at)
+    ann = team.ann.with_header("idempotency-key", "monday")
+    expect send(ann, 30) == 1
+
+    _ = send_sigterm()
+    start([])
+    expect send(ann, 30) == 1
+    changed = forecast(ann, "oslo", "2030-W01", "40")
+    expect changed.status() == 409 and changed.text_at("error") == "key_reused"
+    expect send(team.bo.with_header("idempotency-key", "monday"), 30) == 2
+
+    listed = admin().get("/forecasts?product=oslo&market=SE&week=2030-W01")
+    expect json.decode<ForecastList>(listed.body).forecasts
+        .map(it => (it.batch, it.source, it.units))
+      == [(1, "ann", 30), (2, "bo", 30)]
   })
 }

@@ -1,7 +1,7 @@
 // A request is refused if the service would otherwise ignore a part of it.
 import server/scenarios { Reply, anonymous, served_routes }
-import ./scenes { add_account, admin, forecast_all, go_to }
-import ./timber { ask, per_week, sent_at, with_timber }
+import ./scenes { add_account, add_deadline, admin, forecast_all, go_to }
+import ./timber { ask, per_week, send, sent_at, with_timber }
 
 with scenarios
 
@@ -127,5 +127,49 @@ test "a batch is withdrawn exactly when the body is empty or an empty object" {
       expect reply.status() == 400 and reply.text_at("error") == "unexpected_body"
       expect statuses().all(status => status == "stood")
     }
+  })
+}
+
+test "a withdrawal's body is refused after its role and its query, and before its batch" {
+  body = `{"weeks":[]}`
+  with_timber(team => {
+    go_to(sent_at)
+    expect send(team.ann, 30) == 1
+    for batch in ["1", "999", "first"] {
+      reply = team.bo.post("/batches/{batch}/withdraw", body)
+      expect reply.status() == 400 and reply.text_at("error") == "unexpected_body"
+    }
+
+    expect_unknown(team.bo.post("/batches/1/withdraw?all=1", body), "all")
+    reply = team.erp.post("/batches/1/withdraw?all=1", body)
+    expect reply.status() == 403 and reply.text_at("error") == "forbidden"
+    listed = admin().get("/forecasts?{one_week}&deadline=timber")
+    expect listed.text_at("forecasts.0.status") == "stood"
+  })
+}
+
+test "the faults in a request for scores are reported in a fixed order" {
+  route = each("/scoreboard", "/orders")
+  with_timber(_ => {
+    add_deadline("long", 337, order_weeks: 4, first_week: "2030-W01")
+    var query = "deadline=pine&model=ann&baseline=last_year&from=2030-W01&to=2029-W52"
+      + "&product=throne&market=FR"
+
+    // Each fault is mended once it has been reported.
+    for (code, field, wrong, mended) in [
+      ("bad_request", "to", "2029-W52", "2030-W03"),
+      ("unknown_model", "model", "ann", "stat"),
+      ("unknown_deadline", "deadline", "pine", "long"),
+      ("baseline_unavailable", "baseline", "last_year", "none"),
+      ("partial_order", "to", "2030-W03", "2030-W04"),
+      ("unknown_product", "product", "throne", "oslo"),
+      ("unknown_market", "market", "FR", "SE"),
+    ] {
+      reply = admin().get("{route}?{query}")
+      expect (reply.status(), reply.text_at("error"), reply.text_at("field")) == (400, code, field)
+      query = query.replace("{field}={wrong}", "{field}={mended}")
+    }
+
+    expect admin().get("{route}?{query}").status() == 200
   })
 }

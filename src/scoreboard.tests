@@ -1,7 +1,11 @@
 import server/scenarios { move_clock }
-import ./scenes { Team, add_account, add_team, admin, forecast, sell, top_row, with_catalog }
+import ./scenes {
+  Team, add_account, add_deadline, add_team, admin, forecast, forecast_all, go_to, sell, set_up,
+  top_orders, top_row, with_catalog, with_server,
+}
 import ./scores { Score }
 import ./tally { Counts }
+import ./timber { ask, per_week, report, send, sent_at, with_timber }
 import ./units { Units }
 
 with scenarios
@@ -196,5 +200,81 @@ test "each planner is credited with their adjustments in the weeks that were sco
     overall = read(spring).adjustments.overall
     expect (overall.helped, overall.hurt, overall.value_added) == (1, 0, 3)
     expect read("{spring}&group=tables").adjustments.by_planner.is_empty()
+  })
+}
+
+test "an adjustment is measured against the model that the reader names" {
+  // Each planner's helped, hurt, no_difference and value_added.
+  examples: List<(Text, List<(Text, Int, Int, Int, Units)>)> = [
+    ("stat", [("ann", 1, 0, 0, 3), ("bo", 0, 0, 1, 0)]),
+    ("ml", [("ann", 0, 1, 0, -1), ("bo", 0, 1, 0, -4)]),
+  ]
+
+  with_timber(team => {
+    go_to(sent_at)
+    forecast_all(team.stat, per_week([10; 4]))
+    forecast_all(add_account("ml", "model"), per_week([14; 4]))
+    _ = send(team.ann, 13)
+    forecast_all(team.bo, per_week([10], from: 2))
+    report(team.erp, per_week([14; 4]))
+
+    path = "/scoreboard?deadline=timber&baseline=none&from=2030-W01&to=2030-W04"
+    for (model, expected) in examples {
+      reply = admin().get("{path}&model={model}")
+      expect expected == top_row(reply).adjustments.by_planner.map((name, it) => {
+        (copy name, it.helped, it.hurt, it.no_difference, it.value_added)
+      })
+
+      expect expected == top_orders(reply).adjustments.by_planner.map((name, it) => {
+        (copy name, it.helped, it.hurt, it.no_difference, it.value_added)
+      })
+    }
+  })
+}
+
+test "means and percentages are rounded half to even" {
+  with_timber(team => {
+    go_to(sent_at)
+    forecast_all(team.stat, per_week([10.02, 10, 10, 10]))
+    forecast_all(team.ann, per_week([10.06]))
+    forecast_all(add_account("ml", "model"), per_week([9.99, 10, 10, 10]))
+    report(team.erp, per_week([10; 4]))
+
+    scores = top_row(ask("/scoreboard", options: "&rival=ml")).scores
+    expect scores[0].mean_absolute_error == 0 and scores[1].mean_absolute_error == 0.02
+    expect scores[2].error_percent == 0.02 and scores[2].bias_percent == -0.02
+  })
+}
+
+test "a group's row is followed by its products and then its groups, ahead of a longer name" {
+  products: List<(Text, Text, Units)> = [
+    ("a", "chairs/bar", 11),
+    ("b", "chairs-old", 12),
+    ("c", "", 14),
+    ("d", "chairs/bar", 2),
+    ("oslo", "chairs", 26),
+  ]
+
+  with_server(() => {
+    set_up("/markets/SE", `{"name":"Sweden"}`)
+    add_deadline("timber", 87, at: "16:00", order_weeks: 4, first_week: "2030-W01")
+    team = add_team()
+    go_to(sent_at)
+    for (id, group, units) in products {
+      set_up("/products/{id}", json.object().put("name", id).put("group", group).finish())
+      forecast_all(team.stat, per_week([units], product: id))
+    }
+
+    report(team.erp, products.flat_map(((id, _, _)) => per_week([10], product: id)))
+    path = "/scoreboard?deadline=timber&model=stat&baseline=none&from=2030-W01&to=2030-W04"
+    expect errors_at("{path}&depth=2") == [
+      ("", none, 31),
+      ("", "c", 4),
+      ("chairs", none, 25),
+      ("chairs", "oslo", 16),
+      ("chairs/bar", none, 9),
+      ("chairs-old", none, 2),
+      ("chairs-old", "b", 2),
+    ]
   })
 }

@@ -1,7 +1,8 @@
 import server/scenarios { Reply, anonymous, kill, move_clock, start }
 import ./board { Row }
 import ./scenes {
-  Team, add_account, admin, forecast, forecast_all, go_to, sell, take_back, top_orders, top_row,
+  Team, add_account, admin, forecast, forecast_all, go_to, holder_of, sell, take_back, top_orders,
+  top_row,
 }
 import ./state { Issue }
 import ./tally { Counts }
@@ -245,5 +246,46 @@ test "a withdrawal counts up to each deadline's own millisecond, and an order's 
     // Week by week, it's only too late for the first.
     weekly = top_row(ask("/scoreboard", deadline: "weekly"))
     expect weekly.scores[0].forecast == if delay == 0ms { 40 } else { 55 }
+  })
+}
+
+test "an adjustment outlasts the model's withdrawal, and is measured against its next forecast" {
+  is_sent_again = each(false, true)
+  with_timber(team => {
+    go_to(sent_at)
+    forecast_all(team.stat, per_week([10; 4]))
+    _ = send(team.ann, 12)
+    expect take_back(team.stat, 1).status() == 200
+    if is_sent_again { forecast_all(team.stat, per_week([15; 4])) }
+    report(team.erp, per_week([10; 4]))
+
+    board = ask("/scoreboard")
+    row = top_row(board)
+    if is_sent_again {
+      expect row.scores.map(score => score.forecast) == [60, 57]
+      expect row.adjustments.by_planner["ann"].value_added == 3
+    } else {
+      expect row.weeks == Counts { incomplete: 4 } and top_orders(board).excluded == 1
+      expect row.scores.map(score => score.missing) == [4, 3]
+      expect row.adjustments.by_planner.is_empty()
+    }
+  })
+}
+
+test "a revoked key's forecasts stand, unless they're withdrawn with the account's new key" {
+  has_new_key = each(false, true)
+  with_timber(team => {
+    go_to(sent_at)
+    forecast_all(team.stat, per_week([10; 4]))
+    batch = send(team.ann, 30)
+    expect admin().delete("/accounts/ann/key").status() == 204
+    expect take_back(team.ann, batch).status() == 401
+    if has_new_key {
+      expect take_back(holder_of(admin().post("/accounts/ann/key", "")), batch).status() == 200
+    }
+
+    report(team.erp, per_week([10; 4]))
+    planners = top_row(ask("/scoreboard")).adjustments.by_planner
+    expect if has_new_key { planners.is_empty() } else { planners["ann"].value_added == -20 }
   })
 }
