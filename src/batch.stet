@@ -1,8 +1,8 @@
 // What posting forecasts and posting sales have in common. A batch is saved whole or not at all.
-import error
 import json { Json }
 import server/http
 import ./catalog
+import ./refusal { bad_field }
 import ./state { State }
 import ./week { Week }
 
@@ -22,8 +22,11 @@ pub fn check_subjects(state: State, field: Str, subjects: [Subject]) {
     catalog.check_product(state, subject.product, "{field}[{index}].product")
     catalog.check_market(state, subject.market, "{field}[{index}].market")
     if seen.has(subject) {
-      refusal = error.bad_request("An earlier line is about the same week.", code: "duplicate_line")
-      fail error.with_field(refusal, "{field}[{index}]")
+      fail bad_field(
+        "{field}[{index}]",
+        "An earlier line is about the same week.",
+        code: "duplicate_line",
+      )
     }
 
     seen.add(subject)

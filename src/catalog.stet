@@ -1,5 +1,4 @@
 // The routes for what's sold, and where.
-import error
 import json { Json }
 import server/http { Request, Response, SignedIn }
 import server/verbs { Verbs }
@@ -7,6 +6,7 @@ import ./access { Admin }
 import ./group { Group }
 import ./id { Id }
 import ./query { NoQuery, Only }
+import ./refusal { bad_field }
 import ./state { database, Label, Market, Product, State }
 
 pub fn add_routes(edit router: http.Router<Text>) {
@@ -19,15 +19,12 @@ pub fn add_routes(edit router: http.Router<Text>) {
 // These two refuse an id that a request gave in `field`, unless it's in the catalog.
 pub fn check_product(state: State, id: Str, field: Str) {
   if state.products.has(id) { return }
-  fail error.with_field(
-    error.bad_request("There's no such product.", code: "unknown_product"),
-    field,
-  )
+  fail bad_field(field, "There's no such product.", code: "unknown_product")
 }
 
 pub fn check_market(state: State, id: Str, field: Str) {
   if state.markets.has(id) { return }
-  fail error.with_field(error.bad_request("There's no such market.", code: "unknown_market"), field)
+  fail bad_field(field, "There's no such market.", code: "unknown_market")
 }
 
 data MarketBody is Json { name: Label }

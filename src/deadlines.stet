@@ -8,6 +8,7 @@ import ./access { Admin }
 import ./deadline { Deadline, LeadDays, OrderWeeks, Schedule }
 import ./id { Id }
 import ./query { NoQuery }
+import ./refusal { bad_field }
 import ./state { database, State }
 import ./week { Week }
 
@@ -18,10 +19,8 @@ pub fn add_routes(edit router: http.Router<Text>) {
 
 // Returns the deadline that a request names in its field `deadline`.
 pub fn find(state: State, id: Str) -> Deadline {
-  state.deadlines.get(id) else {
-    refusal = error.bad_request("There's no such deadline.", code: "unknown_deadline")
-    fail error.with_field(refusal, "deadline")
-  }
+  state.deadlines.get(id)
+    else fail bad_field("deadline", "There's no such deadline.", code: "unknown_deadline")
 }
 
 const midnight = time.TimeOfDay { hour: 0, minute: 0, second: 0, ms: 0 }

@@ -1,11 +1,11 @@
 // The route that lists the worst orders.
-import error
 import json { Json }
 import server/http { Request, SignedIn }
 import server/verbs { Verbs }
 import ./contest { Contest, adjusted_at }
 import ./order { Order, orders_of }
 import ./query { Only }
+import ./refusal { bad_field }
 import ./scoreboard { Layout, Wanted }
 import ./scores { Kind, name_and_kind }
 import ./state { database, State }
@@ -48,8 +48,7 @@ fn list(
   database.read(request, state => {
     contest = scoreboard.contest_for(state, wanted)
     if contest.deadline.orders is none {
-      refusal = error.bad_request("That deadline has no orders.", code: "no_orders")
-      fail error.with_field(refusal, "deadline")
+      fail bad_field("deadline", "That deadline has no orders.", code: "no_orders")
     }
 
     products = scoreboard.entries(state, wanted, depth: 0).map(entry => copy entry.product)

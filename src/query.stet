@@ -1,8 +1,8 @@
 // Refuses a query parameter that a route doesn't take, which the library would ignore.
-import error
 import format
 import url
 import server/http
+import ./refusal { bad_field }
 
 // A handler's input, which allows only the fields of A, B and C. It goes before the other inputs,
 // so that a misspelled parameter is reported as unknown and not as missing.
@@ -21,8 +21,7 @@ pub Only<A: http.Query, B: http.Query, C: http.Query> is http.Input {
     (_, query) = request.target().cut('?')
     for parameter in url.parse_query(query else "") {
       if allowed.has(parameter.name) { continue }
-      refusal = error.bad_request("There's no such parameter here.", code: "unknown_parameter")
-      fail error.with_field(refusal, parameter.name)
+      fail bad_field(parameter.name, "There's no such parameter here.", code: "unknown_parameter")
     }
 
     Only {}

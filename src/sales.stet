@@ -1,5 +1,4 @@
 // The routes for what sold, and when stock ran out.
-import error
 import json { Json }
 import server/http { Request, Response, SignedIn }
 import server/verbs { Verbs }
@@ -8,6 +7,7 @@ import ./batch { Receipt, Subject }
 import ./catalog
 import ./id { Id }
 import ./query { NoQuery, Only }
+import ./refusal { bad_field }
 import ./sales_report { SalesReport }
 import ./state { database, State }
 import ./units { SoldUnits }
@@ -53,8 +53,7 @@ fn save(edit state: State, lines: [Line], now: Moment) -> Receipt {
   for index, line in lines {
     // Part of a week's sales would make every forecast look too high.
     if now < line.week.end() {
-      refusal = error.bad_request("That week hasn't ended.", code: "week_not_over")
-      fail error.with_field(refusal, "sales[{index}].week")
+      fail bad_field("sales[{index}].week", "That week hasn't ended.", code: "week_not_over")
     }
 
     report = SalesReport { received_at, units: line.units, out_of_stock: line.out_of_stock }

@@ -14,6 +14,7 @@ import ./hierarchy { Entry, Place, is_tree, places_of }
 import ./id { Id }
 import ./judge { Contender }
 import ./query { Only }
+import ./refusal { bad_field }
 import ./state { database, AccountName, State }
 import ./week { Week, name_in_refusal }
 
@@ -70,19 +71,18 @@ pub fn contest_for(state: State, wanted: Wanted) -> Contest {
   claim if succeeds { result.has_whole_orders() }
 
   if not 0 <= wanted.to.number - wanted.from.number < max_weeks {
-    fail error.with_field(error.bad_request("must end a run of 1 to {max_weeks} weeks"), "to")
+    fail bad_field("to", "must end a run of 1 to {max_weeks} weeks")
   }
 
   chosen = contenders(state, wanted)
   deadline = deadlines.find(state, wanted.deadline)
   if chosen.has(:baseline(:last_year))
       and deadline.longest_lead_days() > max_lead_days_for_last_year {
-    refusal = error.bad_request(
+    fail bad_field(
+      "baseline",
       "The week a year before hasn't ended at this deadline.",
       code: "baseline_unavailable",
     )
-
-    fail error.with_field(refusal, "baseline")
   }
 
   (first, last) = (wanted.from.number, wanted.to.number)
@@ -95,26 +95,20 @@ pub fn contest_for(state: State, wanted: Wanted) -> Contest {
 fn partial_order(deadline: Deadline, week: Int, field: Str) -> error.Error {
   start = deadline.run_start(week)
   (first, last) = (name_in_refusal(start), name_in_refusal(start + deadline.run_length() - 1))
-  refusal =
-    error.bad_request("That splits the order from {first} to {last}.", code: "partial_order")
-  error.with_field(refusal, field)
+  bad_field(field, "That splits the order from {first} to {last}.", code: "partial_order")
 }
 
 // The reader chooses them. If they came from who has posted, a late forecast could bring in a
 // contender, and so take weeks out of everyone's score.
 fn contenders(state: State, wanted: Wanted) -> List<Contender> {
   if state.accounts.get(wanted.model)?.role != :model {
-    fail error.with_field(
-      error.bad_request("There's no such model.", code: "unknown_model"),
-      "model",
-    )
+    fail bad_field("model", "There's no such model.", code: "unknown_model")
   }
 
   var chosen: List<Contender> = [:account(wanted.model), :adjusted(wanted.model)]
   for rival in wanted.rival {
     if state.accounts.get(rival)?.role is not some(:model | :planner) {
-      refusal = error.bad_request("There's no such model or planner.", code: "unknown_rival")
-      fail error.with_field(refusal, "rival")
+      fail bad_field("rival", "There's no such model or planner.", code: "unknown_rival")
     }
 
     chosen.push_unique(:account(rival))
@@ -167,7 +161,7 @@ pub fn entries(state: State, wanted: Wanted, depth: Size) -> List<Entry> {
     catalog.check_product(state, id, "product")
     product = state.products.get(id) else panic("it was just checked")
     if not is_within(product.group, wanted.group) {
-      fail error.with_field(error.bad_request("The product isn't in that group."), "group")
+      fail bad_field("group", "The product isn't in that group.")
     }
 
     return [Entry { product: id, places: [Place { group: product.group, product: id }] }]
@@ -179,10 +173,7 @@ pub fn entries(state: State, wanted: Wanted, depth: Size) -> List<Entry> {
   })
 
   if found.is_empty() {
-    fail error.with_field(
-      error.bad_request("That group has no products.", code: "unknown_group"),
-      "group",
-    )
+    fail bad_field("group", "That group has no products.", code: "unknown_group")
   }
 
   // A group's products come together, so that only a few groups are being added up at once.
