@@ -2,7 +2,7 @@
 import tasks
 import time
 import ./deadline { Deadline, Schedule }
-import ./scoreboard { Wanted }
+import ./selection { Wanted }
 import ./state { Product }
 import ./stored { store_forecast, store_sales }
 import ./week { Week }
@@ -56,7 +56,7 @@ fn expect_to_fit(weeks: Int, group_of: fn(Int) -> Text) {
   (from, to) = (Week { number: contest.first }, Week { number: contest.last })
   shown = tasks.isolated(small_memory, () => {
     wanted = Wanted { deadline: "timber", from, to, model: "stat", market: none, product: none }
-    rows(state, contest, scoreboard.entries(state, wanted, depth: 9), ["SE"])
+    rows(state, contest, selection.entries(state, wanted, depth: 9), ["SE"])
   })
 
   expect shown[0].weeks.scored == product_count * weeks

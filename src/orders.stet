@@ -6,15 +6,15 @@ import ./contest { Contest, adjusted_at }
 import ./order { Order, orders_of }
 import ./query { Only }
 import ./refusal { bad_field }
-import ./scoreboard { Layout, Wanted }
 import ./scores { Kind, name_and_kind }
+import ./selection { Layout, Wanted }
 import ./state { database, State }
 import ./tally { Counts }
 import ./units { Units }
 import ./week { Week }
 
 pub fn add_routes(edit router: http.Router<Text>) {
-  router.with(scoreboard.limits, group => group.read("GET /orders", list))
+  router.with(selection.limits, group => group.read("GET /orders", list))
 }
 
 type Sort = error | value_added
@@ -46,13 +46,13 @@ fn list(
   paging: Paging,
 ) -> OrderList {
   database.read(request, state => {
-    contest = scoreboard.contest_for(state, wanted)
+    contest = selection.contest_for(state, wanted)
     if contest.deadline.orders is none {
       fail bad_field("deadline", "That deadline has no orders.", code: "no_orders")
     }
 
-    products = scoreboard.entries(state, wanted, depth: 0).map(entry => copy entry.product)
-    page(state, contest, products, scoreboard.markets(state, wanted), paging)
+    products = selection.entries(state, wanted, depth: 0).map(entry => copy entry.product)
+    page(state, contest, products, selection.markets(state, wanted), paging)
   })
 }
 
