@@ -13,13 +13,5 @@ pub fn levels(group: Str) -> List<Text> {
   group.split('/').map(level => "{level}")
 }
 
-// Whether `group` is `ancestor`, or is anywhere below it.
-pub fn is_within(group: Str, ancestor: Str) -> Bool {
-  ancestor.is_empty() or group == ancestor or group.starts_with("{ancestor}/")
-}
-
 expect levels("").is_empty() and levels("seating/chairs") == ["seating", "chairs"]
-expect is_within("seating/chairs", "") and is_within("seating/chairs", "seating")
-expect is_within("seating", "seating") and not is_within("seating", "seating/chairs")
-expect not is_within("seating-outdoor", "seating")
 expect ["/a", "a/", "a//b", "a b", "1/2/3/4/5/6/7/8/9"].all(text => not is_group(text))

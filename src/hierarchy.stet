@@ -121,3 +121,9 @@ test "a product counts toward each group above it, as deep as was asked" {
 
   expect places_of("oslo", chair.group, each("tables", "seat", "chairs"), 9).is_empty()
 }
+
+test "a product is in its own group, and not in one below it or one that only begins its name" {
+  expect places_of("oslo", "seating", "seating", 0) == [Place { group: "seating" }]
+  expect places_of("oslo", "seating", "seating/chairs", 0).is_empty()
+  expect places_of("oslo", "seating-outdoor", "seating", 0).is_empty()
+}

@@ -7,7 +7,7 @@ import ./catalog
 import ./contest { Contest }
 import ./deadline { Deadline }
 import ./deadlines
-import ./group { Group, is_within }
+import ./group { Group }
 import ./hierarchy { Entry, Place, is_tree, places_of }
 import ./id { Id }
 import ./judge { Contender }
@@ -134,7 +134,7 @@ pub fn entries(state: State, wanted: Wanted, depth: Size) -> List<Entry> {
   if wanted.product is some(id) {
     catalog.check_product(state, id, "product")
     product = state.products.get(id) else panic("it was just checked")
-    if not is_within(product.group, wanted.group) {
+    if places_of(id, product.group, wanted.group, depth).is_empty() {
       fail bad_field("group", "The product isn't in that group.")
     }
 
