@@ -140,7 +140,7 @@ proof fn same_week(contest: Contest, a: State, b: State, product: Str, market: S
 
   spec in_a = evidence(a, product, market, week, contest.deadline)
   spec in_b = evidence(b, product, market, week, contest.deadline)
-  same_in_force(
+  same_take_part_at_cutoff(
     contenders,
     forecasts_in(a.forecasts.entries(), a.withdrawals, product, market, week.number),
     forecasts_in(b.forecasts.entries(), b.withdrawals, product, market, week.number),
@@ -149,14 +149,19 @@ proof fn same_week(contest: Contest, a: State, b: State, product: Str, market: S
 
   planners_take_part(contenders, in_a.in_force)
   planners_take_part(contenders, in_b.in_force)
-  same_outcome(contenders, in_a, in_b)
+  only_those_taking_part_matter(contenders, in_a, in_b)
 }
 
 proof fn planners_take_part(contenders: [Contender], forecasts: [Forecast]) {
   claim adjustments_in(taking_part(contenders, forecasts)) == adjustments_in(forecasts)
 }
 
-proof fn same_in_force(contenders: [Contender], a: [Forecast], b: [Forecast], cutoff: Moment) {
+proof fn same_take_part_at_cutoff(
+  contenders: [Contender],
+  a: [Forecast],
+  b: [Forecast],
+  cutoff: Moment,
+) {
   require taking_part(contenders, a) == taking_part(contenders, b)
   claim taking_part(contenders, a.filter(it => counts_at(it, cutoff)))
     == taking_part(contenders, b.filter(it => counts_at(it, cutoff)))
@@ -191,7 +196,7 @@ proof fn rows_taking_part(
   }
 }
 
-proof fn same_outcome(contenders: [Contender], a: Evidence, b: Evidence) {
+proof fn only_those_taking_part_matter(contenders: [Contender], a: Evidence, b: Evidence) {
   require contenders.size <= 1 << 48, a.earlier_demand.size <= 225
   require contenders.first() is some(:account(_))
   require taking_part(contenders, a.in_force) == taking_part(contenders, b.in_force)

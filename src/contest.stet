@@ -27,7 +27,7 @@ pub data Contest {
     and adjusted == model
 
 pub spec fn Contest.has_whole_orders(self) -> Bool {
-  @deadline.run_start(@first) == @first and @deadline.run_start(@last + 1) == @last + 1
+  @deadline.order_start(@first) == @first and @deadline.order_start(@last + 1) == @last + 1
 }
 
 // How many orders each product has in the contest's weeks.
@@ -45,8 +45,8 @@ pub fn Contest.order_count(self) -> Size {
 pub fn Contest.for_order(self, nth: Size) -> Contest {
   require nth < @order_count()
 
-  first = @first + nth * @deadline.run_length()
-  Contest { ..self, first, last: first + @deadline.run_length() - 1 }
+  first = @first + nth * @deadline.order_length()
+  Contest { ..self, first, last: first + @deadline.order_length() - 1 }
 }
 
 // Whether the adjusted plan only differs from the model's where there's a planner to credit.
@@ -70,7 +70,7 @@ pub spec fn Contest.all_due(self, state: State, product: Str, market: Str) -> [O
 // Those of one market's outcomes that are in an order.
 pub spec fn Contest.in_order(self, outcomes: [Outcome], nth: Int) -> [Outcome] {
   opaque
-  (start, end) = (nth * @deadline.run_length(), (nth + 1) * @deadline.run_length())
+  (start, end) = (nth * @deadline.order_length(), (nth + 1) * @deadline.order_length())
   if 0 <= start <= end <= outcomes.size { outcomes[start..end] } else { [] }
 }
 
@@ -97,7 +97,7 @@ pub fn Contest.outcomes(self, state: State, product: Str, market: Str) -> List<O
 
   // Baselines look at the year before the deadline's own week, wherever the contest starts.
   lookback = @deadline.lead_days.ceil_div(7) + weeks_in_year
-  earliest = max(@deadline.run_start(@first) - lookback, 0)
+  earliest = max(@deadline.order_start(@first) - lookback, 0)
   reports = history.sales(state, product, market, earliest, @last, @deadline)
 
   var outcomes = List<Outcome>()
@@ -110,7 +110,7 @@ pub fn Contest.outcomes(self, state: State, product: Str, market: Str) -> List<O
     week = Week { number: @first + offset }
     cutoff = @deadline.cutoff(week)
     at = week.number - earliest
-    weeks_back = week.number - @deadline.run_start(week.number) + lookback
+    weeks_back = week.number - @deadline.order_start(week.number) + lookback
     earlier_demand = reports[..at].last_items(weeks_back).map(it => known_demand(it, cutoff))
     cell = Cell {
       cutoff,
@@ -135,7 +135,7 @@ pub fn Contest.outcomes(self, state: State, product: Str, market: Str) -> List<O
     spec all =
       forecasts_in(state.forecasts.entries(), state.withdrawals, product, market, week.number)
     proof same_credit(kept, all, cutoff)
-    proof same_outcome(@contenders, cell, all, stored)
+    proof kept_forecasts_are_enough(@contenders, cell, all, stored)
     outcomes.push(judge(@contenders, cell))
   }
 
@@ -163,7 +163,12 @@ proof fn same_credit(kept: Kept, all: [Forecast], cutoff: Moment) {
   claim kept.last_run?.origin == credit_for(adjustments_in(all.filter(it => counts_at(it, cutoff))))
 }
 
-proof fn same_outcome(contenders: [Contender], cell: Cell, all: [Forecast], stored: Evidence) {
+proof fn kept_forecasts_are_enough(
+  contenders: [Contender],
+  cell: Cell,
+  all: [Forecast],
+  stored: Evidence,
+) {
   require contenders.size <= 1 << 48, stored.earlier_demand.size <= 225
   require same_forecasts_stood(cell.forecasts, all, cell.cutoff)
   require stored

@@ -9,7 +9,7 @@ import ./deadlines
 import ./history
 import ./id { Id }
 import ./query { NoQuery, Only }
-import ./standing { Status }
+import ./standing { ForecastStatus }
 import ./state { block_of, database, Issue, Point, State }
 import ./units { ForecastUnits }
 import ./week { Week }
@@ -99,7 +99,7 @@ data ForecastView {
   received_at: Moment,
   units: ForecastUnits,
   withdrawn_at: Moment?,
-  status: Status?,
+  status: ForecastStatus?,
 }
 
 fn list(_: SignedIn<Text>, request: Request, _: Only<Wanted>, wanted: Wanted) -> ForecastList {

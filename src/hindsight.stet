@@ -2,7 +2,7 @@
 // and `Contest.outcomes` is proved to give what `Contest.due` says of any store.
 import ./baseline { Baseline }
 import ./contest { Contest }
-import ./deadline { Deadline, run_shares_its_cutoff }
+import ./deadline { Deadline, order_shares_its_cutoff }
 import ./history { forecasts_in, reports_in, withdrawal_of }
 import ./judge { Contender }
 import ./rulebook { Evidence, adjustments_in, counts_at, credit_for, evidence }
@@ -46,7 +46,9 @@ pub proof fn late_forecasts_change_nothing(
 
   // The same of those were in force. They only differ in when they were withdrawn afterward.
   spec on_time = a.forecasts.entries().filter(row => row.1.received_at <= cutoff)
-  same_in_force(on_time, a.withdrawals, b.withdrawals, product, market, week.number, cutoff)
+  late_withdrawals_remove_nothing(
+    on_time, a.withdrawals, b.withdrawals, product, market, week.number, cutoff,
+  )
 
   spec in_a = evidence(a, product, market, week, contest.deadline)
   spec in_b = evidence(b, product, market, week, contest.deadline)
@@ -66,7 +68,7 @@ pub proof fn late_forecasts_change_no_order(
   nth: Size,
   first: Week,
 ) {
-  spec length = contest.deadline.run_length()
+  spec length = contest.deadline.order_length()
   spec cutoff = contest.deadline.cutoff(first)
 
   require contest.has_whole_orders(), nth < contest.order_count()
@@ -85,7 +87,7 @@ pub proof fn late_forecasts_change_no_order(
       contest.all_due(a, product, market)[at] == contest.all_due(b, product, market)[at]
     } by {
       week = Week { number: contest.first + at }
-      run_shares_its_cutoff(contest.deadline, contest.first, nth, first, week)
+      order_shares_its_cutoff(contest.deadline, contest.first, nth, first, week)
       late_forecasts_change_nothing(contest, a, b, product, market, week)
     }
   }
@@ -150,7 +152,7 @@ spec fn as_sent(forecasts: [Forecast]) -> [Forecast] {
   forecasts.map(forecast => Forecast { ..forecast, withdrawn_at: none })
 }
 
-proof fn same_in_force(
+proof fn late_withdrawals_remove_nothing(
   rows: [(SeriesKey, Issue)],
   a: Withdrawals,
   b: Withdrawals,
@@ -167,7 +169,7 @@ proof fn same_in_force(
     older = rows[..rows.size - 1]
     in_a = forecasts_in([newest], a, product, market, week)
     in_b = forecasts_in([newest], b, product, market, week)
-    same_in_force(older, a, b, product, market, week, cutoff)
+    late_withdrawals_remove_nothing(older, a, b, product, market, week, cutoff)
     prove rows == older + [newest]
     prove forecasts_in(rows, a, product, market, week)
       == forecasts_in(older, a, product, market, week) + in_a

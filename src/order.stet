@@ -1,4 +1,4 @@
-// An order is one product's run of weeks, in all the chosen markets together.
+// An order is one product's weeks that share a cutoff, in all the chosen markets together.
 import ./adjustments { Adjustments }
 import ./contest { Contest, adjusted_at, is_credited, model_at }
 import ./figures { Figure }
@@ -67,9 +67,9 @@ fn Order.add(edit self, outcome: Outcome) {
   step.last_batch = max(step.last_batch, origin.batch)
 }
 
-pub type Status = open | scored | excluded | uncounted
+pub type OrderStatus = open | scored | excluded | uncounted
 
-pub fn Order.status(self) -> Status {
+pub fn Order.status(self) -> OrderStatus {
   weeks = @tally.counts
   if weeks.scored > 0 {
     return if @awaits_a_score { :open } else { :scored }
@@ -106,7 +106,7 @@ pub spec fn Order.exact_error(self, contender: Size) -> Int {
 }
 
 // Each planner is judged against the total that the planners before them had left.
-pub fn Order.credit_planners(self, edit adjustments: Adjustments) {
+pub fn Order.add_steps_to(self, edit adjustments: Adjustments) {
   // Together, their steps take the order from the model's miss to the adjusted plan's.
   claim adjustments.amount(none, :value_added)
     == (old adjustments).amount(none, :value_added)
@@ -147,7 +147,7 @@ pub fn add_market(edit orders: List<Order>, contest: Contest, outcomes: [Outcome
     order.extends((old orders)[nth], contest.in_order(outcomes, nth))
   }
 
-  length = contest.deadline.run_length()
+  length = contest.deadline.order_length()
   for nth in 0..orders.size {
     weeks = outcomes[nth * length..(nth + 1) * length]
     prove weeks == contest.in_order(outcomes, nth)

@@ -4,7 +4,7 @@ import ./contest { Contest, adjusted_at, model_at }
 import ./figures { Figure, total_at }
 import ./hierarchy { Entry, Place }
 import ./judge { Outcome }
-import ./order { Order, Status, are_due, status_follows_weeks }
+import ./order { Order, OrderStatus, are_due, status_follows_weeks }
 import ./state { State }
 
 // A number is a contender's position.
@@ -22,7 +22,7 @@ pub spec fn total_of(figure: Figure, weeks: [Outcome]) -> Int {
   weeks.sum(outcome => figure.of_week(outcome))
 }
 
-pub spec fn status_of(weeks: [Outcome]) -> Status {
+pub spec fn status_of(weeks: [Outcome]) -> OrderStatus {
   if weeks.any(week => week is :scored(_)) {
     return if weeks.any(week => week is :awaiting_sales(could_be_scored: true)) {
       :open
@@ -36,7 +36,7 @@ pub spec fn status_of(weeks: [Outcome]) -> Status {
 }
 
 // `total` gives a weekly figure's total over the order's weeks.
-spec fn OrderFigure.share(self, status: Status, total: fn(Figure) -> Int) -> Int {
+spec fn OrderFigure.share(self, status: OrderStatus, total: fn(Figure) -> Int) -> Int {
   match (self, status) {
     (:scored, :scored) | (:open, :open) | (:excluded, :excluded) => 1
     (:sold, :scored) => total(:sold)
@@ -177,7 +177,7 @@ proof fn no_market_counts_twice(
 }
 
 proof fn no_week_counts_twice(at: Size, contest: Contest, outcomes: [Outcome], count: Size) {
-  spec end = min(count * contest.deadline.run_length(), outcomes.size)
+  spec end = min(count * contest.deadline.order_length(), outcomes.size)
 
   claim range_list(0, count)
       .sum(nth => total_of(:absolute_error(at), contest.in_order(outcomes, nth)))

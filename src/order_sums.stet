@@ -66,7 +66,7 @@ fn OrderSums.add_scored(edit self, order: Order) {
 
   @scored += 1
   @sold += order.tally.sold
-  order.credit_planners(edit @adjustments)
+  order.add_steps_to(edit @adjustments)
   for at in 0..@misses.size {
     miss = order.miss(at)
     if miss > 0 { @misses[at].surplus += miss } else { @misses[at].shortfall -= miss }
@@ -87,10 +87,10 @@ pub OrderScore is Json { writes_null = true }
 
 // The planners' steps. The errors before and after them aren't shown, since an order with several
 // steps would count several times in those.
-pub data Credit { helped: Int, hurt: Int, no_difference: Int, value_added: Units }
-pub data Credits { overall: Credit, by_planner: Map<Text, Credit> }
+pub data StepTotals { helped: Int, hurt: Int, no_difference: Int, value_added: Units }
+pub data StepsView { overall: StepTotals, by_planner: Map<Text, StepTotals> }
 
-pub spec fn Credits.planners_add_up(self) -> Bool {
+pub spec fn StepsView.planners_add_up(self) -> Bool {
   each_planner = @by_planner.values()
   @overall.helped == each_planner.sum(it => it.helped)
     and @overall.hurt == each_planner.sum(it => it.hurt)
@@ -98,8 +98,8 @@ pub spec fn Credits.planners_add_up(self) -> Bool {
     and @overall.value_added.units == each_planner.sum(it => it.value_added.units)
 }
 
-fn credit(value: Value) -> Credit {
-  Credit {
+fn step_totals(value: Value) -> StepTotals {
+  StepTotals {
     helped: value.helped,
     hurt: value.hurt,
     no_difference: value.no_difference,
@@ -107,27 +107,27 @@ fn credit(value: Value) -> Credit {
   }
 }
 
-fn credits(view: AdjustmentsView) -> Credits {
+fn steps_view(view: AdjustmentsView) -> StepsView {
   proved require view.planners_add_up()
   claim result.planners_add_up() and result.overall.value_added == view.overall.value_added
 
   planners = view.by_planner.entry_list()
-  var by_planner = Map<Text, Credit>()
+  var by_planner = Map<Text, StepTotals>()
   for done, entry in planners {
     invariant by_planner.keys() == planners[..done].map(it => it.key)
-    invariant by_planner.values() == planners[..done].map(it => credit(it.value))
+    invariant by_planner.values() == planners[..done].map(it => step_totals(it.value))
 
-    by_planner[entry.key] = credit(entry.value)
+    by_planner[entry.key] = step_totals(entry.value)
   }
 
-  prove by_planner.values() == view.by_planner.values().map(it => credit(it))
+  prove by_planner.values() == view.by_planner.values().map(it => step_totals(it))
   prove view.overall.amount(:helped) == view.by_planner.values().sum(it => it.amount(:helped))
   prove view.overall.amount(:hurt) == view.by_planner.values().sum(it => it.amount(:hurt))
   prove view.overall.amount(:no_difference)
     == view.by_planner.values().sum(it => it.amount(:no_difference))
   prove view.overall.amount(:value_added)
     == view.by_planner.values().sum(it => it.amount(:value_added))
-  Credits { overall: credit(view.overall), by_planner }
+  StepsView { overall: step_totals(view.overall), by_planner }
 }
 
 pub data OrdersView {
@@ -136,7 +136,7 @@ pub data OrdersView {
   excluded: Int,
   sold: Int,
   scores: List<OrderScore>,
-  adjustments: Credits,
+  adjustments: StepsView,
 }
 
 pub spec fn OrdersView.amount(self, figure: OrderFigure) -> Int {
@@ -162,7 +162,7 @@ pub fn OrderSums.view(self, contenders: [Contender]) -> OrdersView {
     excluded: @excluded,
     sold: @sold,
     scores: @scores(contenders),
-    adjustments: credits(@adjustments.view()),
+    adjustments: steps_view(@adjustments.view()),
   }
 }
 

@@ -96,11 +96,11 @@ test "each planner is judged on the order as the one before left it" {
 
     board = ask("/scoreboard")
     expect top_row(board).adjustments.overall.value_added == -16
-    expect top_orders(board).adjustments == Credits {
-      overall: Credit { helped: 1, hurt: 1, no_difference: 0, value_added: 4 },
+    expect top_orders(board).adjustments == StepsView {
+      overall: StepTotals { helped: 1, hurt: 1, no_difference: 0, value_added: 4 },
       by_planner: Map.of_pairs([
-        ("ann", Credit { helped: 0, hurt: 1, no_difference: 0, value_added: -6 }),
-        ("bo", Credit { helped: 1, hurt: 0, no_difference: 0, value_added: 10 }),
+        ("ann", StepTotals { helped: 0, hurt: 1, no_difference: 0, value_added: -6 }),
+        ("bo", StepTotals { helped: 1, hurt: 0, no_difference: 0, value_added: 10 }),
       ]),
     }
 

@@ -23,7 +23,7 @@ fn play(forecasts: [Amount], sales: [Amount]) -> Team {
   team
 }
 
-// One product in one market, for a run of weeks. `units` is given each week's place in the run.
+// One product in one market, from the week `first` on. `units` is given how many weeks on it is.
 fn series(
   weeks: Size,
   units: fn(Int) -> Units,

@@ -53,7 +53,7 @@ fn PlainOrder.steps(self) -> List<PlainStep> {
   })
 }
 
-fn plain_credit(steps: [PlainStep]) -> Text {
+fn plain_step_totals(steps: [PlainStep]) -> Text {
   object([
     ("helped", "{steps.count(it => it.value > 0)}"),
     ("hurt", "{steps.count(it => it.value < 0)}"),
@@ -82,14 +82,17 @@ pub fn row_orders(weeks: [Played], question: Question) -> Text {
 
   steps = scored.flat_map(it => it.steps()).sorted_by(it => it.planner)
   by_planner =
-    steps.group_by(it => copy it.planner).map((name, own) => (copy name, plain_credit(own)))
+    steps.group_by(it => copy it.planner).map((name, own) => (copy name, plain_step_totals(own)))
   object([
     ("scored", "{scored.size}"),
     ("open", "{all.count(it => it.is_open())}"),
     ("excluded", "{all.count(it => it.is_excluded())}"),
     ("sold", "{sold / 100}"),
     ("scores", "[{scores.join(",")}]"),
-    ("adjustments", object([("overall", plain_credit(steps)), ("by_planner", object(by_planner))])),
+    (
+      "adjustments",
+      object([("overall", plain_step_totals(steps)), ("by_planner", object(by_planner))]),
+    ),
   ])
 }
 

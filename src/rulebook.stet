@@ -39,7 +39,7 @@ pub spec fn evidence(
   cutoff = deadline.cutoff(week)
   forecasts =
     forecasts_in(state.forecasts.entries(), state.withdrawals, product, market, week.number)
-  deadline_week = (7 * deadline.run_start(week.number) - deadline.lead_days).floor_div(7)
+  deadline_week = (7 * deadline.order_start(week.number) - deadline.lead_days).floor_div(7)
   in_force = forecasts.filter(forecast => counts_at(forecast, cutoff))
   Evidence {
     in_force,

@@ -60,15 +60,15 @@ pub fn contest_for(state: State, wanted: Wanted) -> Contest {
   }
 
   (first, last) = (wanted.from.number, wanted.to.number)
-  if not deadline.begins_run(first) { fail partial_order(deadline, first, "from") }
-  if not deadline.begins_run(last + 1) { fail partial_order(deadline, last, "to") }
+  if not deadline.begins_order(first) { fail partial_order(deadline, first, "from") }
+  if not deadline.begins_order(last + 1) { fail partial_order(deadline, last, "to") }
 
   Contest { contenders: chosen, deadline, first, last }
 }
 
 fn partial_order(deadline: Deadline, week: Int, field: Str) -> error.Error {
-  start = deadline.run_start(week)
-  (first, last) = (name_in_refusal(start), name_in_refusal(start + deadline.run_length() - 1))
+  start = deadline.order_start(week)
+  (first, last) = (name_in_refusal(start), name_in_refusal(start + deadline.order_length() - 1))
   bad_field(field, "That splits the order from {first} to {last}.", code: "partial_order")
 }
 

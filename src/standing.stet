@@ -49,9 +49,9 @@ pub fn standing_adjustment(forecasts: [Forecast], cutoff: Moment) -> Size? {
 }
 
 // What became of a forecast at a deadline.
-pub type Status = stood | replaced | late | withdrawn
+pub type ForecastStatus = stood | replaced | late | withdrawn
 
-pub fn status(forecasts: [Forecast], at: Size, cutoff: Moment) -> Status {
+pub fn status(forecasts: [Forecast], at: Size, cutoff: Moment) -> ForecastStatus {
   require at < forecasts.size
 
   if forecasts[at].received_at > cutoff { return :late }

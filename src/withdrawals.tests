@@ -144,12 +144,12 @@ test "the adjusted plan falls back on the planner before, until the same line is
     if is_sent_again { _ = send(team.ann, 30) }
 
     row = scored(team)
-    credits =
+    planners =
       row.adjustments.by_planner.map((name, it) => (copy name, it.helped, it.hurt, it.value_added))
     if is_sent_again {
-      expect errors(row) == [2, 18] and credits == [("ann", 0, 1, -16)]
+      expect errors(row) == [2, 18] and planners == [("ann", 0, 1, -16)]
     } else {
-      expect errors(row) == [2, 1] and credits == [("bo", 1, 0, 1)]
+      expect errors(row) == [2, 1] and planners == [("bo", 1, 0, 1)]
     }
   })
 }
@@ -188,8 +188,8 @@ test "a withdrawn batch doesn't move a planner's turn in an order" {
     if is_withdrawn { _ = take_back(team.bo, repeat) }
     report(team.erp, per_week([10, 10, 20, 10]))
 
-    credits = top_orders(ask("/scoreboard")).adjustments.by_planner
-    expect credits.map((name, it) => (copy name, it.value_added))
+    planners = top_orders(ask("/scoreboard")).adjustments.by_planner
+    expect planners.map((name, it) => (copy name, it.value_added))
       == [("ann", whole(ann)), ("bo", whole(bo))]
   })
 }
