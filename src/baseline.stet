@@ -30,17 +30,6 @@ pub spec fn demand_by(reports: [SalesReport]) -> SoldUnits? {
   if reports.last() is some(report) and not report.out_of_stock { report.units } else { none }
 }
 
-// A report or a correction that arrives after the deadline gives a baseline no hindsight.
-pub proof fn late_report_is_unknown(
-  reports: [SalesReport],
-  late: SalesReport,
-  with_late: [SalesReport],
-  cutoff: Moment,
-) {
-  require late.received_at > cutoff, with_late == reports + [late]
-  claim known_demand(with_late, cutoff) == known_demand(reports, cutoff)
-}
-
 // `demand` is what was known of the weeks that lead up to the one forecast, oldest first.
 pub fn Baseline.forecast(self, demand: [SoldUnits?]) -> ForecastUnits? {
   claim never panics

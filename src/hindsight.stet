@@ -22,7 +22,7 @@ pub spec fn same_withdrawn_by(a: Withdrawals, b: Withdrawals, cutoff: Moment) ->
 
 // If two stores differ only in forecasts and withdrawals that are dated after a week's deadline,
 // however many and from whomever, then the week has the same outcome in both.
-pub proof fn late_forecasts_change_nothing(
+pub proof fn late_forecasts_and_withdrawals_change_no_week(
   contest: Contest,
   a: State,
   b: State,
@@ -59,7 +59,7 @@ pub proof fn late_forecasts_change_nothing(
 
 // The same goes for an order that begins at `first`, by that week's cutoff alone. Each of its weeks
 // has the same outcome in both stores, right up to its last.
-pub proof fn late_forecasts_change_no_order(
+pub proof fn late_forecasts_and_withdrawals_change_no_order(
   contest: Contest,
   a: State,
   b: State,
@@ -88,7 +88,7 @@ pub proof fn late_forecasts_change_no_order(
     } by {
       week = Week { number: contest.first + at }
       order_shares_its_cutoff(contest.deadline, contest.first, nth, first, week)
-      late_forecasts_change_nothing(contest, a, b, product, market, week)
+      late_forecasts_and_withdrawals_change_no_week(contest, a, b, product, market, week)
     }
   }
 }

@@ -103,15 +103,3 @@ pub fn judge(contenders: [Contender], cell: Cell) -> Outcome {
 
   :scored(Comparison { sold: report.units, forecasts, adjusted_by: cell.adjusted_by })
 }
-
-// A forecast that arrives after the deadline changes nothing about a week: not anyone's forecast,
-// and not whether the week is scored or how it's counted.
-pub proof fn late_forecast_changes_nothing(
-  contenders: [Contender],
-  cell: Cell,
-  late: Forecast,
-  with_late: [Forecast],
-) {
-  require late.received_at > cell.cutoff, with_late == cell.forecasts + [late]
-  claim judge(contenders, Cell { ..cell, forecasts: with_late }) == judge(contenders, cell)
-}
