@@ -3,7 +3,7 @@ import ./baseline { demand_by, known_demand, weeks_in_year }
 import ./deadline { Deadline }
 import ./history { forecasts_in, reports_in }
 import ./judge { Cell, Contender, Outcome, judge }
-import ./latest { Kept, same_forecasts_stood, same_reports_stood }
+import ./latest { same_reports_stood }
 import ./rulebook { Evidence, adjustments_in, counts_at, credit_for, evidence }
 import ./sales_report { SalesReport }
 import ./standing { Forecast }
@@ -112,16 +112,10 @@ pub fn Contest.outcomes(self, state: State, product: Str, market: Str) -> List<O
     at = week.number - earliest
     weeks_back = week.number - @deadline.order_start(week.number) + lookback
     earlier_demand = reports[..at].last_items(weeks_back).map(it => known_demand(it, cutoff))
-    cell = Cell {
-      cutoff,
-      forecasts: kept.forecasts,
-      adjusted_by: kept.last_run?.origin,
-      reports: reports[at],
-      earlier_demand,
-    }
+    cell = Cell { kept, reports: reports[at], earlier_demand }
 
     spec stored = evidence(state, product, market, week, @deadline)
-    prove cell.evidence().last_report == stored.last_report
+    prove cell.reports.last() == stored.last_report
     prove earlier_demand.size == stored.earlier_demand.size
     prove every i in 0..earlier_demand.size { earlier_demand[i] == stored.earlier_demand[i] } by {
       same_demand(
@@ -134,8 +128,7 @@ pub fn Contest.outcomes(self, state: State, product: Str, market: Str) -> List<O
 
     spec all =
       forecasts_in(state.forecasts.entries(), state.withdrawals, product, market, week.number)
-    proof same_credit(kept, all, cutoff)
-    proof kept_forecasts_are_enough(@contenders, cell, all, stored)
+    proof kept_forecasts_are_enough(cell, all, cutoff, stored)
     outcomes.push(judge(@contenders, cell))
   }
 
@@ -157,27 +150,12 @@ proof fn same_demand(kept: [SalesReport], all: [SalesReport], deadline: Deadline
     == all.last_where(it => deadline.first_week_for(it.received_at) <= week.number)
 }
 
-proof fn same_credit(kept: Kept, all: [Forecast], cutoff: Moment) {
-  require kept.stands_for(all, cutoff)
-  claim same_forecasts_stood(kept.forecasts, all, cutoff)
-  claim kept.last_run?.origin == credit_for(adjustments_in(all.filter(it => counts_at(it, cutoff))))
-}
+proof fn kept_forecasts_are_enough(cell: Cell, all: [Forecast], cutoff: Moment, stored: Evidence) {
+  require cell.kept.stands_for(all, cutoff)
+  require stored.in_force == all.filter(it => counts_at(it, cutoff))
+  require stored.adjusted_by == credit_for(adjustments_in(stored.in_force))
+  require stored.last_report == cell.reports.last(), stored.earlier_demand == cell.earlier_demand
+  claim cell.agrees_with(stored)
 
-proof fn kept_forecasts_are_enough(
-  contenders: [Contender],
-  cell: Cell,
-  all: [Forecast],
-  stored: Evidence,
-) {
-  require contenders.size <= 1 << 48, stored.earlier_demand.size <= 225
-  require same_forecasts_stood(cell.forecasts, all, cell.cutoff)
-  require stored
-    == Evidence { ..cell.evidence(), in_force: all.filter(it => counts_at(it, cell.cutoff)) }
-  claim cell.evidence().outcome(contenders) == stored.outcome(contenders)
-
-  prove cell.evidence().in_force.is_empty() == stored.in_force.is_empty()
-  prove cell.evidence().adjustment() == stored.adjustment()
-  prove every source: Text {
-    cell.evidence().last_from(source) == stored.last_from(source)
-  }
+  prove stored.adjustment() == adjustments_in(stored.in_force).last()
 }

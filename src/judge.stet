@@ -2,9 +2,9 @@
 // once for all the contenders, so that none is scored on a week that another isn't.
 import ./baseline { Baseline }
 import ./credit { Origin }
+import ./latest { Kept }
 import ./rulebook { Evidence }
 import ./sales_report { SalesReport }
-import ./standing { Forecast, standing, standing_adjustment }
 import ./units { ForecastUnits, SoldUnits }
 
 // A forecast that competes in a scoreboard.
@@ -15,23 +15,24 @@ pub type Contender =
 
 // All that's known of one product, market and week.
 pub data Cell {
-  cutoff: Moment,
-  forecasts: [Forecast],
-  adjusted_by: Origin?,
+  kept: read Kept,
   reports: [SalesReport],
   earlier_demand: [SoldUnits?],  // of the weeks before this one, as it was known at the cutoff
 }
 
-pub spec fn Cell.evidence(self) -> Evidence {
-  Evidence {
-    in_force: @forecasts.filter(forecast => forecast.is_in_force(@cutoff)),
-    adjusted_by: @adjusted_by,
-    last_report: @reports.last(),
-    earlier_demand: @earlier_demand,
-  }
+// Whether it says the same as the rulebook's evidence, in all that an outcome depends on.
+pub spec fn Cell.agrees_with(self, evidence: Evidence) -> Bool {
+  @reports.last() == evidence.last_report
+    and @earlier_demand == evidence.earlier_demand
+    and @kept.adjustment?.units == evidence.adjustment()?.units
+    and @kept.adjustment?.origin == evidence.adjusted_by
+    and @kept.forecasts.is_empty() == evidence.in_force.is_empty()
+    and every source: Text {
+      @kept.units_from(source) == evidence.last_from(source)?.units
+    }
 }
 
-fn Cell.is_planned(self) -> Bool { @forecasts.any(forecast => forecast.is_in_force(@cutoff)) }
+fn Cell.is_planned(self) -> Bool { not @kept.forecasts.is_empty() }
 
 pub type Outcome =
   | unplanned                              // no sales report, and no forecast in force
@@ -44,21 +45,22 @@ pub type Outcome =
 pub data Comparison { sold: SoldUnits, forecasts: List<ForecastUnits>, adjusted_by: Origin? }
 
 fn Contender.forecast(self, cell: Cell) -> ForecastUnits? {
-  claim result == cell.evidence().offer(self)
-
-  at = match self {
-    :account(name) => standing(cell.forecasts, name, cell.cutoff)
-    :adjusted(model) => standing_adjustment(cell.forecasts, cell.cutoff)
-      else standing(cell.forecasts, model, cell.cutoff)
-    :baseline(kind) => return kind.forecast(cell.earlier_demand)
+  claim every evidence: Evidence {
+    if cell.agrees_with(evidence) { result == evidence.offer(self) }
   }
 
-  cell.forecasts[try at].units
+  match self {
+    :account(name) => cell.kept.units_from(name)
+    :adjusted(model) => cell.kept.adjustment?.units else cell.kept.units_from(model)
+    :baseline(kind) => kind.forecast(cell.earlier_demand)
+  }
 }
 
 pub fn judge(contenders: [Contender], cell: Cell) -> Outcome {
   claim never panics
-  claim result == cell.evidence().outcome(contenders)
+  claim every evidence: Evidence {
+    if cell.agrees_with(evidence) { result == evidence.outcome(contenders) }
+  }
 
   // A week without stock is never scored, and is always reported as that.
   claim (result is :out_of_stock) == (cell.reports.last() is some(report) and report.out_of_stock)
@@ -77,7 +79,7 @@ pub fn judge(contenders: [Contender], cell: Cell) -> Outcome {
       and every at, contender in contenders { contender.forecast(cell) == comparison.forecasts[at] }
   }
 
-  claim if result is :scored(comparison) { comparison.adjusted_by == cell.adjusted_by }
+  claim if result is :scored(comparison) { comparison.adjusted_by == cell.kept.adjustment?.origin }
   claim if result is :incomplete(offered) {
     offered.size == contenders.size
       and every at, contender in contenders { contender.forecast(cell) == offered[at] }
@@ -101,5 +103,5 @@ pub fn judge(contenders: [Contender], cell: Cell) -> Outcome {
   var forecasts = List<ForecastUnits>()
   for forecast in offered { forecasts.push(forecast else return :incomplete(offered)) }
 
-  :scored(Comparison { sold: report.units, forecasts, adjusted_by: cell.adjusted_by })
+  :scored(Comparison { sold: report.units, forecasts, adjusted_by: cell.kept.adjustment?.origin })
 }

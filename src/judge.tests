@@ -1,4 +1,4 @@
-import ./credit { Run, run_after }
+import ./standing { Forecast }
 
 const cutoff = Moment.from_seconds(1_800_000_000)
 const contenders: List<Contender> = [:account("stat"), :adjusted("stat"), :baseline(:last_week)]
@@ -12,16 +12,10 @@ fn sold(units: SoldUnits, out_of_stock: Bool = false) -> SalesReport {
 }
 
 fn outcome(forecasts: [Forecast], reports: [SalesReport]) -> Outcome {
-  var run: Run? = none
-  for forecast in forecasts { run = run_after(run, forecast, cutoff) }
+  var kept = Kept {}
+  for forecast in forecasts { latest.add_forecast(edit kept, forecast, cutoff) }
 
-  judge(contenders, Cell {
-    cutoff,
-    forecasts,
-    adjusted_by: run?.origin,
-    reports,
-    earlier_demand: [7],
-  })
+  judge(contenders, Cell { kept, reports, earlier_demand: [7] })
 }
 
 test "a real zero is scored, and a week without stock or without a report isn't" {

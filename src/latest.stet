@@ -1,43 +1,51 @@
-// Keeps just the versions of a week's forecasts and sales that a score can depend on, so that a
-// scoreboard's memory doesn't grow with how often they were sent.
+// Drops the versions of a week's forecasts and sales that a score can't depend on, as they're read,
+// so that a scoreboard's memory doesn't grow with how often they were sent.
 import ./credit { Run, is_last_run, run_after, run_keeps_up }
 import ./deadline { Deadline }
+import ./rulebook { counts_at }
 import ./sales_report { SalesReport }
 import ./standing { Forecast }
+import ./units { ForecastUnits }
 
-// Whether the same forecasts stood at `cutoff` in both lists.
-pub spec fn same_forecasts_stood(kept: [Forecast], all: [Forecast], cutoff: Moment) -> Bool {
-  opaque
-  kept.last_where(it => it.is_in_force(cutoff)) == all.last_where(it => it.is_in_force(cutoff))
-    and kept.last_where(it => it.is_in_force(cutoff) and it.is_adjustment)
-      == all.last_where(it => it.is_in_force(cutoff) and it.is_adjustment)
-    and every source: Text {
-      kept.last_where(it => it.is_in_force(cutoff) and it.source == source)
-        == all.last_where(it => it.is_in_force(cutoff) and it.source == source)
-    }
+// What stood for a week at its cutoff.
+pub data Kept {
+  forecasts: List<Forecast> = [],  // each sender's last one that was in force
+  adjustment: Run? = none,
 }
 
-// All that a score needs of a week's forecasts.
-pub data Kept { forecasts: List<Forecast> = [], last_run: Run? = none }
+pub fn Kept.units_from(self, source: Str) -> ForecastUnits? {
+  @forecasts.last_where(it => it.source == source)?.units
+}
+
+// Whether each sender has the same last forecast in both lists.
+pub spec fn same_forecasts_stood(kept: [Forecast], in_force: [Forecast]) -> Bool {
+  opaque
+  kept.last() == in_force.last() and every source: Text {
+    kept.last_where(it => it.source == source) == in_force.last_where(it => it.source == source)
+  }
+}
 
 pub spec fn Kept.stands_for(self, all: [Forecast], cutoff: Moment) -> Bool {
   opaque
-  same_forecasts_stood(@forecasts, all, cutoff) and is_last_run(@last_run, all, cutoff)
+  in_force = all.filter(it => counts_at(it, cutoff))
+  same_forecasts_stood(@forecasts, in_force) and is_last_run(@adjustment, in_force)
 }
 
-// Adds a week's next forecast, in place of its sender's last one if both or neither were in force
-// at `cutoff`.
+// Adds a week's next forecast in place of its sender's last one, if it was in force at `cutoff`.
 pub fn add_forecast(edit kept: Kept, take next: Forecast, cutoff: Moment) {
-  claim same_forecasts_stood(kept.forecasts, old kept.forecasts + [old next], cutoff)
-  claim kept.last_run == run_after(old kept.last_run, old next, cutoff)
+  claim kept.follows(old kept, old next, cutoff)
 
-  kept.last_run = run_after(kept.last_run.take(), next, cutoff)
-  kept.forecasts.retain(
-    it => it.source != next.source
-      or it.is_adjustment != next.is_adjustment
-      or it.is_in_force(cutoff) != next.is_in_force(cutoff)
-  )
+  if not next.is_in_force(cutoff) { return }
+  kept.adjustment = run_after(kept.adjustment.take(), next)
+  kept.forecasts.retain(it => it.source != next.source)
   kept.forecasts.push(next)
+}
+
+// Whether it's `was` with `next` added. A late or withdrawn forecast changes nothing.
+pub spec fn Kept.follows(self, was: Kept, next: Forecast, cutoff: Moment) -> Bool {
+  if not counts_at(next, cutoff) { return self == was }
+  same_forecasts_stood(@forecasts, was.forecasts + [next])
+    and @adjustment == run_after(was.adjustment, next)
 }
 
 pub proof fn forecasts_keep_up(
@@ -47,12 +55,13 @@ pub proof fn forecasts_keep_up(
   next: Forecast,
   cutoff: Moment,
 ) {
-  require was.stands_for(all, cutoff)
-  require same_forecasts_stood(kept.forecasts, was.forecasts + [next], cutoff)
-  require kept.last_run == run_after(was.last_run, next, cutoff)
+  require was.stands_for(all, cutoff), kept.follows(was, next, cutoff)
   claim kept.stands_for(all + [next], cutoff)
 
-  run_keeps_up(was.last_run, all, next, cutoff)
+  in_force = all.filter(it => counts_at(it, cutoff))
+  prove (all + [next]).filter(it => counts_at(it, cutoff))
+    == if counts_at(next, cutoff) { in_force + [next] } else { in_force }
+  run_keeps_up(was.adjustment, in_force, next)
 }
 
 // Whether both lists have the same last report, now and each time that `deadline` came round.

@@ -18,7 +18,7 @@ pub fn Forecast.is_in_force(self, cutoff: Moment) -> Bool {
 }
 
 // The position of the last forecast from `source` that was in force at `cutoff`.
-pub fn standing(forecasts: [Forecast], source: Str, cutoff: Moment) -> Size? {
+fn standing(forecasts: [Forecast], source: Str, cutoff: Moment) -> Size? {
   claim if result is some(at) {
     at < forecasts.size and forecasts[at].source == source and forecasts[at].is_in_force(cutoff)
   }
@@ -31,21 +31,6 @@ pub fn standing(forecasts: [Forecast], source: Str, cutoff: Moment) -> Size? {
   }
 
   forecasts.find_last_where(forecast => forecast.is_in_force(cutoff) and forecast.source == source)
-}
-
-// The position of the last forecast from any planner that was in force at `cutoff`.
-pub fn standing_adjustment(forecasts: [Forecast], cutoff: Moment) -> Size? {
-  claim if result is some(at) {
-    at < forecasts.size and forecasts[at].is_adjustment and forecasts[at].is_in_force(cutoff)
-  }
-
-  claim every at, forecast in forecasts {
-    if forecast.is_adjustment and forecast.is_in_force(cutoff) {
-      result is some(chosen) and at <= chosen
-    }
-  }
-
-  forecasts.find_last_where(forecast => forecast.is_in_force(cutoff) and forecast.is_adjustment)
 }
 
 // What became of a forecast at a deadline.
