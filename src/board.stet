@@ -109,10 +109,10 @@ pub fn rows(state: State, contest: Contest, entries: [Entry], markets: [Text]) -
     for place in entry.places { last_entry_at[place] = at }
   }
 
-  var board = Board { contenders: contest.contenders.size }
+  var board = Board(contest, entries)
   for done, entry in entries {
     invariant every place: Place {
-      board.by_place.has(place) == entries[..done].any(it => it.places.has(place))
+      board.by_place.has(place) == entries.any(it => it.places.has(place))
     }
 
     invariant every place: Place {

@@ -24,130 +24,94 @@ spec fn Board.amount(self, place: Place, figure: Figure) -> Int {
   @by_place.get(place)?.amount(figure) else 0
 }
 
-fn Board.add_product(edit self, state: State, contest: Contest, entry: Entry, markets: [Text]) {
+// Whether it's `before`, with `added` in the figures of `places` and no other change to them.
+spec fn Board.extends(self, before: Board, places: [Place], added: fn(Figure) -> Int) -> Bool {
+  every place: Place {
+    @by_place.has(place) == before.by_place.has(place) and every figure: Figure {
+      @amount(place, figure)
+        == before.amount(place, figure) + if places.has(place) { added(figure) } else { 0 }
+    }
+  }
+}
+
+// Has empty sums for each place that any of `entries` counts toward.
+fn Board.new(contest: Contest, entries: [Entry]) -> Board {
+  claim result.contenders == contest.contenders.size
   claim every place: Place {
-    @by_place.has(place) == ((old @by_place).has(place) or entry.places.has(place))
+    result.by_place.has(place) == entries.any(entry => entry.places.has(place))
+      and every figure: Figure { result.amount(place, figure) == 0 }
   }
 
-  claim every place: Place {
-    every figure: Figure {
-      @amount(place, figure)
-        == (old self).amount(place, figure)
-          + if entry.places.has(place) {
-            figure.of_product(state, contest, entry.product, markets)
-          } else {
-            0
-          }
+  var board = Board { contenders: contest.contenders.size }
+  for done, entry in entries {
+    invariant every place: Place {
+      board.by_place.has(place) == entries[..done].any(it => it.places.has(place))
+        and every figure: Figure { board.amount(place, figure) == 0 }
     }
+
+    board.await_product(entry, contest)
+  }
+
+  board
+}
+
+fn Board.await_product(edit self, entry: Entry, contest: Contest) {
+  claim every place: Place {
+    @by_place.has(place) == ((old @by_place).has(place) or entry.places.has(place))
+      and every figure: Figure { @amount(place, figure) == (old self).amount(place, figure) }
   }
 
   for done, place in entry.places {
     invariant every other: Place {
       @by_place.has(other) == ((old @by_place).has(other) or entry.places[..done].has(other))
-    }
-
-    invariant every other: Place {
-      every figure: Figure { @amount(other, figure) == (old self).amount(other, figure) }
+        and every figure: Figure { @amount(other, figure) == (old self).amount(other, figure) }
     }
 
     _ = @by_place.get_or_insert_by(place, () => :adding(Sums(contest)))
   }
+}
+
+fn Board.add_product(edit self, state: State, contest: Contest, entry: Entry, markets: [Text]) {
+  claim @extends(
+    old self,
+    entry.places,
+    it => it.of_product(state, contest, entry.product, markets),
+  )
 
   var orders = empty_orders(contest)
   for done, market in markets {
     invariant are_due(orders, state, contest, entry.product, markets[..done])
-    invariant every place: Place {
-      every figure: Figure {
-        @amount(place, figure)
-          == (old self).amount(place, figure)
-            + if entry.places.has(place) and figure is not :orders(_) {
-              figure.of_product(state, contest, entry.product, markets[..done])
-            } else {
-              0
-            }
+    invariant @extends(old self, entry.places, it => {
+      if it is :orders(_) {
+        0
+      } else {
+        it.of_product(state, contest, entry.product, markets[..done])
       }
-    }
-
-    invariant every place: Place {
-      @by_place.has(place) == ((old @by_place).has(place) or entry.places.has(place))
-    }
+    })
 
     outcomes = contest.outcomes(state, entry.product, market)
-    @add_outcomes(entry, outcomes)
+    @add(entry, :weeks(outcomes))
     add_market(edit orders, contest, outcomes)
   }
 
   prove every figure: OrderFigure {
-    added_by(orders, :orders(figure)) == figure.of_product(state, contest, entry.product, markets)
+    Addition.orders(orders).amount(:orders(figure))
+      == figure.of_product(state, contest, entry.product, markets)
   } by {
     due_orders_add_up(figure, orders, state, contest, entry.product, markets)
   }
 
-  @add_orders(entry, orders)
+  @add(entry, :orders(orders))
 }
 
-fn Board.add_outcomes(edit self, entry: Entry, outcomes: [Outcome]) {
-  claim every place: Place { @by_place.has(place) == (old @by_place).has(place) }
-  claim every place: Place {
-    every figure: Figure {
-      @amount(place, figure)
-        == (old self).amount(place, figure)
-          + if entry.places.has(place) {
-            outcomes.sum(outcome => figure.of_week(outcome))
-          } else {
-            0
-          }
-    }
-  }
+fn Board.add(edit self, entry: Entry, addition: Addition) {
+  claim @extends(old self, entry.places, figure => addition.amount(figure))
 
   for done, place in entry.places {
-    invariant every other: Place { @by_place.has(other) == (old @by_place).has(other) }
-    invariant every other: Place {
-      every figure: Figure {
-        @amount(other, figure)
-          == (old self).amount(other, figure)
-            + if entry.places[..done].has(other) {
-              outcomes.sum(outcome => figure.of_week(outcome))
-            } else {
-              0
-            }
-      }
-    }
+    invariant @extends(old self, entry.places[..done], figure => addition.amount(figure))
 
     match edit @by_place[place] {
-      :adding(sums) => sums.add(outcomes)
-      :finished(_) => panic("a row isn't finished before its last product")
-    }
-  }
-}
-
-spec fn added_by(orders: [Order], figure: Figure) -> Int {
-  :orders(total) = figure else return 0
-  orders.sum(order => total.of_order(order))
-}
-
-fn Board.add_orders(edit self, entry: Entry, orders: [Order]) {
-  claim every place: Place { @by_place.has(place) == (old @by_place).has(place) }
-  claim every place: Place {
-    every figure: Figure {
-      @amount(place, figure)
-        == (old self).amount(place, figure)
-          + if entry.places.has(place) { added_by(orders, figure) } else { 0 }
-    }
-  }
-
-  for done, place in entry.places {
-    invariant every other: Place { @by_place.has(other) == (old @by_place).has(other) }
-    invariant every other: Place {
-      every figure: Figure {
-        @amount(other, figure)
-          == (old self).amount(other, figure)
-            + if entry.places[..done].has(other) { added_by(orders, figure) } else { 0 }
-      }
-    }
-
-    match edit @by_place[place] {
-      :adding(sums) => sums.add_orders(orders)
+      :adding(sums) => sums.add(addition)
       :finished(_) => panic("a row isn't finished before its last product")
     }
   }
@@ -156,10 +120,7 @@ fn Board.add_orders(edit self, entry: Entry, orders: [Order]) {
 // Turns a place's sums into its row. No more can be added to it.
 fn Board.finish(edit self, place: Place, contest: Contest) {
   proved require contest.contenders.size == @contenders
-  claim every other: Place { @by_place.has(other) == (old @by_place).has(other) }
-  claim every other: Place {
-    every figure: Figure { @amount(other, figure) == (old self).amount(other, figure) }
-  }
+  claim @extends(old self, [], _ => 0)
 
   :adding(sums) = @by_place[place] else panic("a row is finished once")
   @by_place[place] = :finished(sums.row(place, contest))
@@ -217,13 +178,30 @@ fn Sums.new(contest: Contest) -> Sums {
   }
 }
 
-// `outcomes` has one for each of the contest's weeks.
-fn Sums.add(edit self, outcomes: [Outcome]) {
+// What a product adds to a place: an outcome for each of the contest's weeks in one market, or its
+// orders in all of them.
+type Addition = weeks([Outcome]) | orders([Order])
+
+spec fn Addition.amount(self, figure: Figure) -> Int {
+  match (self, figure) {
+    (:weeks(outcomes), _) => outcomes.sum(outcome => figure.of_week(outcome))
+    (:orders(orders), :orders(total)) => orders.sum(order => total.of_order(order))
+    (:orders(_), _) => 0
+  }
+}
+
+fn Sums.add(edit self, addition: Addition) {
   claim every figure: Figure {
-    @amount(figure) == (old self).amount(figure) + outcomes.sum(outcome => figure.of_week(outcome))
+    @amount(figure) == (old self).amount(figure) + addition.amount(figure)
   }
 
-  for week, outcome in outcomes { @add_week(week, outcome) }
+  match addition {
+    :weeks(outcomes) => for week, outcome in outcomes { @add_week(week, outcome) }
+    :orders(orders) => for order in orders {
+      edit sums = @orders else panic("a deadline without orders has none to add")
+      sums.add(order)
+    }
+  }
 }
 
 fn Sums.add_week(edit self, week: Int, outcome: Outcome) {
@@ -240,17 +218,6 @@ fn Sums.add_week(edit self, week: Int, outcome: Outcome) {
   if comparison.adjusted_by is some(origin) {
     forecasts = comparison.forecasts
     @adjustments.add(origin.planner, comparison.sold, forecasts[model_at], forecasts[adjusted_at])
-  }
-}
-
-fn Sums.add_orders(edit self, orders: [Order]) {
-  claim every figure: Figure {
-    @amount(figure) == (old self).amount(figure) + added_by(orders, figure)
-  }
-
-  for order in orders {
-    edit sums = @orders else panic("a deadline without orders has none to add")
-    sums.add(order)
   }
 }
 
