@@ -1,5 +1,5 @@
 // Builds a scoreboard's rows, one for each place in the hierarchy.
-part sums
+part progress, sums
 
 import json { Json }
 import ./adjustments { Adjustments, AdjustmentsView }
@@ -58,9 +58,15 @@ spec fn Row.flags_point_with_bias(self) -> Bool {
   every score in @scores { points_with(score.persistent_bias, score.bias.units) }
 }
 
-// It needs the least memory if each group's products are next to each other in `entries`.
-pub fn rows(state: State, contest: Contest, entries: [Entry], markets: [Text]) -> List<Row> {
-  proved require is_tree(entries)
+pub fn rows(
+  state: State,
+  contest: Contest,
+  take products: List<Entry>,
+  markets: [Text],
+) -> List<Row> {
+  spec entries = old products
+
+  proved require is_tree(products)
 
   // Each place has one row.
   claim every place: Place {
@@ -104,30 +110,7 @@ pub fn rows(state: State, contest: Contest, entries: [Entry], markets: [Text]) -
     }
   }
 
-  var last_entry_at = Map<Place, Size>()
-  for at, entry in entries {
-    for place in entry.places { last_entry_at[place] = at }
-  }
-
-  var board = Board(contest, entries)
-  for done, entry in entries {
-    invariant every place: Place {
-      board.by_place.has(place) == entries.any(it => it.places.has(place))
-    }
-
-    invariant every place: Place {
-      every figure: Figure {
-        board.amount(place, figure)
-          == total_at(place, figure, state, contest, entries[..done], markets)
-      }
-    }
-
-    board.add_product(state, contest, entry, markets)
-    for place in entry.places {
-      if last_entry_at[place] == done { board.finish(place, contest) }
-    }
-  }
-
+  board = add_up(state, contest, products, markets)
   prove every place: Place {
     board.amount(place, :effect(none, :value_added))
       == board.amount(place, :absolute_error(model_at))

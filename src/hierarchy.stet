@@ -1,5 +1,4 @@
 // Which rows of a scoreboard a product counts toward.
-import ./group { levels }
 import ./tally { one_if }
 
 // A group, or a product in that group.
@@ -11,8 +10,9 @@ pub data Entry { product: Text, places: List<Place> }
     every i in 0..j { places[i] != places[j] }
   }
 
-// Sorts each group just before what's in it.
-pub fn Place.sort_key(self) -> (List<Text>, Text) { (levels(@group), @product else "") }
+// Sorts each group just before what's in it. A space comes before anything in an id and a slash
+// doesn't, so with slashes "chairs-old" would come between "chairs" and "chairs/bar".
+pub fn Place.sort_key(self) -> (Text, Text) { (@group.replace("/", " "), @product else "") }
 
 // The group that it's directly in. The top has none.
 pub fn Place.parent(self) -> Place? {

@@ -150,8 +150,7 @@ pub fn entries(state: State, wanted: Wanted, depth: Size) -> List<Entry> {
     fail bad_field("group", "That group has no products.", code: "unknown_group")
   }
 
-  // A group's products come together, so that only a few groups are being added up at once.
-  found.sorted_by(entry => "{entry.places[entry.places.size - 1].group}/")
+  found
 }
 
 pub fn markets(state: State, wanted: Wanted) -> List<Text> {
