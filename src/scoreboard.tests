@@ -13,7 +13,7 @@ with scenarios
 const spring = "/scoreboard?deadline=oak&from=2027-W12&to=2027-W15&model=stat"
 
 // The model forecasts 10 chairs a week, and Ann raises two of those weeks. The weeks then sell 14,
-// nothing, 3 before stock runs out, and an amount that's not yet reported.
+// nothing, 3 before stock runs out, and an amount that's not yet reported. README.md shows the row.
 fn play_spring() -> Team {
   team = add_team()
   for (week, units) in [("2027-W07", 4), ("2027-W08", 8)] {
@@ -46,8 +46,10 @@ test "the model, its adjustments and the baselines are scored on the same weeks"
         ("average", :baseline, 12, 14),
       ]
 
+    expect shown.scores.map(score => score.bias) == [6, 11, 2, -2]
     expect shown.scores[1] == Score {
       ..shown.scores[1],
+      persistent_bias: none,
       mean_absolute_error: 5.5,
       error_percent: 78.57,
       bias: 11,

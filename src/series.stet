@@ -1,4 +1,4 @@
-// Reads a run of one product's rows in one market. The tables of forecasts and of sales both have
+// Reads some of one product's rows in one market. The tables of forecasts and of sales both have
 // keys of this form.
 import server/store
 

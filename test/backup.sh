@@ -1,12 +1,11 @@
 #!/usr/bin/env bash
 # Backs up and restores the built server with README.md's own commands.
 set -u
-readme=$(dirname "$(realpath "$0")")/../README.md
+. "$(dirname "$(realpath "$0")")/readme.bash"
 export ADMIN_TOKEN=the-admin-token-for-this-script
 mkdir tmp && ln -s "$PROGRAM" tmp/main
 trap 'kill $SERVER 2>/dev/null; wait' EXIT
 
-fail() { echo "$1" >&2; exit 1; }
 api() { local key=$1 path=$2; shift 2; curl -s "$URL$path" -H "Authorization: Bearer $key" "$@"; }
 batches() { grep -o '"batch":[0-9]*' | cut -d: -f2; }
 listed() { api "$stat" '/forecasts?product=oslo&market=SE&week=2030-W01' | batches; }
@@ -23,17 +22,6 @@ await_server() {
   done
 
   fail "the server didn't start"
-}
-
-# Runs the first indented block after the line that begins with $1.
-run_readme() {
-  local commands
-  commands=$(awk -v start="$1" '
-    index($0, start) == 1 { found = 1 }
-    found && /^    / { print; begun = 1; next }
-    begun { exit }' "$readme")
-  [ -n "$commands" ] || fail "README.md has no commands after \"$1\""
-  eval "$commands"
 }
 
 tmp/main & SERVER=$!
