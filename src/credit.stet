@@ -31,7 +31,4 @@ pub fn run_after(take run: Run?, next: Forecast) -> Run? {
 pub proof fn run_keeps_up(run: Run?, in_force: [Forecast], next: Forecast) {
   require is_last_run(run, in_force)
   claim is_last_run(run_after(run, next), in_force + [next])
-
-  prove adjustments_in(in_force + [next])
-    == adjustments_in(in_force) + if next.is_adjustment { [next] } else { [] }
 }

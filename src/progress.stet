@@ -31,12 +31,6 @@ spec fn Board.has_places_of(self, entries: [Entry]) -> Bool {
   }
 }
 
-spec fn Board.is_blank(self) -> Bool {
-  every place: Place {
-    every figure: Figure { @amount(place, figure) == 0 }
-  }
-}
-
 // Whether it's `before`, with `added` in the figures of `places` and no other change to them.
 spec fn Board.extends(self, before: Board, places: [Place], added: fn(Figure) -> Int) -> Bool {
   every place: Place {
@@ -59,7 +53,6 @@ fn add_up(state: State, contest: Contest, take entries: List<Entry>, markets: [T
   entries.sort_by(entry => entry.places[entry.places.size - 1].sort_key())
   var board = Board(contest, entries)
   for done, entry in entries {
-    invariant board.has_places_of(entries)
     invariant every place: Place {
       every figure: Figure {
         board.amount(place, figure)
@@ -83,15 +76,13 @@ fn add_up(state: State, contest: Contest, take entries: List<Entry>, markets: [T
 
 // Has empty sums for each place that any of `entries` counts toward.
 fn Board.new(contest: Contest, entries: [Entry]) -> Board {
-  claim result.contenders == contest.contenders.size
-  claim result.has_places_of(entries) and result.is_blank()
+  claim result.has_places_of(entries) and result.contenders == contest.contenders.size
+  claim every place: Place {
+    every figure: Figure { result.amount(place, figure) == 0 }
+  }
 
   var board = Board { contenders: contest.contenders.size }
-  for done, entry in entries {
-    invariant board.has_places_of(entries[..done]) and board.is_blank()
-
-    board.await_product(entry, contest)
-  }
+  for entry in entries { board.await_product(entry, contest) }
 
   board
 }
@@ -190,10 +181,6 @@ fn Board.rows(self) -> List<Row> {
   var found = List<Row>()
   for done, place in places {
     invariant found.size == done and every at, row in found { row.place() == places[at] }
-    invariant every row in found {
-      row.is_sound(@contenders)
-        and every figure: Figure { row.amount(figure) == @amount(row.place(), figure) }
-    }
 
     :finished(row) = @by_place[place] else panic("every row is finished by its last product")
     found.push(row)
